@@ -1,0 +1,45 @@
+// These tests run the real main on a simulated machine.
+import extra/tui
+import server/scenarios {
+  CommandResult, HostProcess, becomes_true, run_command, start_command, write_file,
+}
+
+fn screen(app: HostProcess) -> Text {
+  var pane = tui.Pane.new(80, 24, 0)
+  _ = pane.push(app.terminal_output().bytes)
+  pane.frame(0).text()
+}
+
+// Types the keys, and waits for the screen to show the text.
+fn press(app: HostProcess, keys: Str, expected: Str) {
+  app.type_text(keys)
+  expect becomes_true(5s, () => screen(app).contains(expected))
+}
+
+test "it shows the moves until it's told to quit" with scenarios {
+  scenarios.run(main, autostart: false, () => {
+    write_file("moves.txt", "jab 4 7 14 1 2")
+    app = start_command("moves.txt", has_terminal: true)
+    press(app, "", "jab")
+    app.type_text("\x11")
+    expect app.wait_for_exit(5s) == 0
+  })
+}
+
+test "it says why it can't start" with scenarios {
+  scenarios.run(main, autostart: false, () => {
+    expect run_command("moves.txt")
+      == CommandResult { exit_code: 1, stderr: "combos: moves.txt: no such file or folder\n" }
+
+    write_file("moves.txt", "jab 4 7 14 1\njab 4 7 14 1")
+    expect run_command("moves.txt") == CommandResult {
+      exit_code: 1,
+      stderr: "combos: moves.txt: line 2: jab is already listed\n",
+    }
+
+    write_file("moves.txt", "jab 4 7 14 1")
+    without_terminal = run_command("moves.txt")
+    expect without_terminal.exit_code == 1
+    expect without_terminal.stderr.starts_with("combos: can't use the terminal")
+  })
+}
