@@ -1,0 +1,14 @@
+// The moves that the example tests use.
+import ./moves { Roster }
+
+pub const move_file = """
+  jab    4  7 14  1 2
+  cross  6  9 18  1
+  elbow  5 10 17  0 1
+  sweep  8 16 20  2 4
+  hook   9 11 15 -2 4
+  """
+
+pub fn roster() -> Roster {
+  moves.parse(move_file) catch _ { panic("the sample is valid") }
+}
