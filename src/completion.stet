@@ -1,0 +1,81 @@
+// Which moves could go in a slot of a combo.
+import ./checker { Verdict, hits_at, known_moves }
+import ./links
+import ./moves { Move, Roster }
+import ./notation
+
+// Whether everything that the move at `at` has a say in works: it hits, the next move links from
+// it, and its push leaves every later move in reach. Other links may be broken, so that a combo
+// with two faults can be mended one at a time.
+pub spec fn works_at(chain: [Move], at: Int) -> Bool {
+  hits_at(chain, at)
+    and (at + 1 >= chain.size or links.lands(chain, at + 1))
+    and every later in at + 1..chain.size {
+      links.distance_after(0, chain[..later]) <= chain[later].reach
+    }
+}
+
+fn is_out_of_reach(verdict: Verdict) -> Bool { verdict is :link(link) and link.steps_short > 0 }
+
+fn works(names: [Text], at: Size, roster: Roster) -> Bool {
+  require at < names.size
+  claim result == works_at(known_moves(names, roster), at)
+
+  verdicts = checker.check(names, roster)
+  known = known_moves(names, roster).size
+  if not verdicts[at].hits() { return false }
+  if at + 1 < known and not verdicts[at + 1].hits() { return false }
+  not verdicts[at + 1..known].any(is_out_of_reach)
+}
+
+fn with_name(names: [Text], at: Size, name: Str) -> List<Text> {
+  require at < names.size
+
+  var changed = copy names
+  changed[at] = name
+  changed
+}
+
+// Returns the moves that could take the place of `names[at]`, in the order of the move file.
+pub fn candidates(names: [Text], at: Size, roster: Roster) -> List<Text> {
+  require at < names.size
+
+  // The checker accepts each one.
+  claim every name in result { checker.check(with_name(names, at, name), roster)[at].hits() }
+
+  // They're exactly the moves that work there.
+  claim every name in result {
+    works_at(known_moves(with_name(names, at, name), roster), at)
+  }
+
+  claim every name in roster.keys() {
+    if works_at(known_moves(with_name(names, at, name), roster), at) { result.has(name) }
+  }
+
+  roster.keys().filter(name => works(with_name(names, at, name), at, roster))
+}
+
+// Returns the moves that could come next, if the combo ended with these.
+pub fn followers(names: [Text], roster: Roster) -> List<Text> {
+  var longer = copy names
+  longer.push("")
+  candidates(longer, names.size, roster)
+}
+
+// Any of `names` can replace the bytes `start..end` of a line.
+pub data Offer { start: Size, end: Size, names: List<Text> }
+
+// Completes the name that the caret is in, from the part of it that's before the caret. Returns
+// none outside a combo.
+pub fn offer(line: Str, caret: Size, roster: Roster) -> Offer? {
+  (combo, at) = try notation.slot_at(line, caret)
+  slot = combo.slots[at]
+  (start, end) = if slot.name.is_empty() { (caret, caret) } else { (slot.start, slot.end()) }
+
+  // Several words are prose after an unclosed brace, and completion mustn't swallow them.
+  if slot.name.words().count() > 1 { return Offer { start, end, names: [] } }
+
+  typed = line[start..caret.clamp(start, end)]
+  names = candidates(combo.names(), at, roster).filter(name => name.starts_with(typed))
+  Offer { start, end, names }
+}

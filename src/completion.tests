@@ -1,0 +1,68 @@
+import ./sample
+import ./small_moves { SmallMove, play }
+
+// The caret is at the | in the line.
+fn offered(marked: Str) -> List<Text>? {
+  (before, _) = marked.cut('|')
+  offer(marked.replace("|", ""), before.size, sample.roster()).map(found => found.names)
+}
+
+test "any move can open a combo" {
+  expect offered(`{|}`) == ["jab", "cross", "elbow", "sweep", "hook"]
+}
+
+test "moves that are too slow or too short aren't offered" {
+  expect offered(`{jab > |}`) == ["jab", "cross", "elbow"]
+  expect offered(`{jab > jab > |}`) == ["jab", "cross"]
+  expect offered(`{jab > jab > jab > |`) == ["cross"]
+  expect offered(`{sweep > |}`) == []
+  expect followers(["jab", "jab"], sample.roster()) == ["jab", "cross"]
+}
+
+test "only what's before the caret narrows the offer" {
+  expect offered(`{jab > c|}`) == ["cross"]
+  expect offered(`{jab > s|}`) == []
+  expect offered(`{jab > |sweep}`) == ["jab", "cross", "elbow"]
+}
+
+test "a move in the middle has to link onward, and leave the rest in reach" {
+  expect offered(`{jab > | > sweep}`) == ["cross"]
+  expect offered(`{jab > | > jab > jab}`) == ["elbow"]
+}
+
+test "a fault elsewhere doesn't stop completion, but an unknown move before it does" {
+  expect offered(`{elbow > sweep > hook > jab > |}`) == ["jab", "cross", "elbow"]
+  expect offered(`{jab > | > cross > hook}`) == ["jab", "cross", "elbow"]
+  expect offered(`{typo > jab > |}`) == []
+}
+
+test "prose is never completed" {
+  expect offered(`jab > | {jab}`) is none
+  expect offered(`{jab > |and then some prose`) == []
+}
+
+type Name = a | b | c
+
+test "a slot's offers are the moves that make a true combo, if any does" (
+  small: [SmallMove; 3],
+  before: List<Name>,
+  after: List<Name>,
+) {
+  roster = Map.of(Name.all, name => ("{name.name}", small[Int(name)].move()))
+  (head, tail) = (before.first_items(2), after.first_items(2))
+  opening = "so \{" + head.map(name => "{name.name} > ").join("")
+  line = opening + tail.map(name => " > {name.name}").join("") + "} works"
+  found = offer(line, opening.size, roster) else panic("the caret is in a combo")
+
+  var winners = List<Text>()
+  for name in Name.all {
+    chain = [copy head, [name], copy tail].join([]).map(each => small[Int(each)].move())
+    if play(chain).all(miss => miss == (0, 0)) { winners.push(name.name) }
+  }
+
+  if not winners.is_empty() { expect found.names == winners }
+  for name in found.names {
+    completed = "{line[..found.start]}{name}{line[found.end..]}"
+    expect checker.check(notation.find(completed)[0].names(), roster)[head.size].hits()
+  }
+}
