@@ -1,0 +1,45 @@
+import ./sample
+import ./small_moves { SmallMove, play }
+
+test "the sample has no loop, until the elbow stuns for longer" {
+  var roster = sample.roster()
+  roster["elbow"] = Move { windup: 5, recovery: 10, stun: 15, push: 0, reach: 1 }
+  expect find(roster.values()).is_empty()
+  roster["elbow"] = Move { windup: 5, recovery: 10, stun: 16, push: 0, reach: 1 }
+  expect find(roster.values()) == [:one(2)]
+}
+
+test "each loop is listed once, the shortest first" {
+  poke = Move { windup: 1, recovery: 1, stun: 9, push: 0 }
+  expect find([poke, poke, poke]) == [
+    :one(0),
+    :one(1),
+    :one(2),
+    :two(0, 1),
+    :two(0, 2),
+    :two(1, 2),
+    :three(0, 1, 2),
+    :three(0, 2, 1),
+  ]
+}
+
+fn survives(moves: [Move], positions: [Size]) -> Bool {
+  play(List.filled(10, positions.map(at => moves[at])).join([])).all(miss => miss == (0, 0))
+}
+
+test "a loop is listed if it survives ten laps, wherever it's entered" (small: [SmallMove; 4]) {
+  moves = small.map(each => each.move())
+  listed = find(moves).map(each => each.positions())
+  for a in 0..4 {
+    expect listed.has([a]) == survives(moves, [a])
+    for b in 0..4 {
+      if b == a { continue }
+      expect (listed.has([a, b]) or listed.has([b, a])) == survives(moves, [a, b])
+      for c in 0..4 {
+        if c == a or c == b { continue }
+        is_found = listed.has([a, b, c]) or listed.has([b, c, a]) or listed.has([c, a, b])
+        expect is_found == survives(moves, [a, b, c])
+      }
+    }
+  }
+}
