@@ -1,0 +1,66 @@
+import ./sample
+import ./small_moves { SmallMove, play }
+
+fn after_change(notes: Str, from: Str, to: Str) -> Report {
+  compare(notes, sample.roster(), moves.parse(sample.move_file.replace(from, to)))
+}
+
+test "it lists the combos that broke, and not those that work or never did" {
+  notes = `{jab > jab} {jab > sweep}` + "\r\n" + `Then {jab > cross > sweep}.`
+  report = after_change(notes, "cross  6", "cross  9")
+  expect report.broken == [
+    Breakage {
+      line_number: 2,
+      offset: 39,
+      names: ["jab", "cross", "sweep"],
+      complaints: ["cross is 3 frames late"],
+    },
+  ]
+  expect notes[39..].starts_with("cross")
+}
+
+test "a combo that was already broken is listed if another link breaks" {
+  report = after_change(`{jab > cross > hook}`, "cross  6", "cross  7")
+  expect report.broken.map(each => each.complaints)
+    == [["cross is 1 frame late", "hook is 1 frame late"]]
+}
+
+test "a move that's removed breaks the combos that use it" {
+  report = after_change(`{jab} {cross}`, "cross", "straight")
+  expect report.broken.map(each => each.complaints) == [["no move is named cross"]]
+}
+
+test "loops that the change opened are told from those that were there" {
+  report = after_change("", "hook   9 11 15", "hook   6 11 16")
+  expect report.old_loops.map(each => report.describe(each)) == ["elbow > elbow …"]
+  expect report.new_loops.map(each => report.describe(each)).has("jab > hook > jab …")
+}
+
+test "a loop of a new move is new, and reordering the file changes nothing" {
+  before = moves.parse("a 1 1 9 0\nb 9 9 0 0")
+  expect compare("", before, moves.parse("b 9 9 0 0\na 1 1 9 0")).new_loops.is_empty()
+  expect compare("", before, moves.parse("c 1 1 9 0")).new_loops == [:one(0)]
+}
+
+type Name = a | b | c
+
+test "a combo is listed just when a link that played well no longer does" (
+  before: [SmallMove; 3],
+  after: [SmallMove; 3],
+  combos: List<[Name; 3]>,
+) {
+  notes = combos.map(combo => "see \{{combo.map(name => name.name).join(" > ")}}\n").join("")
+  var expected = List<Int>()
+  for index, combo in combos {
+    was = play(combo.map(name => before[Int(name)].move()))
+    now = play(combo.map(name => after[Int(name)].move()))
+    if [0, 1].any(at => was[at] == (0, 0) and now[at] != (0, 0)) { expected.push(index + 1) }
+  }
+
+  report = compare(
+    notes,
+    Map.of(Name.all, name => ("{name.name}", before[Int(name)].move())),
+    Map.of(Name.all, name => ("{name.name}", after[Int(name)].move())),
+  )
+  expect report.broken.map(each => each.line_number) == expected
+}
