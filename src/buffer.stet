@@ -1,0 +1,93 @@
+// The text that's being edited, with its caret and its undo history.
+import unicode
+import ./lines { Span }
+
+// One edit: at a byte offset, `removed` gave way to `inserted`. `caret` is where it was before.
+data Splice { at: Size, removed: Text, inserted: Text, caret: Size }
+
+// The caret is a byte offset, and is never inside a character as a person sees it. The splices are
+// frozen because the screen copies its state for every key.
+pub type Buffer {
+  pub readonly text: Text,
+  pub readonly caret: Size = 0,
+  past: List<Frozen<Splice>> = [],
+  future: List<Frozen<Splice>> = [],
+  is_in_word: Bool = false,  // whether the next letter joins the last splice
+}
+
+pub fn Buffer.new(text: Str) -> Buffer { Buffer { text } }
+
+pub fn Buffer.line(self) -> Span { lines.at(@text, @caret) }
+
+// The offset that's one character on from a character's start, or the end of the text.
+fn Buffer.step_from(self, offset: Size) -> Size {
+  offset + unicode.first_graphemes(@text[offset..], 1).size
+}
+
+pub fn Buffer.next_offset(self) -> Size { @step_from(@caret) }
+
+pub fn Buffer.previous_offset(self) -> Size {
+  if @caret == 0 { 0 } else { unicode.grapheme_start(@text, @caret - 1) }
+}
+
+// An edit can join two characters into one, so an offset inside one moves on to its end.
+pub fn Buffer.move_to(edit self, offset: Size) {
+  require offset <= @text.size
+  claim @text == old @text
+
+  start = unicode.grapheme_start(@text, offset)
+  @caret = if start == offset { offset } else { @step_from(start) }
+  @is_in_word = false
+}
+
+// Replaces the bytes `start..end`, and leaves the caret after what it put there.
+pub fn Buffer.replace(edit self, start: Size, end: Size, inserted: Str) {
+  require start <= end <= @text.size
+  claim @text.bytes == (old @text).bytes[..start] + inserted.bytes + (old @text).bytes[end..]
+
+  if start == end and inserted.is_empty() { return }
+  @past.push(Frozen.of(Splice { at: start, removed: @text[start..end], inserted, caret: @caret }))
+  @future.clear()
+  @text.replace_range(start, end, inserted)
+  @move_to(start + inserted.size)
+}
+
+pub fn Buffer.insert(edit self, inserted: Str) { @replace(@caret, @caret, inserted) }
+
+// A word that's typed a letter at a time is undone as one edit, with the space after it.
+pub fn Buffer.type_char(edit self, char: Char) {
+  (typed, at) = ("{char}", @caret)
+  if @is_in_word {
+    @past[@past.size - 1].edit_value(splice => splice.inserted.add(typed))
+    @text.insert(at, typed)
+    @move_to(at + typed.size)
+  } else {
+    @insert(typed)
+  }
+
+  @is_in_word = not char.is_space() and @caret == at + typed.size
+}
+
+// Inserts text whose lines may end in any way, with the line breaks that the first line has.
+pub fn Buffer.insert_lines(edit self, inserted: Str) {
+  line_break = if @text.get(lines.at(@text, 0).end) == '\r' { "\r\n" } else { "\n" }
+  @insert(inserted.replace("\r\n", "\n").replace("\r", "\n").replace("\n", line_break))
+}
+
+pub fn Buffer.delete_back(edit self) { @replace(@previous_offset(), @caret, "") }
+
+pub fn Buffer.delete_forward(edit self) { @replace(@caret, @next_offset(), "") }
+
+pub fn Buffer.undo(edit self) {
+  splice = @past.pop() else return
+  @text.replace_range(splice.at, splice.at + splice.inserted.size, splice.removed)
+  @move_to(splice.caret)
+  @future.push(splice)
+}
+
+pub fn Buffer.redo(edit self) {
+  splice = @future.pop() else return
+  @text.replace_range(splice.at, splice.at + splice.removed.size, splice.inserted)
+  @move_to(splice.at + splice.inserted.size)
+  @past.push(splice)
+}
