@@ -1,0 +1,168 @@
+// Draws the notes, with each combo's verdicts marked in them.
+import unicode
+import extra/tui { Frame, Style }
+import ./buffer { Buffer }
+import ./checker { Verdict }
+import ./lines { Span }
+import ./moves { Roster }
+import ./notation { Slot }
+import ./wrap
+
+// Faults differ by more than their color, for terminals that have none.
+table Ink | style: Style {
+  prose   | Style {}
+  faint   | Style { dim: true }
+  hit     | Style { color: :cyan, bold: true }
+  link    | Style { color: :green }
+  miss    | Style { color: :red, bold: true }
+  escape  | Style { color: :red, bold: true, reverse: true }
+  unknown | Style { color: :yellow, underline: true }
+}
+
+// A note that's drawn on a row of its own, below the text at `offset`.
+data Remark { offset: Size, text: Text, color: tui.Color }
+
+// A line that's ready to draw. `inks` has an item for each of its bytes.
+data Marked { line: Span, rows: List<Span>, inks: List<Ink>, remarks: List<Remark> }
+
+// The inks for a slot's mark and for its name.
+fn inks_for(verdict: Verdict) -> (Ink, Ink) {
+  match verdict {
+    :opener => (:faint, :hit)
+    :link(link) => if link.connects() { (:link, :hit) } else { (:escape, :miss) }
+    :unknown => (:faint, :unknown)
+    :unchecked => (:faint, :faint)
+  }
+}
+
+fn Marked.mark_slot(edit self, slot: Slot, verdict: Verdict, caret: Size) {
+  (mark_ink, name_ink) = inks_for(verdict)
+  @inks[slot.mark] = mark_ink
+  for at in slot.start..slot.end() { @inks[at] = name_ink }
+
+  if verdict is :link(link) and not link.connects() {
+    text = "escape: {checker.shortfall(link)}"
+    @remarks.push(Remark { offset: @line.start + slot.mark, text, color: :red })
+  }
+
+  // Every name is unknown while it's being typed, and a remark would make the rows jump.
+  is_being_typed = slot.mark < caret - @line.start <= slot.stop
+  if verdict is :unknown and not is_being_typed and verdict.complaint(slot.name) is some(text) {
+    @remarks.push(Remark { offset: @line.start + slot.mark, text, color: :yellow })
+  }
+}
+
+fn mark(notes: Buffer, line: Span, roster: Roster, columns: Size) -> Marked {
+  var marked = Marked {
+    line,
+    rows: wrap.rows(notes.text, line, columns),
+    inks: List.filled(line.end - line.start, Ink.prose),
+    remarks: [],
+  }
+
+  for combo in notation.find(notes.text[line.start..line.end]) {
+    marked.inks[combo.end - 1] = :faint
+    for at, verdict in checker.check(combo.names(), roster) {
+      marked.mark_slot(combo.slots[at], verdict, notes.caret)
+    }
+  }
+
+  marked
+}
+
+fn Marked.remarks_in(self, row: Span) -> [Remark] {
+  first = @remarks.partition_point(remark => remark.offset < row.start)
+  @remarks[first..@remarks.partition_point(remark => remark.offset < row.end)]
+}
+
+// The columns for line numbers, with a space on each side.
+fn gutter_width(notes: Buffer) -> Size { max("{notes.text.count("\n") + 1}".size, 3) + 2 }
+
+// How many of a page's columns the text wraps to.
+pub fn text_columns(notes: Buffer, page_columns: Size) -> Size {
+  max(page_columns - gutter_width(notes) - 1, 1)
+}
+
+// `top` is an offset in the first row that's shown. Returns the nearest one that keeps the caret's
+// row and its remarks in view.
+pub fn scroll(notes: Buffer, roster: Roster, top: Size, columns: Size, height: Size) -> Size {
+  var marked = mark(notes, notes.line(), roster, columns)
+  var index = wrap.row_with(marked.rows, notes.caret)
+  latest = marked.rows[index].start
+  var earliest = latest, used = 0
+  loop {
+    used += 1 + marked.remarks_in(marked.rows[index]).size
+    if used > height { break }
+    earliest = marked.rows[index].start
+    if earliest <= top { break }
+    if index == 0 {
+      line = lines.before(notes.text, marked.line) else break
+      marked = mark(notes, line, roster, columns)
+      index = marked.rows.size
+    }
+
+    index -= 1
+  }
+
+  top.clamp(earliest, latest)
+}
+
+fn draw_text(edit frame: Frame, left: Int, y: Int, text: Str, marked: Marked, row: Span) {
+  var x = left, offset = row.start
+  for glyph in unicode.graphemes(text[row.start..row.end]) {
+    if glyph != "\t" {
+      frame.put(x, y, glyph, marked.inks[offset - marked.line.start].style)
+    }
+
+    x += wrap.glyph_width(glyph)
+    offset += glyph.size
+  }
+}
+
+// The rightmost remark comes first, so that the others' lines run down beside it.
+fn draw_remarks(edit frame: Frame, left: Int, top: Int, text: Str, remarks: [Remark], row: Span) {
+  for index, remark in remarks {
+    x = left + wrap.width(text[row.start..remark.offset])
+    y = top + remarks.size - 1 - index
+    style = Style { color: remark.color }
+    for above in top..y { frame.put(x, above, "│", style) }
+
+    needed = tui.display_width(remark.text) + 1
+    if x + needed >= frame.columns and needed <= x {
+      frame.put(x - needed, y, "{remark.text} ╯", style)
+    } else {
+      frame.put(x, y, "╰ {remark.text}", style)
+    }
+  }
+}
+
+// Draws from the row that has `top`, and puts the frame's cursor at the caret.
+pub fn draw(edit frame: Frame, notes: Buffer, roster: Roster, top: Size) {
+  (left, columns) = (gutter_width(notes), text_columns(notes, frame.columns))
+  var line = lines.at(notes.text, top), y = 0
+  var number = notes.text[..line.start].count("\n") + 1
+  while y < frame.rows {
+    marked = mark(notes, line, roster, columns)
+    first = if top > line.start { wrap.row_with(marked.rows, top) } else { 0 }
+    has_caret = line.start <= notes.caret <= line.end
+    if first == 0 {
+      frame.put(0, y, "{number}".pad_start(left - 1), Style { dim: not has_caret })
+    }
+
+    for index in first..marked.rows.size {
+      if y >= frame.rows { return }
+      row = marked.rows[index]
+      draw_text(edit frame, left, y, notes.text, marked, row)
+      if has_caret and index == wrap.row_with(marked.rows, notes.caret) {
+        frame.cursor = (left + wrap.width(notes.text[row.start..notes.caret]), y)
+      }
+
+      remarks = marked.remarks_in(row)
+      draw_remarks(edit frame, left, y + 1, notes.text, remarks, row)
+      y += 1 + remarks.size
+    }
+
+    line = lines.after(notes.text, line) else return
+    number += 1
+  }
+}
