@@ -1,4 +1,4 @@
-// combos MOVES
+// combos NOTES MOVES
 //
 // A notebook for fighting game combos.
 import cli
@@ -7,24 +7,25 @@ import screen_io { ScreenIo }
 import system
 import terminal
 import extra/term_ui as ui
+import ./app { App }
 import ./files
-import ./moves { Roster }
 import ./view
 
-// Shows the attacks in the file MOVES.
-data Options { moves: cli.File }
+// Edits the file NOTES, and checks the combos in it against the attacks in the file MOVES.
+data Options { notes: cli.File, moves: cli.File }
 
-Options is cli.Cli { moves as "MOVES" }
+Options is cli.Cli { notes as "NOTES", moves as "MOVES" }
 
 // How long the program has to finish after a signal such as SIGTERM.
 const time_to_stop = 5s
 
 // Takes over the terminal, runs the view until it ends, and then puts the terminal back.
-fn run_on_screen(roster: Roster) -> ui.Ending {
-  var selected: Size = 0
+fn run_on_screen(edit state: App) -> ui.Ending {
+  // The mouse is left to the terminal, for selecting and copying text.
+  options = ui.Options { uses_mouse: false }
   (ending, received) = terminal.full_screen(time_to_stop, screen => with ScreenIo = screen.io() {
-    ui.run(edit selected, (edit draft, edit provider) => with ui.View = edit provider {
-      view.show(roster, edit draft)
+    ui.run(edit state, options, (edit draft, edit provider) => with ui.View = edit provider {
+      view.show(edit draft)
     })
   })
 
@@ -38,7 +39,9 @@ fn complain(message: Str) -> u8 { io.report(1, "combos: {system.unquoted_line(me
 fn main() -> u8 {
   options = cli.read<Options>("combos") catch e { return cli.report(e) }
   roster = files.read_moves(options.moves.path()) catch e { return complain(e.message) }
-  ending = run_on_screen(roster) catch e { return complain("can't use the terminal: {e}") }
+  notes = files.read_notes(options.notes.path()) catch e { return complain(e.message) }
+  var state = App.new(notes else "", roster)
+  ending = run_on_screen(edit state) catch e { return complain("can't use the terminal: {e}") }
 
   match ending {
     :quit => 0

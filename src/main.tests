@@ -16,11 +16,12 @@ fn press(app: HostProcess, keys: Str, expected: Str) {
   expect becomes_true(5s, () => screen(app).contains(expected))
 }
 
-test "it shows the moves until it's told to quit" with scenarios {
+test "it shows the notes until it's told to quit" with scenarios {
   scenarios.run(main, autostart: false, () => {
     write_file("moves.txt", "jab 4 7 14 1 2")
-    app = start_command("moves.txt", has_terminal: true)
-    press(app, "", "jab")
+    write_file("notes.txt", `{jab > jab > jab > jab}`)
+    app = start_command("notes.txt moves.txt", has_terminal: true)
+    press(app, "", "1 step short")
     app.type_text("\x11")
     expect app.wait_for_exit(5s) == 0
   })
@@ -28,17 +29,17 @@ test "it shows the moves until it's told to quit" with scenarios {
 
 test "it says why it can't start" with scenarios {
   scenarios.run(main, autostart: false, () => {
-    expect run_command("moves.txt")
+    expect run_command("notes.txt moves.txt")
       == CommandResult { exit_code: 1, stderr: "combos: moves.txt: no such file or folder\n" }
 
     write_file("moves.txt", "jab 4 7 14 1\njab 4 7 14 1")
-    expect run_command("moves.txt") == CommandResult {
+    expect run_command("notes.txt moves.txt") == CommandResult {
       exit_code: 1,
       stderr: "combos: moves.txt: line 2: jab is already listed\n",
     }
 
     write_file("moves.txt", "jab 4 7 14 1")
-    without_terminal = run_command("moves.txt")
+    without_terminal = run_command("notes.txt moves.txt")
     expect without_terminal.exit_code == 1
     expect without_terminal.stderr.starts_with("combos: can't use the terminal")
   })

@@ -1,29 +1,63 @@
 // What the screen shows, and what each key does.
 import extra/term_ui as ui
-import ./moves { Roster }
+import extra/tui { Event }
+import ./app { App, Command }
+import ./dialogs
+import ./page
 
-const move_columns = [
-  ui.TableColumn { title: "Move" },
-  ui.TableColumn { title: "Windup", width: :fixed(10), align: :right },
-  ui.TableColumn { title: "Recovery", width: :fixed(10), align: :right },
-  ui.TableColumn { title: "Stun", width: :fixed(10), align: :right },
-  ui.TableColumn { title: "Push", width: :fixed(11), align: :right },
-  ui.TableColumn { title: "Reach", width: :fixed(10), align: :right },
-]
+table command_for(event: Event, page_rows: Int) -> Command? {
+  :key(:char(char), :plain) | _ => :write(char)
+  :key(:enter, :plain)      | _ => :paste("\n")
+  :paste(text)              | _ => :paste(text)
+  :key(:backspace, _)       | _ => :delete_back
+  :key(:char('h'), :ctrl)   | _ => :delete_back
+  :key(:delete, _)          | _ => :delete_forward
+  :key(:char('k'), :ctrl)   | _ => :cut_line
+  :key(:char('u'), :ctrl)   | _ => :put_back
+  :key(:char('z'), :ctrl)   | _ => :undo
+  :key(:char('y'), :ctrl)   | _ => :redo
+  :key(:left, _)            | _ => :left
+  :key(:right, _)           | _ => :right
+  :key(:up, _)              | _ => :down(-1)
+  :key(:down, _)            | _ => :down(1)
+  :key(:page_up, _)         | _ => :down(-page_rows)
+  :key(:page_down, _)       | _ => :down(page_rows)
+  :key(:home, :ctrl)        | _ => :text_start
+  :key(:end, :ctrl)         | _ => :text_end
+  :key(:home, _)            | _ => :line_start
+  :key(:end, _)             | _ => :line_end
+  _                         | _ => none
+}
 
-// Returns the selected row.
-fn move_table(roster: Roster, selected: Size) -> Size {
-  entries = roster.entry_list()
-  ui.table_list("moves", move_columns, entries.size, selected, (row, column) => {
-    move = entries[row].value
-    numbers: [Int; 5] = [move.windup, move.recovery, move.stun, move.push, move.reach]
-    if column == 0 { return ui.label(entries[row].key) }
-    ui.label("{numbers[column - 1]}", align: :right)
+fn notes_page(edit state: App, width: Size, height: Size) {
+  columns = page.text_columns(state.notes, width)
+  ui.on_event(event => {
+    command = command_for(event, height) else return false
+    state.run(command, columns)
+    true
+  })
+
+  ui.canvas((edit frame) => {
+    state.top = page.scroll(
+      state.notes,
+      state.roster.value,
+      state.top,
+      page.text_columns(state.notes, frame.columns),
+      frame.rows,
+    )
+    page.draw(edit frame, state.notes, state.roster.value, state.top)
   })
 }
 
-pub fn show(roster: Roster, edit selected: Size) {
-  ui.panel("Moves", () => { selected = move_table(roster, selected) })
+// This runs again after every key, so the notes only change inside a handler.
+pub fn show(edit state: App) {
+  ui.with_size((width, height) => notes_page(edit state, width, height))
+  if ui.is_pressed(:function(2), help: "moves") { state.open(:move_table) }
   if ui.is_pressed(:char('q'), mods: :ctrl, help: "quit") { ui.quit() }
   ui.key_help()
+
+  match state.popup {
+    :closed => {}
+    :move_table => dialogs.move_table(edit state)
+  }
 }

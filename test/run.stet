@@ -27,10 +27,13 @@ fn main() {
   }
 
   io.save("moves.txt", "jab 4 7 14 1 2\n")
-  :started(child) = exec.start("{program} moves.txt", options) else panic("it didn't start")
+  :started(child) =
+    exec.start("{program} notes.txt moves.txt", options) else panic("it didn't start")
   terminal = Exec.stream(child, :input) else panic("it has no terminal")
   var screen = tui.Pane.new(80, 24, 0)
-  wait_for(terminal, edit screen, "jab")
+  wait_for(terminal, edit screen, "quit")
+  terminal.add(`{jab > jab > jab > jab}`.bytes)
+  wait_for(terminal, edit screen, "1 step short")
   terminal.add("\x11".bytes)
 
   // Read to the end, since it can't end while the terminal's buffer is full.

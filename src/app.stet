@@ -1,0 +1,99 @@
+// The editor's state, and what the designer can do to it. There are no ports here.
+import ./buffer { Buffer }
+import ./lines
+import ./moves { Roster }
+import ./wrap
+
+// What's open over the notes.
+pub type Popup = closed | move_table
+
+pub data App {
+  notes: Buffer,
+  roster: Frozen<Roster>,
+  popup: Popup = :closed,
+  selected: Size = 0,         // the popup's row
+  top: Size = 0,              // an offset in the first row on the screen
+  goal_column: Size? = none,  // the column that a run of Up and Down keys began in
+  cut_lines: Text = "",
+  last_cut: Size? = none,  // where the last key cut a line, if it did
+}
+
+pub fn App.new(notes: Str, roster: Roster) -> App {
+  App { notes: Buffer.new(notes), roster: Frozen.of(roster) }
+}
+
+pub type Command =
+  | write(Char)
+  | paste(Text)
+  | delete_back
+  | delete_forward
+  | cut_line
+  | put_back
+  | undo
+  | redo
+  | left
+  | right
+  | down(rows: Int)
+  | line_start
+  | line_end
+  | text_start
+  | text_end
+
+// `columns` is the width that the notes wrap to.
+pub fn App.run(edit self, command: Command, columns: Size) {
+  (goal_column, last_cut) = (@goal_column.take(), @last_cut.take())
+  match command {
+    :write(char) => @write(char)
+    :paste(text) => @notes.insert_lines(text)
+    :delete_back => @delete_back()
+    :delete_forward => @notes.delete_forward()
+    :cut_line => @cut_line(is_adding: last_cut == @notes.caret)
+    :put_back => @notes.insert(@cut_lines)
+    :undo => @notes.undo()
+    :redo => @notes.redo()
+    :left => @notes.move_to(@notes.previous_offset())
+    :right => @notes.move_to(@notes.next_offset())
+    :down(rows) => {
+      column = goal_column else wrap.column_of(@notes.text, @notes.caret, columns)
+      @notes.move_to(wrap.offset_below(@notes.text, @notes.caret, rows, column, columns))
+      @goal_column = column
+    }
+    :line_start => @notes.move_to(@notes.line().start)
+    :line_end => @notes.move_to(@notes.line().end)
+    :text_start => @notes.move_to(0)
+    :text_end => @notes.move_to(@notes.text.size)
+  }
+}
+
+// A combo is closed as it's opened, so that the prose after the caret doesn't become part of it.
+fn App.write(edit self, char: Char) {
+  caret = @notes.caret
+  if char == '{' {
+    @notes.insert("\{}")
+    @notes.move_to(caret + 1)
+  } else if char == '}' and @notes.text.get(caret) == '}' {
+    @notes.move_to(caret + 1)
+  } else {
+    @notes.type_char(char)
+  }
+}
+
+fn App.delete_back(edit self) {
+  (start, caret) = (@notes.previous_offset(), @notes.caret)
+  if @notes.text.slice(start, caret + 1) == "\{}" { return @notes.replace(start, caret + 1, "") }
+  @notes.delete_back()
+}
+
+// Lines that are cut one after another are put back together.
+fn App.cut_line(edit self, is_adding: Bool) {
+  line = @notes.line()
+  end = if lines.after(@notes.text, line) is some(next) { next.start } else { line.end }
+  if end == line.start { return }
+
+  if not is_adding { @cut_lines.clear() }
+  @cut_lines.add(@notes.text[line.start..end])
+  @notes.replace(line.start, end, "")
+  @last_cut = @notes.caret
+}
+
+pub fn App.open(edit self, popup: Popup) { (@popup, @selected) = (popup, 0) }

@@ -1,0 +1,87 @@
+// A Session runs the view with no terminal.
+import ./sample
+
+const up = "\x1b[A"
+const down = "\x1b[B"
+const right = "\x1b[C"
+const left = "\x1b[D"
+const end = "\x1b[F"
+const page_down = "\x1b[6~"
+const f2 = "\x1bOQ"
+const escape = "\x1b"
+const backspace = "\x7f"
+
+fn ctrl(letter: u8) -> Text { "{Char(letter - 'a' + 1)}" }
+
+type Editor { state: App, session: ui.Session, screen: Text = "" }
+
+fn Editor.new(notes: Str) -> Editor {
+  var editor = Editor { state: App.new(notes, sample.roster()), session: ui.Session.new((80, 24)) }
+  editor.press("")
+  editor
+}
+
+fn Editor.press(edit self, keys: Str) {
+  @session.send_keys(keys)
+  frame = @session.render((edit provider) => with ui.View = edit provider { show(edit @state) })
+  @screen = frame.text()
+}
+
+// The notes, with a | at the caret.
+fn Editor.marked(self) -> Text {
+  notes = @state.notes
+  "{notes.text[..notes.caret]}|{notes.text[notes.caret..]}"
+}
+
+fn after_keys(notes: Str, keys: Str) -> Text {
+  var editor = Editor.new(notes)
+  editor.press(keys)
+  editor.marked()
+}
+
+test "a link is checked as it's typed" {
+  var editor = Editor.new("")
+  editor.press(`Try {jab > sweep`)
+  expect editor.screen.contains("╰ escape: 2 frames late")
+  editor.press("{backspace.repeat(5)}cross")
+  expect not editor.screen.contains("escape")
+}
+
+test "a combo's braces come and go as a pair" {
+  expect after_keys("prose", `{jab`) == `{jab|}prose`
+  expect after_keys("", `{jab} ok`) == `{jab} ok|`
+  expect after_keys("", "a\{{backspace}") == "a|"
+}
+
+test "Enter, a paste, undo and redo edit the notes" {
+  expect after_keys("", "a\rb{left}{up}") == "|a\nb"
+  expect after_keys("", "\x1b[200~\{a\r\tb\x1b[201~") == "\{a\n\tb|"
+  expect after_keys("", "one two{ctrl('z')}{ctrl('z')}{ctrl('y')}") == "one |"
+}
+
+test "Down keeps its column across a short line" {
+  expect after_keys("abcd\nx\nabcd", "{right.repeat(3)}{down}{down}") == "abcd\nx\nabc|d"
+}
+
+test "lines that are cut together are put back together" {
+  (cut, put) = (ctrl('k'), ctrl('u'))
+  expect after_keys("a\nb\nc\nd", "{cut}{cut}{down}{put}") == "c\na\nb\n|d"
+  expect after_keys("a\nb\nc\nd", "{cut}{down}{cut}{put}") == "b\nc\n|d"
+}
+
+test "the page follows the caret, and stays put when it comes back a row" {
+  var editor = Editor.new(List.filled_by(99, n => "note {n + 1}.").join("\n"))
+  editor.press("{page_down}{page_down}{end}!")
+  first_row = copy editor.screen.lines()[0]
+  expect editor.screen.contains(".!") and not editor.screen.contains("note 1.")
+  editor.press(up)
+  expect editor.screen.lines()[0] == first_row
+}
+
+test "F2 shows the moves, and keys don't reach the notes behind them" {
+  var editor = Editor.new("")
+  editor.press("{f2}x")
+  expect editor.screen.contains("Recovery") and editor.screen.contains("elbow")
+  editor.press(escape)
+  expect editor.marked() == "|" and not editor.screen.contains("Recovery")
+}
