@@ -5,11 +5,16 @@ import ./moves { Roster }
 import ./wrap
 
 // What's open over the notes.
-pub type Popup = closed | move_table
+pub type Popup = closed | move_table | unsaved | changed_elsewhere(then_quit: Bool)
+
+// A message for the status line, which lasts until the next edit or movement.
+pub type Notice = nothing | news(Text) | failure(Text)
 
 pub data App {
   notes: Buffer,
+  saved: Frozen<Text>,  // the notes as they were last read or saved
   roster: Frozen<Roster>,
+  notice: Notice = :nothing,
   popup: Popup = :closed,
   selected: Size = 0,         // the popup's row
   top: Size = 0,              // an offset in the first row on the screen
@@ -19,8 +24,10 @@ pub data App {
 }
 
 pub fn App.new(notes: Str, roster: Roster) -> App {
-  App { notes: Buffer.new(notes), roster: Frozen.of(roster) }
+  App { notes: Buffer.new(notes), saved: Frozen.of(notes), roster: Frozen.of(roster) }
 }
+
+pub fn App.is_modified(self) -> Bool { @notes.text != @saved.value }
 
 pub type Command =
   | write(Char)
@@ -42,6 +49,7 @@ pub type Command =
 // `columns` is the width that the notes wrap to.
 pub fn App.run(edit self, command: Command, columns: Size) {
   (goal_column, last_cut) = (@goal_column.take(), @last_cut.take())
+  @notice = :nothing
   match command {
     :write(char) => @write(char)
     :paste(text) => @notes.insert_lines(text)

@@ -1,6 +1,8 @@
 // The boxes that open over the notes.
 import extra/term_ui as ui
+import ./actions
 import ./app { App }
+import ./files { Paths }
 
 const move_columns = [
   ui.TableColumn { title: "Move" },
@@ -26,6 +28,34 @@ pub fn move_table(edit state: App) {
         ui.label("{numbers[column - 1]}", align: :right)
       },
     )
-    if ui.is_pressed(:escape, help: "close") { state.popup = :closed }
+    ways_back(edit state)
   })
+}
+
+pub fn unsaved(edit state: App, paths: Paths) {
+  ui.dialog("unsaved", "Quit", () => {
+    ui.text("The notes have changes that aren't saved.")
+    if ui.is_pressed(:char('s'), help: "save") { actions.save(edit state, paths, then_quit: true) }
+    if ui.is_pressed(:char('d'), help: "discard them") { ui.quit() }
+    ways_back(edit state)
+  })
+}
+
+pub fn changed_elsewhere(edit state: App, paths: Paths, then_quit: Bool) {
+  ui.dialog("changed", "Not saved", () => {
+    ui.text("Another program has changed the notes' file. Saving would replace what it wrote.")
+    if ui.is_pressed(:char('o'), help: "overwrite it") {
+      actions.save(edit state, paths, then_quit, overwrites: true)
+    }
+
+    ways_back(edit state)
+  })
+}
+
+fn ways_back(edit state: App) {
+  if ui.is_pressed(:escape, help: "back") or ui.is_pressed(:char('c'), mods: :ctrl) {
+    state.popup = :closed
+  }
+
+  ui.key_help()
 }

@@ -2,6 +2,8 @@
 import io
 import ./moves { BadLine, Roster }
 
+pub data Paths { notes: Path, moves: Path }
+
 // A failure in words that the designer can act on.
 pub data Trouble { message: Text }
 
@@ -15,5 +17,36 @@ pub fn read_notes(path: Path) -> Text? {
   io.read_text(path) catch e {
     if e.reason is :missing { return none }
     fail Trouble { message: "{e.unquoted()}" }
+  }
+}
+
+pub type SaveError = changed_elsewhere | failed(Text)
+
+// `known` is what the file held when it was last read or saved. If it holds anything else, that's
+// somebody's work, which is only replaced if `overwrites` is set.
+pub fn save_notes(path: Path, notes: Str, known: Str, overwrites: Bool) {
+  io.update(path, wait: 2s, found => {
+    if found is some(bytes) and bytes != known.bytes and bytes != notes.bytes and not overwrites {
+      fail SaveError.changed_elsewhere
+    }
+
+    copy notes.bytes
+  }) catch io.Error(e) {
+    fail SaveError.failed("{e.unquoted()}")
+  }
+}
+
+// Writes notes that were never saved to a new file in the working folder, and returns its name.
+pub fn rescue(notes: Str) -> Text {
+  var number = 0
+  loop {
+    number += 1
+    name = "rescued-notes-{number}.txt"
+    io.save_new("./{name}", notes, wait: 1s) catch e {
+      if e.reason is :exists { continue }
+      fail Trouble { message: "{e.unquoted()}" }
+    }
+
+    return name
   }
 }

@@ -8,7 +8,7 @@ import system
 import terminal
 import extra/term_ui as ui
 import ./app { App }
-import ./files
+import ./files { Paths }
 import ./view
 
 // Edits the file NOTES, and checks the combos in it against the attacks in the file MOVES.
@@ -20,12 +20,12 @@ Options is cli.Cli { notes as "NOTES", moves as "MOVES" }
 const time_to_stop = 5s
 
 // Takes over the terminal, runs the view until it ends, and then puts the terminal back.
-fn run_on_screen(edit state: App) -> ui.Ending {
+fn run_on_screen(edit state: App, paths: Paths) -> ui.Ending {
   // The mouse is left to the terminal, for selecting and copying text.
   options = ui.Options { uses_mouse: false }
   (ending, received) = terminal.full_screen(time_to_stop, screen => with ScreenIo = screen.io() {
     ui.run(edit state, options, (edit draft, edit provider) => with ui.View = edit provider {
-      view.show(edit draft)
+      view.show(edit draft, paths)
     })
   })
 
@@ -36,12 +36,30 @@ fn run_on_screen(edit state: App) -> ui.Ending {
 
 fn complain(message: Str) -> u8 { io.report(1, "combos: {system.unquoted_line(message)}") }
 
+// For when the program is stopped without being able to ask about saving.
+fn rescue_changes(state: App) {
+  if not state.is_modified() { return }
+  name = files.rescue(state.notes.text) catch e {
+    Console.print(state.notes.text)
+    _ = complain("the unsaved notes are printed above, as they couldn't be kept: {e.message}")
+    return
+  }
+
+  _ = complain("the unsaved notes are in {name}")
+}
+
 fn main() -> u8 {
   options = cli.read<Options>("combos") catch e { return cli.report(e) }
-  roster = files.read_moves(options.moves.path()) catch e { return complain(e.message) }
-  notes = files.read_notes(options.notes.path()) catch e { return complain(e.message) }
+  paths = Paths { notes: options.notes.path(), moves: options.moves.path() }
+  roster = files.read_moves(paths.moves) catch e { return complain(e.message) }
+  notes = files.read_notes(paths.notes) catch e { return complain(e.message) }
   var state = App.new(notes else "", roster)
-  ending = run_on_screen(edit state) catch e { return complain("can't use the terminal: {e}") }
+  ending = run_on_screen(edit state, paths) catch e {
+    rescue_changes(state)
+    return complain("can't use the terminal: {e}")
+  }
+
+  if ending is :interrupted { rescue_changes(state) }
 
   match ending {
     :quit => 0

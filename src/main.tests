@@ -1,7 +1,8 @@
 // These tests run the real main on a simulated machine.
 import extra/tui
 import server/scenarios {
-  CommandResult, HostProcess, becomes_true, run_command, start_command, write_file,
+  CommandResult, HostProcess, becomes_true, power_loss, read_file, run_command, start_command,
+  write_file,
 }
 
 fn screen(app: HostProcess) -> Text {
@@ -42,5 +43,59 @@ test "it says why it can't start" with scenarios {
     without_terminal = run_command("notes.txt moves.txt")
     expect without_terminal.exit_code == 1
     expect without_terminal.stderr.starts_with("combos: can't use the terminal")
+  })
+}
+
+fn start_editor() -> HostProcess {
+  app = start_command("notes.txt moves.txt", has_terminal: true)
+  press(app, "", "notes.txt")
+  app
+}
+
+test "a signal puts unsaved notes in a new file, and leaves the old ones" with scenarios {
+  scenarios.run(main, autostart: false, () => {
+    write_file("moves.txt", "")
+    write_file("notes.txt", "old")
+    write_file("rescued-notes-1.txt", "older")
+    app = start_editor()
+    press(app, "new ", "new old")
+    app.signal(:term)
+    _ = app.wait_for_exit(10s)
+    expect read_file("rescued-notes-2.txt") == "new old"
+    expect read_file("notes.txt") == "old" and read_file("rescued-notes-1.txt") == "older"
+  })
+}
+
+test "of two editors that save at once, one is told about the other" with scenarios {
+  scenarios.run(main, autostart: false, () => {
+    write_file("moves.txt", "")
+    (first, second) = (start_editor(), start_editor())
+    first.type_text("one\x13")
+    second.type_text("two\x13")
+    expect becomes_true(
+      5s,
+      () => [first, second].any(app => screen(app).contains("Another program")),
+    )
+    winner = if screen(first).contains("Another program") { "two" } else { "one" }
+    expect read_file("notes.txt") == winner
+  })
+}
+
+test "notes that were called saved survive a power loss" with scenarios {
+  scenarios.run(main, autostart: false, () => {
+    write_file("moves.txt", "")
+    write_file("notes.txt", "old")
+    press(start_editor(), "new \x13", "Saved")
+    power_loss()
+    expect read_file("notes.txt") == "new old"
+  })
+}
+
+test "notes that aren't text are refused" with scenarios {
+  scenarios.run(main, autostart: false, () => {
+    write_file("moves.txt", "")
+    write_file("notes.txt", [0xff])
+    refused = run_command("notes.txt moves.txt")
+    expect refused.exit_code == 1 and refused.stderr.starts_with("combos: notes.txt: ")
   })
 }

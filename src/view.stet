@@ -1,9 +1,13 @@
 // What the screen shows, and what each key does.
 import extra/term_ui as ui
-import extra/tui { Event }
+import extra/tui { Event, Style }
+import ./actions
 import ./app { App, Command }
 import ./dialogs
+import ./files { Paths }
 import ./page
+
+const bar = Style { reverse: true }
 
 table command_for(event: Event, page_rows: Int) -> Command? {
   :key(:char(char), :plain) | _ => :write(char)
@@ -49,15 +53,37 @@ fn notes_page(edit state: App, width: Size, height: Size) {
   })
 }
 
-// This runs again after every key, so the notes only change inside a handler.
-pub fn show(edit state: App) {
-  ui.with_size((width, height) => notes_page(edit state, width, height))
+fn status_line(state: App, paths: Paths) {
+  (text, style) = match state.notice {
+    :nothing =>
+      ("{paths.notes.display()}{if state.is_modified() { " (modified)" } else { "" }}", bar)
+    :news(message) => (message, bar)
+    :failure(message) => (message, Style { ..bar, color: :red, bold: true })
+  }
+
+  ui.row(padding: (1, 0), style: style, () => ui.text(text, style: style, width: :fill))
+}
+
+fn shortcuts(edit state: App, paths: Paths) {
+  if ui.is_pressed(:char('s'), mods: :ctrl, help: "save") { actions.save(edit state, paths) }
   if ui.is_pressed(:function(2), help: "moves") { state.open(:move_table) }
-  if ui.is_pressed(:char('q'), mods: :ctrl, help: "quit") { ui.quit() }
+  if ui.is_pressed(:char('q'), mods: :ctrl, help: "quit")
+      or ui.is_pressed(:char('c'), mods: :ctrl) {
+    actions.quit(edit state)
+  }
+}
+
+// This runs again after every key, so the notes only change inside a handler.
+pub fn show(edit state: App, paths: Paths) {
+  ui.with_size((width, height) => notes_page(edit state, width, height))
+  shortcuts(edit state, paths)
+  status_line(state, paths)
   ui.key_help()
 
   match state.popup {
     :closed => {}
     :move_table => dialogs.move_table(edit state)
+    :unsaved => dialogs.unsaved(edit state, paths)
+    :changed_elsewhere(then_quit) => dialogs.changed_elsewhere(edit state, paths, then_quit)
   }
 }

@@ -1,5 +1,8 @@
 // A Session runs the view with no terminal.
+import system { FakeDisk }
 import ./sample
+
+with Fs, Disk, FileInfo, FileControl = FakeDisk.new()
 
 const up = "\x1b[A"
 const down = "\x1b[B"
@@ -23,7 +26,9 @@ fn Editor.new(notes: Str) -> Editor {
 
 fn Editor.press(edit self, keys: Str) {
   @session.send_keys(keys)
-  frame = @session.render((edit provider) => with ui.View = edit provider { show(edit @state) })
+  paths = Paths { notes: "notes.txt", moves: "moves.txt" }
+  frame =
+    @session.render((edit provider) => with ui.View = edit provider { show(edit @state, paths) })
   @screen = frame.text()
 }
 
@@ -84,4 +89,42 @@ test "F2 shows the moves, and keys don't reach the notes behind them" {
   expect editor.screen.contains("Recovery") and editor.screen.contains("elbow")
   editor.press(escape)
   expect editor.marked() == "|" and not editor.screen.contains("Recovery")
+}
+
+test "saving keeps the bytes that weren't edited" {
+  Fs.write_file("notes.txt", "\u{feff}a\r\n\tb")
+  var editor = Editor.new("\u{feff}a\r\n\tb")
+  editor.press("{end}\rc")
+  expect editor.screen.contains("notes.txt (modified)")
+  editor.press(ctrl('s'))
+  expect Fs.files["notes.txt"] == "\u{feff}a\r\nc\r\n\tb"
+  editor.press(ctrl('q'))
+  expect editor.session.has_quit()
+}
+
+test "quitting asks about unsaved changes" {
+  var editor = Editor.new("")
+  editor.press("x{ctrl(each('q', 'c'))}")
+  expect editor.screen.contains("aren't saved") and not editor.session.has_quit()
+  answer = each("s", "d", escape)
+  editor.press(answer)
+  expect editor.session.has_quit() == (answer != escape)
+  expect Fs.files.has("notes.txt") == (answer == "s")
+}
+
+test "a save that fails says so, and doesn't quit" {
+  var editor = Editor.new("")
+  Fs.free_bytes = 0
+  editor.press("x{ctrl('q')}s")
+  expect editor.screen.contains("Not saved: notes.txt") and not editor.session.has_quit()
+  expect editor.state.is_modified()
+}
+
+test "another program's changes are only overwritten on request" {
+  var editor = Editor.new("ours")
+  Fs.write_file("notes.txt", "theirs")
+  editor.press("!{ctrl('s')}")
+  expect editor.screen.contains("Another program") and Fs.files["notes.txt"] == "theirs"
+  editor.press("o")
+  expect Fs.files["notes.txt"] == "!ours" and not editor.session.has_quit()
 }

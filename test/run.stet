@@ -34,6 +34,9 @@ fn main() {
   wait_for(terminal, edit screen, "quit")
   terminal.add(`{jab > jab > jab > jab}`.bytes)
   wait_for(terminal, edit screen, "1 step short")
+  terminal.add("\x13".bytes)
+  wait_for(terminal, edit screen, "Saved")
+  if io.read_text("notes.txt") != `{jab > jab > jab > jab}` { panic("it saved something else") }
   terminal.add("\x11".bytes)
 
   // Read to the end, since it can't end while the terminal's buffer is full.

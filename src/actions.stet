@@ -1,0 +1,28 @@
+// The commands that touch files or end the program.
+import extra/term_ui as ui
+import ./app { App }
+import ./files { Paths }
+
+pub fn save(edit state: App, paths: Paths, then_quit: Bool = false, overwrites: Bool = false) {
+  // Saving, or failing to, leaves the text on the screen alone.
+  claim state.notes.text == old state.notes.text
+  claim before ui.quit() { files.save_notes returned _ }
+
+  state.popup = :closed
+  files.save_notes(paths.notes, state.notes.text, state.saved.value, overwrites) catch e {
+    match e {
+      :changed_elsewhere => state.open(:changed_elsewhere(then_quit))
+      :failed(reason) => state.notice = :failure("Not saved: {reason}")
+    }
+
+    return
+  }
+
+  state.saved = Frozen.of(state.notes.text)
+  state.notice = :news("Saved")
+  if then_quit { ui.quit() }
+}
+
+pub fn quit(edit state: App) {
+  if state.is_modified() { state.open(:unsaved) } else { ui.quit() }
+}
