@@ -19,6 +19,12 @@ pub fn Buffer.new(text: Str) -> Buffer { Buffer { text } }
 
 pub fn Buffer.line(self) -> Span { lines.at(@text, @caret) }
 
+// The caret's line, and the caret's offset in it.
+pub fn Buffer.line_and_caret(self) -> (Str, Size) {
+  line = @line()
+  (@text[line.start..line.end], @caret - line.start)
+}
+
 // The offset that's one character on from a character's start, or the end of the text.
 fn Buffer.step_from(self, offset: Size) -> Size {
   offset + unicode.first_graphemes(@text[offset..], 1).size

@@ -6,6 +6,10 @@ import ./app { App, Command }
 import ./dialogs
 import ./files { Paths }
 import ./page
+import ./panel
+
+// On a shorter screen, the notes get all of the room.
+const fewest_rows_for_panel = 10
 
 const bar = Style { reverse: true }
 
@@ -75,7 +79,11 @@ fn shortcuts(edit state: App, paths: Paths) {
 
 // This runs again after every key, so the notes only change inside a handler.
 pub fn show(edit state: App, paths: Paths) {
-  ui.with_size((width, height) => notes_page(edit state, width, height))
+  ui.with_size((_, rows) => {
+    ui.with_size((width, height) => notes_page(edit state, width, height))
+    if rows >= fewest_rows_for_panel { panel.show(state) }
+  })
+
   shortcuts(edit state, paths)
   status_line(state, paths)
   ui.key_help()

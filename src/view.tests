@@ -128,3 +128,14 @@ test "another program's changes are only overwritten on request" {
   editor.press("o")
   expect Fs.files["notes.txt"] == "!ours" and not editor.session.has_quit()
 }
+
+test "the timing follows the caret" {
+  var editor = Editor.new(`{jab > cross > hook} and prose`)
+  expect editor.screen.contains("Write a combo in braces")
+  editor.press(right.repeat(12))
+  expect editor.screen.contains("jab > cross  links")
+  editor.press(right)
+  expect editor.screen.contains("cross > hook  escape: 1 frame late")
+  editor.press(end)
+  expect editor.screen.contains("Write a combo in braces")
+}

@@ -1,0 +1,128 @@
+// Draws one link: a chart of its frames, and below that the distance in steps.
+import unicode
+import extra/tui { Frame, Style }
+import ./checker
+import ./links { Link }
+import ./moves { Amount, Move, Roster }
+
+pub const height = 6
+
+const label_columns = 14
+const note_columns = 27
+
+const faint = Style { dim: true }
+const good = Style { color: :green, bold: true }
+const bad = Style { color: :red, bold: true }
+
+// Maps frames or steps to columns: `units` of them take `columns` columns.
+data Scale { units: Int, columns: Int }
+
+// The largest scale, up to `widest` columns each, at which `count` units fit beside the notes.
+fn Scale.fitting(count: Int, widest: Int, frame: Frame) -> Scale {
+  room = max(frame.columns - label_columns - note_columns - 1, 8)
+  if count > room { return Scale { units: count, columns: room } }
+  Scale { units: 1, columns: min(room / count, widest) }
+}
+
+fn Scale.x(self, unit: Int) -> Int { label_columns + Int(i128(unit) * @columns / @units) }
+
+// Fills the units `from..to`. One frame can decide a link, so it's never scaled down to nothing.
+fn Scale.fill(self, edit frame: Frame, y: Int, from: Int, to: Int, glyph: Str, style: Style) {
+  if from < to {
+    frame.put(@x(from), y, glyph.repeat(max(@x(to) - @x(from), 1)), style)
+  }
+}
+
+fn caption(edit frame: Frame, y: Int, label: Str, note: Str) {
+  frame.put(1, y, unicode.truncate(label, label_columns - 2), Style {})
+  frame.put(max(frame.columns - note_columns, label_columns + 9), y, note, Style {})
+}
+
+pub fn heading(edit frame: Frame, title: Str, verdict: Str = "", style: Style = faint) {
+  frame.put(0, 0, "─".repeat(frame.columns), faint)
+  shown = unicode.truncate(title, max(frame.columns - verdict.size - 6, 1))
+  frame.put(1, 0, " {shown} ", Style { bold: true })
+  if not verdict.is_empty() { frame.append(" {verdict} ", style) }
+}
+
+fn ruler(edit frame: Frame, scale: Scale, frames: Int) {
+  var interval = 5
+  while scale.x(interval) - scale.x(0) <= "{frames}".size { interval *= 2 }
+  frame.put(1, 1, "frame", faint)
+  for at in 0..frames by interval { frame.put(scale.x(at), 1, "{at}", faint) }
+}
+
+// Draws what follows a hit, on a chart that's at least `frames` long.
+fn aftermath(edit frame: Frame, name: Str, hit: Move, frames: Int) -> Scale {
+  total = max(frames, max(hit.stun, hit.recovery))
+  scale = Scale.fitting(total, 2, frame)
+  ruler(edit frame, scale, total)
+  scale.fill(edit frame, 2, 0, hit.recovery, "▒", Style { color: :blue })
+  caption(edit frame, 2, name, "recovery {hit.recovery}")
+  scale.fill(edit frame, 4, 0, hit.stun, "█", Style { color: :yellow })
+  caption(edit frame, 4, "opponent", "free on frame {hit.stun}")
+  scale
+}
+
+fn spacing(edit frame: Frame, distance: Int, reach: Amount?) {
+  arm = reach else 0
+  scale = Scale.fitting(max(distance, arm) + 1, 3, frame)
+  scale.fill(edit frame, 5, 0, distance, "·", faint)
+  scale.fill(edit frame, 5, 0, arm, "━", Style { color: :cyan })
+  if reach is not none { frame.put(scale.x(arm), 5, "┫", Style { color: :cyan }) }
+  frame.put(scale.x(distance), 5, "◆", if reach is none or distance <= arm { good } else { bad })
+
+  away = "{distance.with_noun("step", "steps")} away"
+  caption(edit frame, 5, "distance", if reach is none { away } else { "{away}, reach {arm}" })
+}
+
+fn draw_link(edit frame: Frame, names: [Text], last: Move, next: Move, link: Link) {
+  title = names.join(" > ")
+  if link.connects() {
+    spare = links.spare_frames(last, next).with_noun("frame", "frames")
+    heading(edit frame, title, "links, with {spare} to spare", good)
+  } else {
+    heading(edit frame, title, "escape: {checker.shortfall(link)}", bad)
+  }
+
+  arrival = links.hit_frame(last, next)
+  scale = aftermath(edit frame, names[0], last, arrival + 1)
+  scale.fill(edit frame, 3, last.recovery, arrival, "░", Style { color: :cyan })
+  frame.put(scale.x(arrival), 3, "●", if link.frames_late == 0 { good } else { bad })
+  caption(edit frame, 3, names[1], "windup {next.windup}, hits on {arrival}")
+  scale.fill(edit frame, 4, last.stun, arrival + 1, "!", Style { ..bad, reverse: true })
+  spacing(edit frame, link.distance, next.reach)
+}
+
+// Draws a hit that nothing follows yet, with the time that it leaves for another.
+fn draw_opening(edit frame: Frame, name: Str, hit: Move, distance: Int) {
+  heading(edit frame, "{name} > …")
+  scale = aftermath(edit frame, name, hit, 1)
+  scale.fill(edit frame, 3, hit.recovery, hit.stun, "·", Style { color: :green })
+  longest = links.spare_frames(hit, Move { ..hit, windup: 0 })
+  note = if longest < 0 { "none is quick enough" } else { "windup {longest} at most" }
+  caption(edit frame, 3, "next move", note)
+  spacing(edit frame, distance, none)
+}
+
+// Draws the link into the move at `at`. The first move has none, so it shows the link out of it.
+pub fn draw(edit frame: Frame, names: [Text], at: Size, roster: Roster) {
+  chain = checker.known_moves(names, roster)
+  (found, next) = (links.check(chain), max(at, 1))
+  if next < chain.size {
+    draw_link(edit frame, names[next - 1..next + 1], chain[next - 1], chain[next], found[next - 1])
+  } else if next == chain.size {
+    before = if found.last() is some(link) { link.distance } else { 0 }
+    draw_opening(
+      edit frame,
+      names[next - 1],
+      chain[next - 1],
+      links.pushed(before, chain[next - 1]),
+    )
+  } else if at == 0 {
+    heading(edit frame, "Any move can open a combo")
+  } else {
+    reason = checker.Verdict.unknown.complaint(names[chain.size]) else panic("it's a fault")
+    heading(edit frame, "Not checked", reason, Style { color: :yellow })
+  }
+}
