@@ -1,11 +1,13 @@
 // The editor's state, and what the designer can do to it. There are no ports here.
 import ./buffer { Buffer }
+import ./completion { Offer }
 import ./lines
 import ./moves { Roster }
+import ./notation
 import ./wrap
 
 // What's open over the notes.
-pub type Popup = closed | move_table | unsaved | changed_elsewhere(then_quit: Bool)
+pub type Popup = closed | completions | move_table | unsaved | changed_elsewhere(then_quit: Bool)
 
 // A message for the status line, which lasts until the next edit or movement.
 pub type Notice = nothing | news(Text) | failure(Text)
@@ -45,11 +47,13 @@ pub type Command =
   | line_end
   | text_start
   | text_end
+  | complete
 
 // `columns` is the width that the notes wrap to.
 pub fn App.run(edit self, command: Command, columns: Size) {
   (goal_column, last_cut) = (@goal_column.take(), @last_cut.take())
-  @notice = :nothing
+  had_menu = @popup is :completions
+  (@notice, @popup) = (:nothing, :closed)
   match command {
     :write(char) => @write(char)
     :paste(text) => @notes.insert_lines(text)
@@ -70,6 +74,12 @@ pub fn App.run(edit self, command: Command, columns: Size) {
     :line_end => @notes.move_to(@notes.line().end)
     :text_start => @notes.move_to(0)
     :text_end => @notes.move_to(@notes.text.size)
+    :complete => @complete()
+  }
+
+  // Typing narrows the menu, and anything else closes it.
+  if had_menu and command is :write(_) | :delete_back and not @offered().is_empty() {
+    @open(:completions)
   }
 }
 
@@ -105,3 +115,49 @@ fn App.cut_line(edit self, is_adding: Bool) {
 }
 
 pub fn App.open(edit self, popup: Popup) { (@popup, @selected) = (popup, 0) }
+
+// This is worked out afresh each time, so it can't be stale after an edit or a reload.
+fn App.offer(self) -> Offer? {
+  (line, caret) = @notes.line_and_caret()
+  completion.offer(line, caret, @roster.value)
+}
+
+pub fn App.offered(self) -> List<Text> {
+  if @offer() is some(offer) { offer.names } else { [] }
+}
+
+// After a finished name, starts another link. Returns false if no move could take that link.
+fn App.extend_combo(edit self) -> Bool {
+  (line, caret) = @notes.line_and_caret()
+  (combo, at) = notation.slot_at(line, caret) else return true
+  slot = combo.slots[at]
+  if caret < slot.end() or not @roster.value.has(slot.name) { return true }
+
+  var names = combo.names()
+  names.insert(at + 1, "")
+  if completion.candidates(names, at + 1, @roster.value).is_empty() { return false }
+  end = @notes.line().start + slot.end()
+  @notes.replace(end, end, " > ")
+  true
+}
+
+fn App.complete(edit self) {
+  if @offer() is none { return @notes.insert("\t") }
+  choices = if @extend_combo() { @offered().size } else { 0 }
+  match choices {
+    0 => @notice = :failure("No move connects here")
+    1 => @accept(0)
+    else => @open(:completions)
+  }
+}
+
+pub fn App.accept(edit self, choice: Size) {
+  offer = @offer() else panic("the menu is only open inside a combo")
+  start = @notes.line().start
+  @notes.replace(start + offer.start, start + offer.end, offer.names[choice])
+  @popup = :closed
+}
+
+pub fn App.move_in_menu(edit self, down: Int) {
+  @selected = (@selected + down).floor_mod(@offered().size)
+}

@@ -1,13 +1,14 @@
 // The panel below the notes, which is about the link under the caret.
 import extra/term_ui as ui
-import extra/tui { Frame, Style }
+import extra/tui { Frame, Run, Style }
 import ./app { App }
+import ./completion
 import ./notation { Combo }
 import ./timing
 
 const hint = [
   `Write a combo in braces, anywhere in your notes: {jab > cross > sweep}`,
-  "Put the caret in one to see its timing here.",
+  "Put the caret in one to see its timing here. Tab completes a move.",
 ]
 
 // A caret that has gone past a name, toward the next arrow, is on that arrow's link.
@@ -22,12 +23,30 @@ fn draw_hint(edit frame: Frame) {
   for row, text in hint { frame.put(2, row + 2, text, Style { dim: true }) }
 }
 
+fn move_list(title: Str, names: [Text]) {
+  listed = if names.is_empty() { "no move connects" } else { names.join("  ") }
+  style = Style { color: if names.is_empty() { :yellow } else { :green } }
+  ui.styled_text([Run { text: " {title} " }, Run { text: listed, style }], wraps: false)
+}
+
 pub fn show(state: App) {
   (line, caret) = state.notes.line_and_caret()
-  (combo, at) =
-    notation.slot_at(line, caret) else return ui.canvas(height: :fixed(timing.height), draw_hint)
+  (combo, at) = notation.slot_at(line, caret)
+    else return ui.canvas(height: :fixed(timing.height + 1), draw_hint)
 
-  ui.canvas(height: :fixed(timing.height), (edit frame) => {
-    timing.draw(edit frame, combo.names(), link_under(combo, at, caret), state.roster.value)
-  })
+  roster = state.roster.value
+  var names = combo.names()
+  var shown = if roster.has(names[at]) { link_under(combo, at, caret) } else { at }
+
+  // The menu's choice is shown as if it had been accepted.
+  if state.popup is :completions { (names[at], shown) = (state.offered()[state.selected], at) }
+  ui.canvas(
+    height: :fixed(timing.height),
+    (edit frame) => timing.draw(edit frame, names, shown, roster),
+  )
+  if roster.has(names[at]) {
+    move_list("After {names[at]}:", completion.followers(names[..at + 1], roster))
+  } else {
+    move_list("Tab completes:", state.offered())
+  }
 }

@@ -5,6 +5,7 @@ import ./actions
 import ./app { App, Command }
 import ./dialogs
 import ./files { Paths }
+import ./menu
 import ./page
 import ./panel
 
@@ -34,12 +35,27 @@ table command_for(event: Event, page_rows: Int) -> Command? {
   :key(:end, :ctrl)         | _ => :text_end
   :key(:home, _)            | _ => :line_start
   :key(:end, _)             | _ => :line_end
+  :key(:tab, :plain)        | _ => :complete
   _                         | _ => none
+}
+
+// Returns false for a key that the menu doesn't use.
+fn press_in_menu(edit state: App, event: Event) -> Bool {
+  match event {
+    :key(:up, _) | :key(:tab, :shift) => state.move_in_menu(-1)
+    :key(:down, _) | :key(:tab, _) => state.move_in_menu(1)
+    :key(:enter, _) => state.accept(state.selected)
+    :key(:escape, _) => state.popup = :closed
+    else => return false
+  }
+
+  true
 }
 
 fn notes_page(edit state: App, width: Size, height: Size) {
   columns = page.text_columns(state.notes, width)
   ui.on_event(event => {
+    if state.popup is :completions and press_in_menu(edit state, event) { return true }
     command = command_for(event, height) else return false
     state.run(command, columns)
     true
@@ -54,6 +70,7 @@ fn notes_page(edit state: App, width: Size, height: Size) {
       frame.rows,
     )
     page.draw(edit frame, state.notes, state.roster.value, state.top)
+    if state.popup is :completions { menu.draw(edit frame, state.offered(), state.selected) }
   })
 }
 
@@ -89,7 +106,7 @@ pub fn show(edit state: App, paths: Paths) {
   ui.key_help()
 
   match state.popup {
-    :closed => {}
+    :closed | :completions => {}
     :move_table => dialogs.move_table(edit state)
     :unsaved => dialogs.unsaved(edit state, paths)
     :changed_elsewhere(then_quit) => dialogs.changed_elsewhere(edit state, paths, then_quit)

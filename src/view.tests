@@ -1,5 +1,7 @@
 // A Session runs the view with no terminal.
 import system { FakeDisk }
+import ./checker
+import ./notation
 import ./sample
 
 with Fs, Disk, FileInfo, FileControl = FakeDisk.new()
@@ -138,4 +140,49 @@ test "the timing follows the caret" {
   expect editor.screen.contains("cross > hook  escape: 1 frame late")
   editor.press(end)
   expect editor.screen.contains("Write a combo in braces")
+}
+
+test "Tab completes the only move that fits, and otherwise opens a menu" {
+  expect after_keys("", "\{jab > c\t") == `{jab > cross|}`
+  expect after_keys("", "\{jab > \t{down}{down}\r") == `{jab > elbow|}`
+  expect after_keys("", "\{jab > \t{up}\t\r") == `{jab > jab|}`
+  expect after_keys("", "\{jab > \te\r") == `{jab > elbow|}`
+  expect after_keys("", "a\t") == "a\t|"
+}
+
+test "Tab after a name starts the next link" {
+  expect after_keys("", "\{j\t\t\r\t\r\t") == `{jab > jab > jab > cross|}`
+  expect after_keys(`{jab > sweep}`, "{right.repeat(4)}\t") == `{jab > cross| > sweep}`
+}
+
+test "Tab changes nothing if no move connects" {
+  var editor = Editor.new("")
+  typed = each(`{sweep`, `{jab > sw`)
+  editor.press("{typed}\t")
+  expect editor.marked() == "{typed}|}" and editor.screen.contains("No move connects here")
+}
+
+test "the panel says what could come next, and previews the menu's choice" {
+  var editor = Editor.new("")
+  editor.press(`{jab > jab`)
+  expect editor.screen.contains("After jab: jab  cross")
+  editor.press(" > c")
+  expect editor.screen.contains("Tab completes: cross")
+  editor.press("{backspace}\t{down}")
+  expect editor.screen.contains("▸cross") and editor.screen.contains("jab > cross  links")
+  editor.press(escape)
+  expect editor.marked() == `{jab > jab > |}` and not editor.screen.contains("▸")
+}
+
+type Choice = Int where 0 <= it <= 4
+
+test "a combo that's built only by completion never has a fault" (choices: List<Choice>) {
+  var editor = Editor.new("")
+  editor.press("\{")
+  for choice in choices.first_items(6) {
+    editor.press("\t")
+    if editor.state.popup is :completions { editor.press("{down.repeat(choice)}\r") }
+    names = notation.find(editor.state.notes.text)[0].names()
+    expect checker.check(names, sample.roster()).all(verdict => verdict.hits())
+  }
 }
