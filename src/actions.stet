@@ -23,6 +23,15 @@ pub fn save(edit state: App, paths: Paths, then_quit: Bool = false, overwrites: 
   if then_quit { ui.quit() }
 }
 
+pub fn reload(edit state: App, paths: Paths) {
+  roster = files.read_moves(paths.moves) catch e {
+    state.notice = :failure("Kept the old moves: {e.message}")
+    return
+  }
+
+  state.change_roster(roster)
+}
+
 pub fn quit(edit state: App) {
   if state.is_modified() { state.open(:unsaved) } else { ui.quit() }
 }

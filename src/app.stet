@@ -4,10 +4,17 @@ import ./completion { Offer }
 import ./lines
 import ./moves { Roster }
 import ./notation
+import ./report { Report }
 import ./wrap
 
 // What's open over the notes.
-pub type Popup = closed | completions | move_table | unsaved | changed_elsewhere(then_quit: Bool)
+pub type Popup =
+  | closed
+  | completions
+  | move_table
+  | report(Frozen<Report>)
+  | unsaved
+  | changed_elsewhere(then_quit: Bool)
 
 // A message for the status line, which lasts until the next edit or movement.
 pub type Notice = nothing | news(Text) | failure(Text)
@@ -16,6 +23,7 @@ pub data App {
   notes: Buffer,
   saved: Frozen<Text>,  // the notes as they were last read or saved
   roster: Frozen<Roster>,
+  earlier_roster: Frozen<Roster>,  // as it was before the last reload
   notice: Notice = :nothing,
   popup: Popup = :closed,
   selected: Size = 0,         // the popup's row
@@ -26,7 +34,12 @@ pub data App {
 }
 
 pub fn App.new(notes: Str, roster: Roster) -> App {
-  App { notes: Buffer.new(notes), saved: Frozen.of(notes), roster: Frozen.of(roster) }
+  App {
+    notes: Buffer.new(notes),
+    saved: Frozen.of(notes),
+    roster: Frozen.of(roster),
+    earlier_roster: Frozen.of(roster),
+  }
 }
 
 pub fn App.is_modified(self) -> Bool { @notes.text != @saved.value }
@@ -160,4 +173,21 @@ pub fn App.accept(edit self, choice: Size) {
 
 pub fn App.move_in_menu(edit self, down: Int) {
   @selected = (@selected + down).floor_mod(@offered().size)
+}
+
+// The report is made from the notes as they are now, so it leaves out what has been mended.
+pub fn App.open_report(edit self) {
+  @open(:report(Frozen.of(report.compare(@notes.text, @earlier_roster.value, @roster.value))))
+}
+
+pub fn App.change_roster(edit self, roster: Roster) {
+  @notice =
+    :news(if roster == @roster.value { "No move has changed" } else { "Reloaded the moves" })
+  @earlier_roster = replace(edit @roster, Frozen.of(roster))
+  @open_report()
+}
+
+pub fn App.go_to(edit self, offset: Size) {
+  @notes.move_to(offset)
+  (@popup, @goal_column) = (:closed, none)
 }

@@ -1,8 +1,10 @@
 // The boxes that open over the notes.
 import extra/term_ui as ui
+import extra/tui { Run, Style }
 import ./actions
 import ./app { App }
 import ./files { Paths }
+import ./report { Report }
 
 const move_columns = [
   ui.TableColumn { title: "Move" },
@@ -28,6 +30,42 @@ pub fn move_table(edit state: App) {
         ui.label("{numbers[column - 1]}", align: :right)
       },
     )
+    ways_back(edit state)
+  })
+}
+
+fn report_entry(tag: Str, color: tui.Color, text: Str) {
+  ui.styled_text([Run { text: tag.pad_end(10), style: Style { color, bold: true } }, Run { text }])
+}
+
+// The rows are the broken combos, then the new loops, and then the old ones.
+fn report_row(found: Report, row: Size) {
+  new_row = row - found.broken.size
+  old_row = new_row - found.new_loops.size
+  if found.broken.get(row) is some(combo) {
+    report_entry("broke", :red, "line {combo.line_number}: {combo.names.join(" > ")}")
+    ui.column(padding: (10, 0), () => ui.text(combo.complaints.join("\n")))
+  } else if found.new_loops.get(new_row) is some(cycle) {
+    report_entry("new loop", :magenta, found.describe(cycle))
+  } else {
+    report_entry("old loop", :usual, found.describe(found.old_loops[old_row]))
+  }
+}
+
+pub fn reload_report(edit state: App, frozen: Frozen<Report>) {
+  found = frozen.value
+  loops = found.new_loops.size + found.old_loops.size
+  ui.dialog("report", "Reload report", width: :percent(90), height: :percent(80), () => {
+    broke = found.broken.size.with_noun("combo", "combos")
+    repeat = loops.with_noun("short loop repeats", "short loops repeat")
+    ui.text("{broke} broke. {repeat} forever ({found.new_loops.size} new).")
+    ui.separator()
+    state.selected =
+      ui.list("entries", found.broken.size + loops, state.selected, row => report_row(found, row))
+    if found.broken.get(state.selected) is some(combo) and ui.is_pressed(:enter, help: "go to it") {
+      state.go_to(combo.offset)
+    }
+
     ways_back(edit state)
   })
 }

@@ -87,7 +87,9 @@ fn status_line(state: App, paths: Paths) {
 
 fn shortcuts(edit state: App, paths: Paths) {
   if ui.is_pressed(:char('s'), mods: :ctrl, help: "save") { actions.save(edit state, paths) }
+  if ui.is_pressed(:char('r'), mods: :ctrl, help: "reload") { actions.reload(edit state, paths) }
   if ui.is_pressed(:function(2), help: "moves") { state.open(:move_table) }
+  if ui.is_pressed(:function(3), help: "report") { state.open_report() }
   if ui.is_pressed(:char('q'), mods: :ctrl, help: "quit")
       or ui.is_pressed(:char('c'), mods: :ctrl) {
     actions.quit(edit state)
@@ -108,6 +110,7 @@ pub fn show(edit state: App, paths: Paths) {
   match state.popup {
     :closed | :completions => {}
     :move_table => dialogs.move_table(edit state)
+    :report(found) => dialogs.reload_report(edit state, copy found)
     :unsaved => dialogs.unsaved(edit state, paths)
     :changed_elsewhere(then_quit) => dialogs.changed_elsewhere(edit state, paths, then_quit)
   }

@@ -13,6 +13,7 @@ const left = "\x1b[D"
 const end = "\x1b[F"
 const page_down = "\x1b[6~"
 const f2 = "\x1bOQ"
+const f3 = "\x1bOR"
 const escape = "\x1b"
 const backspace = "\x7f"
 
@@ -185,4 +186,41 @@ test "a combo that's built only by completion never has a fault" (choices: List<
     names = notation.find(editor.state.notes.text)[0].names()
     expect checker.check(names, sample.roster()).all(verdict => verdict.hits())
   }
+}
+
+test "a reload lists what broke and what loops, and Enter goes to the fault" {
+  var editor = Editor.new(`{jab > jab}` + "\n" + `{jab > cross}`)
+  changed = sample.move_file.replace("cross  6", "cross  8").replace("14  1 2", "14  0 2")
+  Fs.write_file("moves.txt", changed)
+  editor.press(ctrl('r'))
+  expect editor.screen.contains("1 combo broke.")
+  expect editor.screen.contains("broke     line 2: jab > cross")
+  expect editor.screen.contains("cross is 2 frames late")
+  expect editor.screen.contains("new loop  jab > jab …")
+  expect editor.screen.contains("old loop  elbow > elbow …")
+
+  editor.press("\r")
+  expect editor.marked().ends_with("jab > |cross}")
+  expect editor.screen.contains("╰ escape: 2 frames late")
+
+  // Once the combo is mended, the report no longer has it.
+  editor.press("\t\r{f3}")
+  expect editor.screen.contains("0 combos broke.") and editor.screen.contains("new loop")
+}
+
+test "a move file that can't be read leaves the old moves in use" {
+  var editor = Editor.new("")
+  Fs.write_file("moves.txt", "jab 4 7")
+  editor.press(ctrl('r'))
+  expect editor.screen.contains("Kept the old moves: moves.txt: line 1: expected")
+  expect editor.state.roster.value == sample.roster()
+}
+
+test "a reload closes the menu, so that it can't offer a move that no longer connects" {
+  var editor = Editor.new("")
+  Fs.write_file("moves.txt", sample.move_file.replace("jab    4  7 14", "jab    4  7 12"))
+  editor.press("\{jab > \t{down}{ctrl('r')}")
+  editor.press(escape)
+  editor.press("\t")
+  expect editor.marked() == `{jab > jab|}`
 }
