@@ -1,5 +1,6 @@
 // The editor's state, and what the designer can do to it. There are no ports here.
 import ./buffer { Buffer }
+import ./checker
 import ./completion { Offer }
 import ./lines
 import ./moves { Roster }
@@ -190,4 +191,17 @@ pub fn App.change_roster(edit self, roster: Roster) {
 pub fn App.go_to(edit self, offset: Size) {
   @notes.move_to(offset)
   (@popup, @goal_column) = (:closed, none)
+}
+
+// After the last fault, this goes round to the first.
+pub fn App.go_to_next_fault(edit self) {
+  faults = checker.faults(@notes.text, @roster.value)
+  if faults.is_empty() {
+    @notice = :news("Every combo connects")
+    return
+  }
+
+  next = faults.find_where(offset => offset > @notes.caret) else 0
+  @go_to(faults[next])
+  @notice = :news("Fault {next + 1} of {faults.size}")
 }

@@ -1,6 +1,8 @@
 // Checks a written combo against the move file.
+import ./lines
 import ./links { Link }
 import ./moves { Move, Roster }
+import ./notation
 
 pub type Verdict =
   | opener      // the first move, which always hits
@@ -78,4 +80,19 @@ pub fn Verdict.complaint(self, name: Str) -> Text? {
     :unknown => if name.is_empty() { "a move is missing" } else { "no move is named {name}" }
     :opener | :unchecked => none
   }
+}
+
+// Returns where each move that has a complaint is written in the notes, in order.
+pub fn faults(notes: Str, roster: Roster) -> List<Size> {
+  var offsets = List<Size>()
+  for line in lines.all(notes) {
+    for combo in notation.find(notes[line.start..line.end]) {
+      for at, verdict in check(combo.names(), roster) {
+        slot = combo.slots[at]
+        if verdict.complaint(slot.name) is not none { offsets.push(line.start + slot.start) }
+      }
+    }
+  }
+
+  offsets
 }

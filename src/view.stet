@@ -88,6 +88,7 @@ fn status_line(state: App, paths: Paths) {
 fn shortcuts(edit state: App, paths: Paths) {
   if ui.is_pressed(:char('s'), mods: :ctrl, help: "save") { actions.save(edit state, paths) }
   if ui.is_pressed(:char('r'), mods: :ctrl, help: "reload") { actions.reload(edit state, paths) }
+  if ui.is_pressed(:char('n'), mods: :ctrl, help: "next fault") { state.go_to_next_fault() }
   if ui.is_pressed(:function(2), help: "moves") { state.open(:move_table) }
   if ui.is_pressed(:function(3), help: "report") { state.open_report() }
   if ui.is_pressed(:char('q'), mods: :ctrl, help: "quit")

@@ -224,3 +224,14 @@ test "a reload closes the menu, so that it can't offer a move that no longer con
   editor.press("\t")
   expect editor.marked() == `{jab > jab|}`
 }
+
+test "Ctrl-N visits each fault in turn" {
+  notes = `{jab > sweep} {jab > jab}` + "\n" + `{typo > jab}`
+  expect after_keys(notes, ctrl('n')).contains("> |sweep")
+  expect after_keys(notes, ctrl('n').repeat(2)).contains("|typo")
+  expect after_keys(notes, ctrl('n').repeat(3)).contains("> |sweep")
+
+  var editor = Editor.new(`{jab > jab}`)
+  editor.press(ctrl('n'))
+  expect editor.screen.contains("Every combo connects")
+}
