@@ -4,7 +4,7 @@
 # name     windup  recovery  stun  push  reach
 jab           4        7      14     1     2
 cross         6        9      18     1
-elbow         5       10      17     0     1
+elbow         5       10      15     0     1
 knee          7       12      22     1     2
 sweep         8       16      20     2     4
 hook_pull     9       11      15    -2     4
