@@ -235,3 +235,50 @@ test "Ctrl-N visits each fault in turn" {
   editor.press(ctrl('n'))
   expect editor.screen.contains("Every combo connects")
 }
+
+table Stroke  | keys: Str {
+  open_combo  | "\{"
+  close_combo | "}"
+  arrow       | ">"
+  space       | " "
+  letter      | "j"
+  move        | "cross"
+  wide        | "掌"
+  accent      | "\u{301}"
+  tab         | "\t"
+  enter       | "\r"
+  erase       | backspace
+  go_up       | up
+  go_down     | down
+  go_left     | left
+  go_right    | right
+  go_far      | page_down
+  back_out    | escape
+  undo        | "\x1a"
+  redo        | "\x19"
+  cut         | "\x0b"
+  put_back    | "\x15"
+  reload      | "\x12"
+  next_fault  | "\x0e"
+  show_moves  | f2
+}
+
+type Columns = Int where 1 <= it <= 50
+type Rows = Int where 1 <= it <= 16
+
+test "no keys can crash it on any screen, or change the notes beyond undoing" (
+  strokes: List<Stroke>,
+  size: (Columns, Rows),
+) {
+  set_time_limit(120s)
+  notes = `a {jab > sweep > } b` + "\r\n" + `{jab`
+  Fs.write_file("moves.txt", sample.move_file.replace("cross  6", "cross  8"))
+  var editor = Editor.new(notes)
+  editor.session.resize((size.0, size.1))
+  pressed = strokes.first_items(30)
+  for stroke in pressed { editor.press(stroke.keys) }
+
+  // A key makes at most two edits.
+  for _ in 0..2 * pressed.size { editor.state.notes.undo() }
+  expect editor.state.notes.text == notes
+}
