@@ -30,6 +30,8 @@ fn works(names: [Text], at: Size, roster: Roster) -> Bool {
 
 fn with_name(names: [Text], at: Size, name: Str) -> List<Text> {
   require at < names.size
+  claim result.size == names.size and result[at] == name
+  claim every other in 0..names.size { other == at or result[other] == names[other] }
 
   var changed = copy names
   changed[at] = name
