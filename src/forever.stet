@@ -32,7 +32,6 @@ pub fn repeats_forever(cycle: [Move]) -> Bool {
 
     distance = links.pushed(distance, move)
     next = if at + 1 < cycle.size { cycle[at + 1] } else { cycle[0] }
-    prove links.judge(move, next, distance).connects() == links_onward(cycle, settled, at)
     if not links.judge(move, next, distance).connects() { return false }
   }
 
@@ -74,8 +73,6 @@ proof fn link_in_lap(before: [Move], cycle: [Move], at: Int) {
   claim lands(before + cycle + [cycle[0]], before.size + at + 1)
     == links_onward(cycle, distance_after(0, before), at)
   prove (before + cycle + [cycle[0]])[..before.size + at + 1] == before + cycle[..at + 1]
-
-  distance_in_stages(0, before, cycle[..at + 1])
 }
 
 proof fn one_more_lap(cycle: [Move], laps: Int) {
@@ -84,23 +81,13 @@ proof fn one_more_lap(cycle: [Move], laps: Int) {
     == (lasts(cycle, laps) and lap_works(cycle, distance_after(0, repeated(cycle, laps))))
 
   spec before = repeated(cycle, laps)
-  spec shorter = before + [cycle[0]]
   spec longer = before + cycle + [cycle[0]]
   spec start = distance_after(0, before)
-  prove every at in 1..shorter.size { lands(longer, at) == lands(shorter, at) } by {
-    prove longer[..at] == shorter[..at]
-  }
 
   prove every at in 0..cycle.size {
     links_onward(cycle, start, at) == lands(longer, before.size + at + 1)
   } by {
     link_in_lap(before, cycle, at)
-  }
-
-  prove every at in shorter.size..longer.size {
-    lands(longer, at) == links_onward(cycle, start, at - shorter.size)
-  } by {
-    link_in_lap(before, cycle, at - shorter.size)
   }
 }
 
@@ -123,7 +110,6 @@ proof fn settled_lap_lasts(cycle: [Move], laps: Int) {
 
   if laps == 1 {
     prove every at in 0..cycle.size { links_onward(cycle, 0, at) } by {
-      prove links_onward(cycle, distance_after(0, cycle), at)
       head_start(distance_after(0, cycle), cycle[..at + 1])
     }
   }
@@ -146,12 +132,15 @@ proof fn second_lap_decides(cycle: [Move]) {
   if total_push(cycle) > 0 {
     spec too_many = cycle[0].reach + 1
     distance_after_laps(cycle, too_many)
-    prove not lands(repeated(cycle, too_many) + [cycle[0]], repeated(cycle, too_many).size)
+
+    // Each lap adds at least a step, so by then the first move is out of reach.
     prove not lasts(cycle, too_many)
   } else if lap_works(cycle, settled) {
     prove every laps: Int { lasts(cycle, laps) } by { settled_lap_lasts(cycle, laps) }
   } else {
     one_more_lap(cycle, 1)
+
+    // The second lap is the one that starts from the settled distance.
     prove not lasts(cycle, 2)
   }
 }

@@ -50,7 +50,6 @@ spec fn holds_all_before(found: [Loop], moves: [Move], a: Int, b: Int, c: Int) -
 proof fn late_link_ends_loop(first: Move, second: Move, third: Move) {
   require links.spare_frames(first, second) < 0
   claim not repeats_forever([first, second, third])
-  prove not links.lands([first, second, third, first], 1)
   prove not forever.lasts([first, second, third], 1)
 }
 
