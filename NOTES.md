@@ -13,3 +13,17 @@
 4. A reload lists every combo that it broke, and no other.
 5. A reload lists every short loop that repeats forever, and no loop that the opponent gets out of.
 6. My notes are never lost or changed unless I ask for it.
+
+## Other rules
+- A move's name is case-sensitive, and has no spaces, braces, `>` or `#`. Its numbers are within a billion of 0, and only its push may be negative.
+- One bad line, or a name that's used twice, refuses the whole move file. At the start the program then exits with 1, and at a reload it keeps the old moves.
+- A combo's first move always hits. A brace that's never closed runs to the next opening brace or the end of the line. Typing `{` adds its `}`.
+- A move that misses still pushes, so each later link is judged as if it had hit.
+- Links after an unknown move are dimmed and not checked, since its push is unknown, and nothing is completed there.
+- A broken link earlier in a combo doesn't stop completion. The panel's "After" list ignores the rest of the combo, where Tab doesn't.
+- Outside a combo, Tab types a tab, which is shown 4 columns wide.
+- A reload is compared with the moves that were loaded just before it. A combo that already had a fault is listed if another of its moves stops hitting. Loops that already repeated forever are listed last, as old.
+- Notes have to be UTF-8. Bytes that weren't edited are saved as they were, and new lines end as the first line does.
+- If another program has changed the notes' file, saving asks before it overwrites that. Quitting, by Ctrl-Q or Ctrl-C, asks about unsaved changes.
+- If a signal or a closed terminal stops the editor, unsaved notes go to a new file, rescued-notes-N.txt, in the working folder, or are printed if that fails. A SIGKILL or a power cut loses what wasn't saved.
+- The timing panel is hidden if it would leave the notes fewer than 3 rows. A chart that is too long for the screen is scaled down, and its numbers stay exact.
