@@ -6,6 +6,7 @@ import ./checker { Verdict }
 import ./lines { Span }
 import ./moves { Roster }
 import ./notation { Slot }
+import ./remarks { Label, Remark }
 import ./wrap
 
 // Faults differ by more than their color, for terminals that have none.
@@ -18,9 +19,6 @@ table Ink | style: Style {
   escape  | Style { color: :red, bold: true, reverse: true }
   unknown | Style { color: :yellow, underline: true }
 }
-
-// A note that's drawn on a row of its own, below the text at `offset`.
-data Remark { offset: Size, text: Text, color: tui.Color }
 
 // A line that's ready to draw. `inks` has an item for each of its bytes.
 data Marked { line: Span, rows: List<Span>, inks: List<Ink>, remarks: List<Remark> }
@@ -35,7 +33,7 @@ fn inks_for(verdict: Verdict) -> (Ink, Ink) {
   }
 }
 
-fn Marked.mark_slot(edit self, slot: Slot, verdict: Verdict, caret: Size) {
+fn Marked.mark_slot(edit self, slot: Slot, verdict: Verdict, caret: Size, columns: Size) {
   (mark_ink, name_ink) = inks_for(verdict)
   @inks[slot.mark] = mark_ink
   for at in slot.start..slot.end() { @inks[at] = name_ink }
@@ -47,7 +45,11 @@ fn Marked.mark_slot(edit self, slot: Slot, verdict: Verdict, caret: Size) {
 
   // Every name is unknown while it's being typed, and a remark would make the rows jump.
   is_being_typed = slot.mark < caret - @line.start <= slot.stop
-  if verdict is :unknown and not is_being_typed and verdict.complaint(slot.name) is some(text) {
+  if verdict is :unknown
+      and not is_being_typed
+      and verdict.complaint(slot.name) is some(complaint) {
+    // After a brace that's never closed, the name can be a whole paragraph.
+    text = unicode.truncate(complaint, columns)
     @remarks.push(Remark { offset: @line.start + slot.mark, text, color: :yellow })
   }
 }
@@ -63,16 +65,20 @@ fn mark(notes: Buffer, line: Span, roster: Roster, columns: Size) -> Marked {
   for combo in notation.find(notes.text[line.start..line.end]) {
     marked.inks[combo.end - 1] = :faint
     for at, verdict in checker.check(combo.names(), roster) {
-      marked.mark_slot(combo.slots[at], verdict, notes.caret)
+      marked.mark_slot(combo.slots[at], verdict, notes.caret, columns)
     }
   }
 
   marked
 }
 
-fn Marked.remarks_in(self, row: Span) -> [Remark] {
+// The labels that go below a row, from left to right.
+fn Marked.labels(self, text: Str, row: Span, columns: Size) -> List<Label> {
   first = @remarks.partition_point(remark => remark.offset < row.start)
-  @remarks[first..@remarks.partition_point(remark => remark.offset < row.end)]
+  end = @remarks.partition_point(remark => remark.offset < row.end)
+  @remarks[first..end].map(
+    remark => remark.label(wrap.width(text[row.start..remark.offset]), columns)
+  )
 }
 
 // The columns for line numbers, with a space on each side.
@@ -91,7 +97,7 @@ pub fn scroll(notes: Buffer, roster: Roster, top: Size, columns: Size, height: S
   latest = marked.rows[index].start
   var earliest = latest, used = 0
   loop {
-    used += 1 + marked.remarks_in(marked.rows[index]).size
+    used += 1 + remarks.height(marked.labels(notes.text, marked.rows[index], columns))
     if used > height { break }
     earliest = marked.rows[index].start
     if earliest <= top { break }
@@ -119,23 +125,6 @@ fn draw_text(edit frame: Frame, left: Int, y: Int, text: Str, marked: Marked, ro
   }
 }
 
-// The rightmost remark comes first, so that the others' lines run down beside it.
-fn draw_remarks(edit frame: Frame, left: Int, top: Int, text: Str, remarks: [Remark], row: Span) {
-  for index, remark in remarks {
-    x = left + wrap.width(text[row.start..remark.offset])
-    y = top + remarks.size - 1 - index
-    style = Style { color: remark.color }
-    for above in top..y { frame.put(x, above, "│", style) }
-
-    needed = tui.display_width(remark.text) + 1
-    if x + needed >= frame.columns and needed <= x {
-      frame.put(x - needed, y, "{remark.text} ╯", style)
-    } else {
-      frame.put(x, y, "╰ {remark.text}", style)
-    }
-  }
-}
-
 // Draws from the row that has `top`, and puts the frame's cursor at the caret.
 pub fn draw(edit frame: Frame, notes: Buffer, roster: Roster, top: Size) {
   (left, columns) = (gutter_width(notes), text_columns(notes, frame.columns))
@@ -157,9 +146,9 @@ pub fn draw(edit frame: Frame, notes: Buffer, roster: Roster, top: Size) {
         frame.cursor = (left + wrap.width(notes.text[row.start..notes.caret]), y)
       }
 
-      remarks = marked.remarks_in(row)
-      draw_remarks(edit frame, left, y + 1, notes.text, remarks, row)
-      y += 1 + remarks.size
+      labels = marked.labels(notes.text, row, columns)
+      remarks.draw(edit frame, left, y + 1, labels)
+      y += 1 + remarks.height(labels)
     }
 
     line = lines.after(notes.text, line) else return

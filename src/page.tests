@@ -1,10 +1,18 @@
+import ./moves
 import ./sample
+import ./small_moves { SmallMove, play }
 
-fn drawn(text: Str, caret: Size, top: Size, size: (Size, Size)) -> Frame {
+fn drawn(
+  text: Str,
+  caret: Size,
+  top: Size,
+  size: (Size, Size),
+  roster: Roster = sample.roster(),
+) -> Frame {
   var notes = Buffer.new(text), frame = Frame.new(size)
   notes.move_to(caret)
-  first = scroll(notes, sample.roster(), top, text_columns(notes, size.0), size.1)
-  draw(edit frame, notes, sample.roster(), first)
+  first = scroll(notes, roster, top, text_columns(notes, size.0), size.1)
+  draw(edit frame, notes, roster, first)
   frame
 }
 
@@ -24,6 +32,82 @@ test "each broken link has its shortfall below it" {
 test "a remark near the right edge points the other way" {
   expect rows_of(drawn(`some other words {jab > sweep}`, 0, 0, (36, 9)))[1]
     == "     escape: 2 frames late ╯"
+}
+
+test "a remark that fits on neither side goes below its line" {
+  roster = moves.parse("palm 10 18 21 4\nelbow 5 10 15 0 1")
+  line = `On wakeup we try: {palm > elbow}`
+  expect rows_of(drawn(line + "\nend", 0, 0, (each(50, 60), 9), roster)).map(row => row.trim())
+    == [`1 On wakeup we try: {palm > elbow}`, `│`, `escape: 3 frames late, 3 steps short`, `2 end`]
+  expect rows_of(drawn(line, 0, 0, (30, 9), roster)) == [
+    `   1 On wakeup we try: {palm`,
+    `     > elbow}`,
+    `     │`,
+    `     escape: 3 frames late, 3`,
+    `     steps short`,
+  ]
+}
+
+test "a paragraph after an unclosed brace isn't repeated in its remark" {
+  rows = rows_of(drawn("\{" + "word ".repeat(9), 0, 0, (36, 9)))
+  expect rows[1..3] == ["     │", "     no move is named word word wo…"] and rows.size == 4
+}
+
+// The red text below the notes' rows, without its lines and spaces, as a remark may be wrapped.
+fn escapes_on(frame: Frame) -> Text {
+  red = frame.runs().join([]).filter(run => run.style == Style { color: :red })
+  var text = red.map(run => run.text).join("")
+  for filler in [" ", "│", "╰", "╯"] { text = text.replace(filler, "") }
+  text
+}
+
+test "a shortfall is drawn whole, wherever its link is and however narrow the page" {
+  roster = moves.parse("a 0 1000000000 0 1000000000 0\nb 4 7 9 0")
+  (combo, expected) = each(
+    (`{b > b}`, "escape:3frameslate"),
+    (`{a > a}`, "escape:1,000,000,001frameslate,1,000,000,000stepsshort"),
+  )
+  columns = each(7..82)
+  for indent in 0..columns - 5 {
+    expect escapes_on(drawn("x".repeat(indent) + combo, 0, 0, (columns, 80), roster)) == expected
+  }
+}
+
+fn counted(count: Int, unit: Str, fault: Str) -> List<Text> {
+  if count == 0 { [] } else { ["{count}{unit}{if count == 1 { "" } else { "s" }}{fault}"] }
+}
+
+// The letters a, b and c name the moves.
+type Letter = Int where 0 <= it <= 2
+type AnyColumns = Int where 7 <= it <= 90
+
+// What `escapes_on` gives for each link of a combo, by playing it frame by frame.
+fn played_escapes(small: [SmallMove], combo: [Letter]) -> List<Text> {
+  play(combo.map(letter => small[letter].move())).map(((late, short)) => {
+    parts = counted(late, "frame", "late") + counted(short, "step", "short")
+    if parts.is_empty() { "" } else { "escape:{parts.join(",")}" }
+  })
+}
+
+fn lettered(small: [SmallMove; 3]) -> Roster {
+  Map.of_pairs([("a", small[0].move()), ("b", small[1].move()), ("c", small[2].move())])
+}
+
+fn written(combo: [Letter]) -> Text {
+  "\{{combo.map(letter => ["a", "b", "c"][letter]).join(" > ")}}"
+}
+
+test "the page shows the shortfalls of a fight that's played out, and no others" (
+  small: [SmallMove; 3],
+  combos: [[Letter; 4]; 2],
+  columns: AnyColumns,
+) {
+  frame =
+    drawn("掌 {written(combos[0])}\tor {written(combos[1])}", 0, 0, (columns, 300), lettered(small))
+  expected =
+    combos.flat_map(combo => played_escapes(small, combo)).filter(text => not text.is_empty())
+  shown = escapes_on(frame).split_text("escape:").map(text => "escape:{text}")
+  expect shown[1..].sorted() == expected.sorted()
 }
 
 test "only a broken link's arrow is reversed" {
