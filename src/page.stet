@@ -142,11 +142,13 @@ pub fn draw(edit frame: Frame, notes: Buffer, roster: Roster, top: Size) {
       if y >= frame.rows { return }
       row = marked.rows[index]
       draw_text(edit frame, left, y, notes.text, marked, row)
+      var labels = marked.labels(notes.text, row, columns)
       if has_caret and index == wrap.row_with(marked.rows, notes.caret) {
-        frame.cursor = (left + wrap.width(notes.text[row.start..notes.caret]), y)
+        caret_column = wrap.width(notes.text[row.start..notes.caret])
+        frame.cursor = (left + caret_column, y)
+        labels.truncate(remarks.count_to_show(labels, caret_column, room: frame.rows - 1))
       }
 
-      labels = marked.labels(notes.text, row, columns)
       remarks.draw(edit frame, left, y + 1, labels)
       y += 1 + remarks.height(labels)
     }

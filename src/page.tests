@@ -110,6 +110,27 @@ test "the page shows the shortfalls of a fight that's played out, and no others"
   expect shown[1..].sorted() == expected.sorted()
 }
 
+test "a row with more remarks than the page holds shows those at the caret" {
+  line = `{jab>jab>jab>jab>jab>jab>jab}`
+  expect escapes_on(drawn(line, 0, 0, (60, 3))) == "escape:2stepsshortescape:1stepshort"
+  expect escapes_on(drawn(line, 17, 0, (60, 3))) == "escape:3stepsshortescape:2stepsshort"
+  expect escapes_on(drawn(line, 28, 0, (60, 3))) == "escape:4stepsshortescape:3stepsshort"
+}
+
+type UsableColumns = Int where 26 <= it <= 90
+type UsableHeight = Int where 4 <= it <= 8
+
+test "a shortfall is in view when the caret is at its arrow" (
+  small: [SmallMove; 3],
+  combo: [Letter; 12],
+  size: (UsableColumns, UsableHeight),
+) {
+  for link, expected in played_escapes(small, combo) {
+    frame = drawn(written(combo), 3 + 4 * link, 0, (size.0, size.1), lettered(small))
+    expect escapes_on(frame).contains(expected)
+  }
+}
+
 test "only a broken link's arrow is reversed" {
   runs = drawn(`{jab > jab > sweep}`, 0, 0, (60, 9)).runs()[0]
   expect runs.filter(run => run.text.contains(">")).map(run => run.style.reverse) == [false, true]

@@ -44,3 +44,12 @@ pub fn draw(edit frame: Frame, left: Int, top: Int, labels: [Label]) {
     for index, row in label.rows { frame.put(left + label.column, y + index, row, style) }
   }
 }
+
+// If a row's labels need more than `room` rows, leaves out those on top until the one at the caret
+// is in view. Scrolling can't help there, as it stops at the row itself.
+pub fn count_to_show(labels: [Label], caret_column: Size, room: Int) -> Size {
+  at = labels.find_last_where(label => label.target <= caret_column) else 0
+  var end = labels.size
+  while end > at + 1 and height(labels[at..end]) > room { end -= 1 }
+  end
+}
