@@ -33,23 +33,35 @@ fn Scale.fill(self, edit frame: Frame, y: Int, from: Int, to: Int, glyph: Str, s
   }
 }
 
+// Cuts only between words, since a number that's cut off would read as a smaller one.
+fn fitted(text: Str, columns: Int) -> Text {
+  if tui.display_width(text) <= columns { return text }
+  start = unicode.truncate(text, columns - 1, ellipsis: "")
+  if start.cut_last(' ') is (words, some(_)) { "{words} …" } else { "…" }
+}
+
 fn caption(edit frame: Frame, y: Int, label: Str, note: Str) {
   frame.put(1, y, unicode.truncate(label, label_columns - 2), Style {})
-  frame.put(max(frame.columns - note_columns, label_columns + 9), y, note, Style {})
+  x = max(frame.columns - note_columns, label_columns + 9)
+  frame.put(x, y, fitted(note, frame.columns - x), Style {})
 }
 
 pub fn heading(edit frame: Frame, title: Str, verdict: Str = "", style: Style = faint) {
   frame.put(0, 0, "─".repeat(frame.columns), faint)
   shown = unicode.truncate(title, max(frame.columns - verdict.size - 6, 1))
   frame.put(1, 0, " {shown} ", Style { bold: true })
-  if not verdict.is_empty() { frame.append(" {verdict} ", style) }
+  if not verdict.is_empty() {
+    frame.append(" {fitted(verdict, frame.columns - 5)} ", style)
+  }
 }
 
 fn ruler(edit frame: Frame, scale: Scale, frames: Int) {
   var interval = 5
   while scale.x(interval) - scale.x(0) <= "{frames}".size { interval *= 2 }
   frame.put(1, 1, "frame", faint)
-  for at in 0..frames by interval { frame.put(scale.x(at), 1, "{at}", faint) }
+  for at in 0..frames by interval {
+    frame.put(scale.x(at), 1, fitted("{at}", frame.columns - scale.x(at)), faint)
+  }
 }
 
 // Draws what follows a hit, on a chart that's at least `frames` long.
