@@ -2,7 +2,7 @@
 import ./lines
 import ./links { Link }
 import ./moves { Move, Roster }
-import ./notation
+import ./notation { Combo }
 
 pub type Verdict =
   | opener      // the first move, which always hits
@@ -46,6 +46,13 @@ pub fn check(names: [Text], roster: Roster) -> List<Verdict> {
     result[at] == :link(links.check(known_moves(names, roster))[at - 1])
   }
 
+  // So every move that doesn't hit has a shortfall, is unknown or follows one that is.
+  claim every at, verdict in result {
+    (verdict is :opener) == (at == 0 and roster.has(names[0]))
+      and (verdict is :unknown) == not roster.has(names[at])
+      and (verdict is :link(_)) == (1 <= at < known_moves(names, roster).size)
+  }
+
   chain = known_moves(names, roster)
   found = links.check(chain)
   List.filled_by(names.size, at => {
@@ -59,8 +66,25 @@ pub fn check(names: [Text], roster: Roster) -> List<Verdict> {
   })
 }
 
+spec fn frames_in_words(frames: Int) -> [u8] {
+  decimal_with_commas(frames) + if frames == 1 { " frame late" } else { " frames late" }
+}
+
+spec fn steps_in_words(steps: Int) -> [u8] {
+  decimal_with_commas(steps) + if steps == 1 { " step short" } else { " steps short" }
+}
+
 // Such as "2 frames late, 1 step short".
 pub fn shortfall(link: Link) -> Text {
+  spec frames = frames_in_words(link.frames_late)
+  spec steps = steps_in_words(link.steps_short)
+  claim if link.frames_late > 0 and link.steps_short > 0 {
+    result.bytes == frames + ", ".bytes + steps
+  }
+
+  claim if link.frames_late > 0 and link.steps_short == 0 { result.bytes == frames }
+  claim if link.frames_late == 0 and link.steps_short > 0 { result.bytes == steps }
+
   var parts = List<Text>()
   if link.frames_late > 0 {
     parts.push("{link.frames_late.with_noun("frame", "frames")} late")
@@ -75,6 +99,9 @@ pub fn shortfall(link: Link) -> Text {
 
 // Says what's wrong with the move of this name, if anything is.
 pub fn Verdict.complaint(self, name: Str) -> Text? {
+  claim (result is none) == (@hits() or self is :unchecked)
+  claim if self is :link(link) and result is some(text) { text.ends_with(shortfall(link)) }
+
   match self {
     :link(link) => if link.connects() { none } else { "{name} is {shortfall(link)}" }
     :unknown => if name.is_empty() { "a move is missing" } else { "no move is named {name}" }
@@ -82,15 +109,46 @@ pub fn Verdict.complaint(self, name: Str) -> Text? {
   }
 }
 
+spec fn connects(combo: Combo, roster: Roster) -> Bool {
+  every at in 0..combo.slots.size { hits_at(known_moves(combo.names(), roster), at) }
+}
+
+// Returns where each of a combo's moves that has a complaint is written in its line.
+fn combo_faults(combo: Combo, roster: Roster) -> List<Size> {
+  claim result.is_empty() == connects(combo, roster)
+
+  var offsets = List<Size>()
+  verdicts = check(combo.names(), roster)
+  for at, slot in combo.slots {
+    invariant offsets.is_empty() == every done in 0..at { verdicts[done].hits() }
+
+    if verdicts[at].complaint(slot.name) is not none { offsets.push(slot.start) }
+  }
+
+  offsets
+}
+
 // Returns where each move that has a complaint is written in the notes, in order.
 pub fn faults(notes: Str, roster: Roster) -> List<Size> {
+  // The editor says that every combo connects just when that's so.
+  claim result.is_empty() == every line in lines.all(notes) {
+    every combo in notation.find(notes[line.start..line.end]) { connects(combo, roster) }
+  }
+
   var offsets = List<Size>()
-  for line in lines.all(notes) {
-    for combo in notation.find(notes[line.start..line.end]) {
-      for at, verdict in check(combo.names(), roster) {
-        slot = combo.slots[at]
-        if verdict.complaint(slot.name) is not none { offsets.push(line.start + slot.start) }
-      }
+  spans = lines.all(notes)
+  for index, line in spans {
+    invariant offsets.is_empty() == every done in spans[..index] {
+      every combo in notation.find(notes[done.start..done.end]) { connects(combo, roster) }
+    }
+
+    spec was_empty = offsets.is_empty()
+    combos = notation.find(notes[line.start..line.end])
+    for at, combo in combos {
+      invariant offsets.is_empty()
+        == (was_empty and every done in combos[..at] { connects(done, roster) })
+
+      for offset in combo_faults(combo, roster) { offsets.push(line.start + offset) }
     }
   }
 

@@ -21,3 +21,9 @@ test "nothing after an unknown move counts" {
   expect complaints(["jab", "Jab", "jab", ""])
     == ["", "no move is named Jab", "", "a move is missing"]
 }
+
+test "every fault is found, however many share a combo or a line" {
+  notes = `{jab > sweep > jab} 掌 {typo > jab > }` + "\r\n\n" + `{jab > jab} {jab>hook`
+  expect faults(notes, sample.roster()).map(offset => notes[offset..].first_bytes(4))
+    == ["swee", "jab}", "typo", "}\r\n\n", "hook"]
+}
