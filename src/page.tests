@@ -1,6 +1,6 @@
 import ./moves
 import ./sample
-import ./small_moves { SmallMove, play }
+import ./small_moves { SmallMove, in_words, play, roster_of }
 
 fn drawn(
   text: Str,
@@ -73,24 +73,14 @@ test "a shortfall is drawn whole, wherever its link is and however narrow the pa
   }
 }
 
-fn counted(count: Int, unit: Str, fault: Str) -> List<Text> {
-  if count == 0 { [] } else { ["{count}{unit}{if count == 1 { "" } else { "s" }}{fault}"] }
-}
-
 // The letters a, b and c name the moves.
 type Letter = Int where 0 <= it <= 2
 type AnyColumns = Int where 7 <= it <= 90
 
 // What `escapes_on` gives for each link of a combo, by playing it frame by frame.
 fn played_escapes(small: [SmallMove], combo: [Letter]) -> List<Text> {
-  play(combo.map(letter => small[letter].move())).map(((late, short)) => {
-    parts = counted(late, "frame", "late") + counted(short, "step", "short")
-    if parts.is_empty() { "" } else { "escape:{parts.join(",")}" }
-  })
-}
-
-fn lettered(small: [SmallMove; 3]) -> Roster {
-  Map.of_pairs([("a", small[0].move()), ("b", small[1].move()), ("c", small[2].move())])
+  misses = play(combo.map(letter => small[letter].move()))
+  misses.map(miss => if miss == (0, 0) { "" } else { "escape:{in_words(miss).replace(" ", "")}" })
 }
 
 fn written(combo: [Letter]) -> Text {
@@ -102,8 +92,13 @@ test "the page shows the shortfalls of a fight that's played out, and no others"
   combos: [[Letter; 4]; 2],
   columns: AnyColumns,
 ) {
-  frame =
-    drawn("掌 {written(combos[0])}\tor {written(combos[1])}", 0, 0, (columns, 300), lettered(small))
+  frame = drawn(
+    "掌 {written(combos[0])}\tor {written(combos[1])}",
+    0,
+    0,
+    (columns, 300),
+    roster_of(small),
+  )
   expected =
     combos.flat_map(combo => played_escapes(small, combo)).filter(text => not text.is_empty())
   shown = escapes_on(frame).split_text("escape:").map(text => "escape:{text}")
@@ -126,7 +121,7 @@ test "a shortfall is in view when the caret is at its arrow" (
   size: (UsableColumns, UsableHeight),
 ) {
   for link, expected in played_escapes(small, combo) {
-    frame = drawn(written(combo), 3 + 4 * link, 0, (size.0, size.1), lettered(small))
+    frame = drawn(written(combo), 3 + 4 * link, 0, (size.0, size.1), roster_of(small))
     expect escapes_on(frame).contains(expected)
   }
 }

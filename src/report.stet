@@ -1,10 +1,10 @@
 // What a change to the move file did to the notes' combos, and which loops it allows.
 import ./checker { hits_at, known_moves }
 import ./forever
-import ./lines
+import ./lines { Span }
 import ./loops { Loop }
 import ./moves { Roster }
-import ./notation
+import ./notation { Combo }
 
 // `offset` is where the first move that stopped hitting is written in the notes.
 pub data Breakage { line_number: Int, offset: Size, names: List<Text>, complaints: List<Text> }
@@ -18,17 +18,21 @@ pub data Report {
   move_names: List<Text>,
 }
 
-pub spec fn stopped_hitting(names: [Text], at: Int, before: Roster, after: Roster) -> Bool {
-  hits_at(known_moves(names, before), at) and not hits_at(known_moves(names, after), at)
+// The moves before a reload, and after it.
+pub data Change { before: read Roster, after: read Roster }
+
+pub spec fn stopped_hitting(names: [Text], at: Int, change: Change) -> Bool {
+  hits_at(known_moves(names, change.before), at)
+    and not hits_at(known_moves(names, change.after), at)
 }
 
 // A combo broke if one of its moves used to hit and no longer does, even if it had another fault.
 // Returns the first such move.
-fn first_break(names: [Text], before: Roster, after: Roster) -> Size? {
-  claim if result is some(at) { stopped_hitting(names, at, before, after) }
-  claim every at in 0..(result else names.size) { not stopped_hitting(names, at, before, after) }
+fn first_break(names: [Text], change: Change) -> Size? {
+  claim if result is some(at) { stopped_hitting(names, at, change) }
+  claim every at in 0..(result else names.size) { not stopped_hitting(names, at, change) }
 
-  (was, now) = (checker.check(names, before), checker.check(names, after))
+  (was, now) = (checker.check(names, change.before), checker.check(names, change.after))
   for at in 0..names.size {
     if was[at].hits() and not now[at].hits() { return at }
   }
@@ -45,25 +49,79 @@ fn complaints(names: [Text], roster: Roster) -> List<Text> {
   found
 }
 
-fn broken_combos(notes: Str, before: Roster, after: Roster) -> List<Breakage> {
+pub spec fn broke(combo: Combo, change: Change) -> Bool {
+  any at in 0..combo.slots.size { stopped_hitting(combo.names(), at, change) }
+}
+
+// Whether an entry is about this combo, and points at the first of its moves that stopped hitting.
+spec fn is_entry_for(entry: Breakage, line: Span, combo: Combo, change: Change) -> Bool {
+  entry.names == combo.names() and any at, slot in combo.slots {
+    entry.offset == line.start + slot.start
+      and stopped_hitting(entry.names, at, change)
+      and every earlier in 0..at { not stopped_hitting(entry.names, earlier, change) }
+  }
+}
+
+// Whether there's an entry for each of these combos that broke, in order, and no other.
+spec fn lists_combos(entries: [Breakage], line: Span, combos: [Combo], change: Change) -> Bool {
+  broken = combos.filter(combo => broke(combo, change))
+  entries.size == broken.size
+    and every at, entry in entries { is_entry_for(entry, line, broken[at], change) }
+}
+
+// Whether the entries are exactly the combos that broke in these lines of the notes.
+pub spec fn lists_lines(entries: [Breakage], notes: Str, spans: [Span], change: Change) -> Bool {
+  (every entry in entries { 1 <= entry.line_number <= spans.size }) and every index, line in spans {
+    line.start <= line.end <= notes.size
+      and lists_combos(
+        entries.filter(entry => entry.line_number == index + 1),
+        line,
+        notation.find(notes[line.start..line.end]),
+        change,
+      )
+  }
+}
+
+fn broken_in_line(notes: Str, line: Span, line_number: Int, change: Change) -> List<Breakage> {
+  require line.start <= line.end <= notes.size
+  claim every entry in result { entry.line_number == line_number }
+  claim lists_combos(result, line, notation.find(notes[line.start..line.end]), change)
+
   var broken = List<Breakage>()
-  for index, line in lines.all(notes) {
-    for combo in notation.find(notes[line.start..line.end]) {
-      names = combo.names()
-      at = first_break(names, before, after) else continue
-      broken.push(Breakage {
-        line_number: index + 1,
-        offset: line.start + combo.slots[at].start,
-        complaints: complaints(names, after),
-        names,
-      })
-    }
+  combos = notation.find(notes[line.start..line.end])
+  for index, combo in combos {
+    invariant lists_combos(broken, line, combos[..index], change)
+
+    names = combo.names()
+    at = first_break(names, change) else continue
+    broken.push(Breakage {
+      line_number,
+      offset: line.start + combo.slots[at].start,
+      complaints: complaints(names, change.after),
+      names,
+    })
+  }
+
+  broken
+}
+
+fn broken_combos(notes: Str, change: Change) -> List<Breakage> {
+  claim lists_lines(result, notes, lines.all(notes), change)
+
+  var broken = List<Breakage>()
+  spans = lines.all(notes)
+  for index, line in spans {
+    invariant lists_lines(broken, notes, spans[..index], change)
+
+    broken.append(broken_in_line(notes, line, index + 1, change))
   }
 
   broken
 }
 
 pub fn compare(notes: Str, before: Roster, after: Roster) -> Report {
+  claim lists_lines(result.broken, notes, lines.all(notes), Change { before, after })
+
   // The file may have been reordered, so a move's earlier numbers are found by its name.
   move_names = after.keys()
   earlier = move_names.map(name => before.get(name))
@@ -76,7 +134,12 @@ pub fn compare(notes: Str, before: Roster, after: Roster) -> Report {
     if is_old { old_loops.push(found) } else { new_loops.push(found) }
   }
 
-  Report { broken: broken_combos(notes, before, after), new_loops, old_loops, move_names }
+  Report {
+    broken: broken_combos(notes, Change { before, after }),
+    new_loops,
+    old_loops,
+    move_names,
+  }
 }
 
 // Such as "jab > hook > jab …".

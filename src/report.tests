@@ -1,5 +1,5 @@
 import ./sample
-import ./small_moves { SmallMove, play }
+import ./small_moves { SmallMove, in_words, play, roster_of }
 
 fn after_change(notes: Str, from: Str, to: Str) -> Report {
   compare(notes, sample.roster(), moves.parse(sample.move_file.replace(from, to)))
@@ -63,4 +63,45 @@ test "a combo is listed just when a link that played well no longer does" (
     Map.of(Name.all, name => ("{name.name}", after[Int(name)].move())),
   )
   expect report.broken.map(each => each.line_number) == expected
+}
+
+test "each of a line's combos that broke is listed, even if two are the same" {
+  notes = `{jab > cross} {jab > jab} {jab > cross} {elbow > jab > cross`
+  report = after_change(notes, "cross  6", "cross  9")
+  expect report.broken.map(each => (each.line_number, each.offset)) == [(1, 7), (1, 33), (1, 55)]
+}
+
+table Gap | written: Str {
+  nothing | ""
+  prose   | " 掌 > "
+  unix    | "\n"
+  windows | "\r\n\r\n"
+}
+
+test "however the notes are laid out, each entry points at its move and has its shortfalls" (
+  before: [SmallMove; 3],
+  after: [SmallMove; 3],
+  combos: List<(Gap, [Name; 3])>,
+) {
+  var notes = "", expected = List<Breakage>()
+  for (gap, combo) in combos {
+    names = combo.map(name => "{name.name}")
+    notes.add(gap.written)
+    start = notes.size
+    notes.add("\{{names.join(">")}}")
+
+    was = play(combo.map(name => before[Int(name)].move()))
+    now = play(combo.map(name => after[Int(name)].move()))
+    link = [0, 1].first_where(at => was[at] == (0, 0) and now[at] != (0, 0)) else continue
+    expected.push(Breakage {
+      line_number: notes.count("\n") + 1,
+      offset: start + 3 + 2 * link,
+      complaints: [0, 1]
+        .filter(at => now[at] != (0, 0))
+        .map(at => "{names[at + 1]} is {in_words(now[at])}"),
+      names,
+    })
+  }
+
+  expect compare(notes, roster_of(before), roster_of(after)).broken == expected
 }

@@ -1,5 +1,5 @@
 // Moves for generated tests, and a slow model of a fight that shares no code with the checker.
-import ./moves { Move }
+import ./moves { Move, Roster }
 
 type Few = Int where 0 <= it <= 3
 type Stun = Int where 0 <= it <= 9
@@ -34,4 +34,23 @@ pub fn play(chain: [Move]) -> List<(Int, Int)> {
   }
 
   misses
+}
+
+// One of `play`'s misses as the designer should read it. It's empty for a hit.
+pub fn in_words(miss: (Int, Int)) -> Text {
+  var parts = List<Text>()
+  if miss.0 > 0 {
+    parts.push(if miss.0 == 1 { "1 frame late" } else { "{miss.0} frames late" })
+  }
+
+  if miss.1 > 0 {
+    parts.push(if miss.1 == 1 { "1 step short" } else { "{miss.1} steps short" })
+  }
+
+  parts.join(", ")
+}
+
+// Names the moves a, b and c.
+pub fn roster_of(small: [SmallMove; 3]) -> Roster {
+  Map.of_pairs([("a", small[0].move()), ("b", small[1].move()), ("c", small[2].move())])
 }
