@@ -24,6 +24,16 @@ pub fn save(edit state: App, paths: Paths, then_quit: Bool = false, overwrites: 
 }
 
 pub fn reload(edit state: App, paths: Paths) {
+  claim files.read_moves(path: paths.moves) called
+  claim every files.read_moves(_) returned roster {
+    identical(state.roster.value, roster) and state.shows_change((old state.roster).value, roster)
+  }
+
+  // A file that's refused changes nothing but the status line.
+  claim if not files.read_moves returned _ {
+    identical(state, App { ..old state, notice: state.notice })
+  }
+
   roster = files.read_moves(paths.moves) catch e {
     state.notice = :failure("Kept the old moves: {e.message}")
     return

@@ -176,12 +176,24 @@ pub fn App.move_in_menu(edit self, down: Int) {
   @selected = (@selected + down).floor_mod(@offered().size)
 }
 
+pub spec fn App.shows_change(self, before: Roster, after: Roster) -> Bool {
+  @popup is :report(found) and found.value == report.compare(@notes.text, before, after)
+}
+
 // The report is made from the notes as they are now, so it leaves out what has been mended.
 pub fn App.open_report(edit self) {
+  claim @shows_change(@earlier_roster.value, @roster.value)
+  claim identical(self, App { ..old self, popup: @popup, selected: 0 })
+
   @open(:report(Frozen.of(report.compare(@notes.text, @earlier_roster.value, @roster.value))))
 }
 
 pub fn App.change_roster(edit self, roster: Roster) {
+  // A reload is compared with the moves that were in use just before it.
+  claim @shows_change((old @roster).value, roster)
+  claim identical(@earlier_roster, old @roster) and identical(@roster.value, roster)
+  claim identical(@notes, old @notes) and @saved == old @saved
+
   @notice =
     :news(if roster == @roster.value { "No move has changed" } else { "Reloaded the moves" })
   @earlier_roster = replace(edit @roster, Frozen.of(roster))

@@ -44,7 +44,10 @@ fn report_row(found: Report, row: Size) {
   old_row = new_row - found.new_loops.size
   if found.broken.get(row) is some(combo) {
     report_entry("broke", :red, "line {combo.line_number}: {combo.names.join(" > ")}")
-    ui.column(padding: (10, 0), () => ui.text(combo.complaints.join("\n")))
+    ui.row(() => {
+      ui.text("", width: :fixed(10))
+      ui.text(combo.complaints.join("\n"), width: :fill)
+    })
   } else if found.new_loops.get(new_row) is some(cycle) {
     report_entry("new loop", :magenta, found.describe(cycle))
   } else {

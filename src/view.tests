@@ -208,6 +208,60 @@ test "a reload lists what broke and what loops, and Enter goes to the fault" {
   expect editor.screen.contains("0 combos broke.") and editor.screen.contains("new loop")
 }
 
+test "each reload is compared with the last one that worked" {
+  var editor = Editor.new(`{jab > cross} {elbow > jab}`)
+  slow_cross = sample.move_file.replace("cross  6", "cross  8")
+  Fs.write_file("moves.txt", slow_cross)
+  editor.press(ctrl('r'))
+  expect editor.screen.contains("1 combo broke.") and editor.screen.contains("1: jab > cross")
+
+  // A file that's refused leaves the report as it was.
+  Fs.write_file("moves.txt", "jab 4 7")
+  editor.press(escape)
+  editor.press("{ctrl('r')}{f3}")
+  expect editor.screen.contains("1 combo broke.") and editor.screen.contains("1: jab > cross")
+
+  // The cross was already too slow, and now the elbow's loop is gone.
+  Fs.write_file("moves.txt", slow_cross.replace("10 17", "10 14"))
+  editor.press(escape)
+  editor.press(ctrl('r'))
+  expect editor.screen.contains("1 combo broke. 0 short loops")
+  expect editor.screen.contains("1: elbow > jab")
+
+  // The loop was there at the start, but not just before, so it's new.
+  Fs.write_file("moves.txt", sample.move_file)
+  editor.press(escape)
+  editor.press(ctrl('r'))
+  expect editor.screen.contains("0 combos broke.")
+  expect editor.screen.contains("new loop  elbow > elbow …")
+
+  editor.press(escape)
+  editor.press(ctrl('r'))
+  expect editor.screen.contains("old loop  elbow > elbow …")
+}
+
+test "the report's rows reach every combo and loop, and its shortfalls are whole" {
+  var editor = Editor.new(`{palm > elbow} `.repeat(2) + "\n" + `{palm > elbow}`)
+  editor.session.resize((each(30, 40, 50, 80), 20))
+  loops = "elbow 5 10 17 0 1\npoke 1 1 3 0\n"
+  Fs.write_file("moves.txt", "palm 10 18 30 0\nelbow 5 10 17 0 1")
+  editor.press(ctrl('r'))
+  Fs.write_file("moves.txt", "{loops}palm 10 18 21 4")
+  editor.press(escape)
+  editor.press(ctrl('r'))
+  for row in [
+    "broke line 1: palm > elbow elbow is 3 frames late, 3 steps short",
+    "broke line 1: palm > elbow elbow is 3 frames late, 3 steps short",
+    "broke line 2: palm > elbow elbow is 3 frames late, 3 steps short",
+    "new loop poke > poke …",
+    "old loop elbow > elbow …",
+  ] {
+    inside = editor.screen.lines().filter_map(line => line.split_text("│").get(1))
+    expect inside.join(" ").replace("┃", "").words().list().join(" ").contains(row)
+    editor.press(down)
+  }
+}
+
 test "a move file that can't be read leaves the old moves in use" {
   var editor = Editor.new("")
   Fs.write_file("moves.txt", "jab 4 7")
