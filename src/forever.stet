@@ -11,11 +11,15 @@ pub spec fn lasts(cycle: [Move], laps: Int) -> Bool {
   cycle.size > 0 and is_true_combo(repeated(cycle, laps) + [cycle[0]])
 }
 
+pub spec fn is_endless(cycle: [Move]) -> Bool {
+  every laps: Int { lasts(cycle, laps) }
+}
+
 // The second lap decides it. If that ends where it began, every later lap is the same. If not, each
 // lap pushes the opponent further, until they're out of reach.
 pub fn repeats_forever(cycle: [Move]) -> Bool {
   require cycle.size > 0
-  claim result == every laps: Int { lasts(cycle, laps) }
+  claim result == is_endless(cycle)
 
   var settled = 0
   for at, move in cycle {
@@ -125,7 +129,7 @@ proof fn second_lap_decides(cycle: [Move]) {
   require cycle.size > 0
 
   spec settled = distance_after(0, cycle)
-  claim (every laps: Int { lasts(cycle, laps) })
+  claim is_endless(cycle)
     == (lap_works(cycle, settled) and distance_after(settled, cycle) == settled)
 
   head_start(settled, cycle)
@@ -143,4 +147,56 @@ proof fn second_lap_decides(cycle: [Move]) {
     // The second lap is the one that starts from the settled distance.
     prove not lasts(cycle, 2)
   }
+}
+
+// A loop is as endless from its second move as from its first.
+pub proof fn pair_turns(a: Move, b: Move) {
+  claim is_endless([a, b]) == is_endless([b, a])
+
+  pair_decided(a, b)
+  pair_decided(b, a)
+}
+
+pub proof fn trio_turns(a: Move, b: Move, c: Move) {
+  claim is_endless([a, b, c]) == is_endless([b, c, a])
+
+  trio_decided(a, b, c)
+  trio_decided(b, c, a)
+}
+
+proof fn pair_decided(a: Move, b: Move) {
+  spec settled = max(max(a.push, 0) + b.push, 0)
+  spec after_a = max(settled + a.push, 0)
+  claim is_endless([a, b])
+    == (counts(a, b, after_a) and counts(b, a, settled) and max(after_a + b.push, 0) == settled)
+
+  spec cycle = [a, b]
+  second_lap_decides(cycle)
+  prove distance_after(0, cycle) == settled by { unfold distance_after(0, cycle) 3 }
+  prove distance_after(settled, cycle[..1]) == after_a
+  prove distance_after(settled, cycle) == max(after_a + b.push, 0)
+  prove lap_works(cycle, settled)
+    == (links_onward(cycle, settled, 0) and links_onward(cycle, settled, 1))
+}
+
+proof fn trio_decided(a: Move, b: Move, c: Move) {
+  spec settled = max(max(max(a.push, 0) + b.push, 0) + c.push, 0)
+  spec after_a = max(settled + a.push, 0)
+  spec after_b = max(after_a + b.push, 0)
+  claim is_endless([a, b, c])
+    == (counts(a, b, after_a)
+      and counts(b, c, after_b)
+      and counts(c, a, settled)
+      and max(after_b + c.push, 0) == settled)
+
+  spec cycle = [a, b, c]
+  second_lap_decides(cycle)
+  prove distance_after(0, cycle) == settled by { unfold distance_after(0, cycle) 4 }
+  prove distance_after(settled, cycle[..1]) == after_a
+  prove distance_after(settled, cycle[..2]) == after_b
+  prove distance_after(settled, cycle) == max(after_b + c.push, 0)
+  prove lap_works(cycle, settled)
+    == (links_onward(cycle, settled, 0)
+      and links_onward(cycle, settled, 1)
+      and links_onward(cycle, settled, 2))
 }

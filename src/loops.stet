@@ -1,5 +1,5 @@
 // Finds the short loops in a list of moves that repeat forever.
-import ./forever { repeats_forever }
+import ./forever { is_endless, repeats_forever }
 import ./links
 import ./moves { Move }
 
@@ -23,12 +23,12 @@ table Loop.size(self) -> Int {
 // A loop is the same wherever it's entered, so it's only listed from its earliest move.
 pub spec fn is_listed(moves: [Move], found: Loop) -> Bool {
   match found {
-    :one(a) => a < moves.size and repeats_forever([moves[a]])
-    :two(a, b) => a < b < moves.size and repeats_forever([moves[a], moves[b]])
+    :one(a) => a < moves.size and is_endless([moves[a]])
+    :two(a, b) => a < b < moves.size and is_endless([moves[a], moves[b]])
     :three(a, b, c) => a < b < moves.size
       and a < c < moves.size
       and b != c
-      and repeats_forever([moves[a], moves[b], moves[c]])
+      and is_endless([moves[a], moves[b], moves[c]])
   }
 }
 
@@ -49,7 +49,7 @@ spec fn holds_all_before(found: [Loop], moves: [Move], a: Int, b: Int, c: Int) -
 
 proof fn late_link_ends_loop(first: Move, second: Move, third: Move) {
   require links.spare_frames(first, second) < 0
-  claim not repeats_forever([first, second, third])
+  claim not is_endless([first, second, third])
   prove not forever.lasts([first, second, third], 1)
 }
 
@@ -69,7 +69,7 @@ pub fn find(moves: [Move]) -> List<Loop> {
 
       // Most pairs don't link, which saves trying every third move.
       if links.spare_frames(moves[a], moves[b]) < 0 {
-        prove every c in 0..moves.size { not repeats_forever([moves[a], moves[b], moves[c]]) } by {
+        prove every c in 0..moves.size { not is_endless([moves[a], moves[b], moves[c]]) } by {
           late_link_ends_loop(moves[a], moves[b], moves[c])
         }
 
@@ -88,4 +88,25 @@ pub fn find(moves: [Move]) -> List<Loop> {
 
   found.sort_by_int(each => each.size())
   found
+}
+
+// Listing a loop only from its earliest move loses none, and adds none: whichever move the attacker
+// starts from, it's found just if it repeats forever.
+pub proof fn any_move_can_start(moves: [Move], a: Size, b: Size, c: Size) {
+  require a < moves.size, b < moves.size, a != b
+
+  claim if find(moves) returns found {
+    is_endless([moves[a], moves[b]]) == (found.has(:two(a, b)) or found.has(:two(b, a)))
+  }
+
+  claim if c < moves.size and c != a and c != b and find(moves) returns found {
+    is_endless([moves[a], moves[b], moves[c]])
+      == (found.has(:three(a, b, c)) or found.has(:three(b, c, a)) or found.has(:three(c, a, b)))
+  }
+
+  forever.pair_turns(moves[a], moves[b])
+  if c < moves.size {
+    forever.trio_turns(moves[a], moves[b], moves[c])
+    forever.trio_turns(moves[b], moves[c], moves[a])
+  }
 }

@@ -43,3 +43,18 @@ test "a loop is listed if it survives ten laps, wherever it's entered" (small: [
     }
   }
 }
+
+type Position = Int where 0 <= it <= 2
+
+test "an endless loop that uses a move twice a lap always holds one that's listed" (
+  small: [SmallMove; 3],
+  lap: [Position; 5],
+) {
+  moves = small.map(each => each.move())
+  for size in 2..=5 {
+    used = lap[..size].map(at => Size(at))
+    if survives(moves, used) {
+      expect find(moves).any(each => each.positions().all(at => used.has(at)))
+    }
+  }
+}

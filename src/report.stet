@@ -3,7 +3,7 @@ import ./checker { hits_at, known_moves }
 import ./forever
 import ./lines { Span }
 import ./loops { Loop }
-import ./moves { Roster }
+import ./moves { Move, Roster }
 import ./notation { Combo }
 
 // `offset` is where the first move that stopped hitting is written in the notes.
@@ -119,27 +119,65 @@ fn broken_combos(notes: Str, change: Change) -> List<Breakage> {
   broken
 }
 
+// Whether the moves of these names were all there before, and already repeated forever.
+pub spec fn was_endless(found: Loop, names: [Text], before: Roster) -> Bool {
+  match found {
+    :one(a) =>
+      a < names.size and before.get(names[a]) is some(first) and forever.is_endless([first])
+    :two(a, b) => max(a, b) < names.size
+      and before.get(names[a]) is some(first)
+      and before.get(names[b]) is some(second)
+      and forever.is_endless([first, second])
+    :three(a, b, c) => max(a, max(b, c)) < names.size
+      and before.get(names[a]) is some(first)
+      and before.get(names[b]) is some(second)
+      and before.get(names[c]) is some(third)
+      and forever.is_endless([first, second, third])
+  }
+}
+
+// `earlier` has each move's numbers from before the change, if it was there.
+fn is_old(found: Loop, earlier: [Move?]) -> Bool {
+  claim every names: List<Text>, before: Roster {
+    if earlier.size == names.size
+        and (every at, name in names { earlier[at] == before.get(name) }) {
+      result == was_endless(found, names, before)
+    }
+  }
+
+  positions = found.positions()
+  cycle = positions.filter_map(at => earlier[at])
+  cycle.size == positions.size and forever.repeats_forever(cycle)
+}
+
 pub fn compare(notes: Str, before: Roster, after: Roster) -> Report {
   claim lists_lines(result.broken, notes, lines.all(notes), Change { before, after })
+
+  // Every loop that the search finds is listed, as either new or old.
+  claim result.move_names == after.keys()
+  claim every found: Loop {
+    result.old_loops.has(found)
+        == (loops.is_listed(after.values(), found) and was_endless(found, after.keys(), before))
+      and result.new_loops.has(found)
+        == (loops.is_listed(after.values(), found) and not was_endless(found, after.keys(), before))
+  }
 
   // The file may have been reordered, so a move's earlier numbers are found by its name.
   move_names = after.keys()
   earlier = move_names.map(name => before.get(name))
 
   var new_loops = List<Loop>(), old_loops = List<Loop>()
-  for found in loops.find(after.values()) {
-    positions = found.positions()
-    cycle = positions.filter_map(at => earlier[at])
-    is_old = cycle.size == positions.size and forever.repeats_forever(cycle)
-    if is_old { old_loops.push(found) } else { new_loops.push(found) }
+  endless = loops.find(after.values())
+  for index, found in endless {
+    invariant old_loops == endless[..index].filter(each => was_endless(each, move_names, before))
+    invariant new_loops
+      == endless[..index].filter(each => not was_endless(each, move_names, before))
+
+    if is_old(found, earlier) { old_loops.push(found) } else { new_loops.push(found) }
   }
 
-  Report {
-    broken: broken_combos(notes, Change { before, after }),
-    new_loops,
-    old_loops,
-    move_names,
-  }
+  broken = broken_combos(notes, Change { before, after })
+  Report { broken, new_loops, old_loops, move_names }
 }
 
 // Such as "jab > hook > jab …".

@@ -105,3 +105,30 @@ test "however the notes are laid out, each entry points at its move and has its 
 
   expect compare(notes, roster_of(before), roster_of(after)).broken == expected
 }
+
+fn lasts_ten_laps(small: [SmallMove], cycle: [Size]) -> Bool {
+  play(List.filled(10, cycle.map(at => small[at].move())).join([])).all(miss => miss == (0, 0))
+}
+
+test "loops are named and told apart as playing them does, though the file is reordered" (
+  before: [SmallMove; 3],
+  after: [SmallMove; 3],
+) {
+  reordered: Roster =
+    Map.of_pairs([("c", before[2].move()), ("a", before[0].move()), ("b", before[1].move())])
+  report = compare("", reordered, roster_of(after))
+  var new_loops = List<Text>(), old_loops = List<Text>()
+  for written in ["a", "b", "c", "a > b", "a > c", "b > c", "a > b > c", "a > c > b"] {
+    cycle = written.split_text(" > ").map(name => Size(name[0] - 'a'))
+    if not lasts_ten_laps(after, cycle) { continue }
+    description = "{written} > {written[..1]} …"
+    if lasts_ten_laps(before, cycle) {
+      old_loops.push(description)
+    } else {
+      new_loops.push(description)
+    }
+  }
+
+  expect report.new_loops.map(each => report.describe(each)) == new_loops
+  expect report.old_loops.map(each => report.describe(each)) == old_loops
+}
