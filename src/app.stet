@@ -166,6 +166,21 @@ fn App.complete(edit self) {
 }
 
 pub fn App.accept(edit self, choice: Size) {
+  // The chosen name takes the place of the offer's span, and the rest of the notes stay.
+  spec text = old @notes.text
+  spec caret = old @notes.caret
+  claim if lines.at(text, caret) returns line
+      and completion.offer(
+        text[line.start..line.end],
+        caret - line.start,
+        @roster.value,
+      ) returns some(found) {
+    @notes.text.bytes
+      == text.bytes[..line.start + found.start]
+        + found.names[choice].bytes
+        + text.bytes[line.start + found.end..]
+  }
+
   offer = @offer() else panic("the menu is only open inside a combo")
   start = @notes.line().start
   @notes.replace(start + offer.start, start + offer.end, offer.names[choice])

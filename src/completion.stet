@@ -2,7 +2,8 @@
 import ./checker { Verdict, hits_at, known_moves }
 import ./links
 import ./moves { Move, Roster }
-import ./notation
+import ./notation { Combo }
+import ./rewriting { Rewrite, spans_name }
 
 // Whether everything that the move at `at` has a say in works: it hits, the next move links from
 // it, and its push leaves every later move in reach. Other links may be broken, so that a combo
@@ -70,6 +71,13 @@ pub data Offer { start: Size, end: Size, names: List<Text> }
 // Completes the name that the caret is in, from the part of it that's before the caret. Returns
 // none outside a combo.
 pub fn offer(line: Str, caret: Size, roster: Roster) -> Offer? {
+  claim (result is none) == (notation.slot_at(line, caret) is none)
+  claim if result is some(found) and notation.slot_at(line, caret) is some((combo, at)) {
+    spans_name(combo.slots[at], found.start, found.end) and every name in found.names {
+      roster.has(name) and works_at(known_moves(with_name(combo.names(), at, name), roster), at)
+    }
+  }
+
   (combo, at) = try notation.slot_at(line, caret)
   slot = combo.slots[at]
   (start, end) = if slot.name.is_empty() { (caret, caret) } else { (slot.start, slot.end()) }
@@ -80,4 +88,53 @@ pub fn offer(line: Str, caret: Size, roster: Roster) -> Offer? {
   typed = line[start..caret.clamp(start, end)]
   names = candidates(combo.names(), at, roster).filter(name => name.starts_with(typed))
   Offer { start, end, names }
+}
+
+// Put any offered name into the line, and read the line again. The combo then has that move in that
+// slot, its other moves are as they were, and the checker accepts it.
+pub proof fn offers_are_accepted(
+  line: Str,
+  caret: Size,
+  roster: Roster,
+  name: Str,
+  completed: Str,
+) {
+  require moves.has_usable_names(roster)
+  claim if offer(line, caret, roster) returns some(found)
+      and notation.slot_at(line, caret) returns some((was, at))
+      and with_name(was.names(), at, name) returns wanted
+      and found.names.has(name)
+      and completed.bytes == line.bytes[..found.start] + name.bytes + line.bytes[found.end..]
+      and notation.find(completed) returns combos {
+    any now in combos {
+      now.start == was.start and now.names() == wanted and checker.check(wanted, roster)[at].hits()
+    }
+  }
+
+  if offer(line, caret, roster) returns some(found)
+      and notation.slot_at(line, caret) returns some((was, at))
+      and with_name(was.names(), at, name) returns wanted
+      and found.names.has(name)
+      and completed.bytes == line.bytes[..found.start] + name.bytes + line.bytes[found.end..]
+      and notation.find(completed) returns combos {
+    spec change = Rewrite {
+      before: line.bytes,
+      start: found.start,
+      end: found.end,
+      name: name.bytes,
+      after: completed.bytes,
+    }
+
+    prove change.replaces(was.slots[at])
+    rewriting.keeps_brace(change, was, at)
+    prove any now in combos { now.start == was.start }
+    prove every now in combos {
+      if now.start == was.start { now.names() == wanted }
+    } by {
+      rewriting.reads_back(change, was, now, at)
+      prove every index in 0..wanted.size { now.names()[index] == wanted[index] }
+    }
+
+    prove checker.check(wanted, roster)[at].hits()
+  }
 }

@@ -8,6 +8,8 @@ pub data Paths { notes: Path, moves: Path }
 pub data Trouble { message: Text }
 
 pub fn read_moves(path: Path) -> Roster {
+  claim if succeeds { moves.has_usable_names(result) }
+
   text = io.read_text(path) catch e { fail Trouble { message: "{e.unquoted()}" } }
   moves.parse(text) catch e { fail Trouble { message: "{path.display()}: {e.message()}" } }
 }

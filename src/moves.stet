@@ -1,4 +1,5 @@
 // Attacks, and the move file that lists them.
+import ./notation { is_blank, is_mark }
 
 const largest = 1_000_000_000
 const usual_reach = 3
@@ -48,6 +49,15 @@ fn parse_push(word: Str) -> Push {
   fail Problem.bad_push(word)
 }
 
+// Whether a name can be written in a combo.
+pub spec fn is_name(name: [u8]) -> Bool {
+  name.size > 0 and every byte in name { not is_mark(byte) and not is_blank(byte) }
+}
+
+pub spec fn has_usable_names(roster: Roster) -> Bool {
+  every name, _ in roster { is_name(name) }
+}
+
 fn add_move(edit roster: Roster, words: [Str]) {
   if words.size is not 5 | 6 { fail Problem.wrong_columns }
   name = words[0]
@@ -65,8 +75,12 @@ fn add_move(edit roster: Roster, words: [Str]) {
 
 // One bad line refuses the whole file, since a skipped move would look like a deleted one.
 pub fn parse(text: Str) -> Roster {
+  claim if succeeds { has_usable_names(result) }
+
   var roster = Map<Text, Move>()
   for index, line in text.lines() {
+    invariant has_usable_names(roster)
+
     (before_comment, _) = line.cut('#')
     words = before_comment.words().list()
     if words.is_empty() { continue }

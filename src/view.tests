@@ -1,8 +1,10 @@
 // A Session runs the view with no terminal.
 import system { FakeDisk }
 import ./checker
+import ./moves { Roster }
 import ./notation
 import ./sample
+import ./small_moves { SmallMove, play }
 
 with Fs, Disk, FileInfo, FileControl = FakeDisk.new()
 
@@ -21,8 +23,8 @@ fn ctrl(letter: u8) -> Text { "{Char(letter - 'a' + 1)}" }
 
 type Editor { state: App, session: ui.Session, screen: Text = "" }
 
-fn Editor.new(notes: Str) -> Editor {
-  var editor = Editor { state: App.new(notes, sample.roster()), session: ui.Session.new((80, 24)) }
+fn Editor.new(notes: Str, roster: Roster = sample.roster()) -> Editor {
+  var editor = Editor { state: App.new(notes, roster), session: ui.Session.new((80, 24)) }
   editor.press("")
   editor
 }
@@ -149,6 +151,52 @@ test "Tab completes the only move that fits, and otherwise opens a menu" {
   expect after_keys("", "\{jab > \t{up}\t\r") == `{jab > jab|}`
   expect after_keys("", "\{jab > \te\r") == `{jab > elbow|}`
   expect after_keys("", "a\t") == "a\t|"
+}
+
+test "Tab inside a name replaces all of it" {
+  expect after_keys(`{jab > cross}`, "{right.repeat(9)}\t") == `{jab > cross|}`
+  expect after_keys(`{jab > crane > sweep}`, "{right.repeat(9)}\t") == `{jab > cross| > sweep}`
+  expect after_keys(`{jab >  sweep }`, "{right.repeat(7)}\t{down}\r") == `{jab >  cross| }`
+}
+
+type Pick = Int where 0 <= it <= 2
+
+// Each name starts with the one before it, so that a part of one can be taken for another.
+const nested_names: List<Text> = ["掌", "掌k", "掌ké"]
+
+test "wherever the caret is, Tab leaves a move that hits and changes nothing else" (
+  small: [SmallMove; 3],
+  combo: [Pick; 3],
+  slot: Pick,
+  letters_before_caret: Pick,
+  choice: Pick,
+) {
+  roster = Map.of([0, 1, 2], at => (nested_names[at], small[at].move()))
+  names = combo.map(at => nested_names[at])
+  head = "掌\r\n\{掌} or \{ " + names[..slot].map(name => "{name} > ").join("")
+  tail = names[slot + 1..].map(name => ">{name}").join("") + "} é\r\n\{"
+
+  // At a name's end, Tab would start another link.
+  typed = Text.from_chars(names[slot].char_list()[..min(letters_before_caret, combo[slot])])
+  var editor = Editor.new(head + names[slot] + tail, roster)
+  editor.state.go_to(head.size + typed.size)
+  editor.press("\t")
+  if editor.state.popup is :completions { editor.press("{down.repeat(choice)}\r") }
+
+  fitting = [0, 1, 2].filter(at => {
+    var chain = combo.map(each => small[each].move())
+    chain[slot] = small[at].move()
+    misses = [(0, 0)] + play(chain)
+    nested_names[at].starts_with(typed)
+      and misses[slot..].first_items(2).all(miss => miss == (0, 0))
+      and misses[slot..].all(miss => miss.1 == 0)
+  })
+
+  if fitting.is_empty() {
+    expect editor.state.notes.text == head + names[slot] + tail
+  } else {
+    expect editor.marked() == "{head}{nested_names[fitting[choice % fitting.size]]}|{tail}"
+  }
 }
 
 test "Tab after a name starts the next link" {

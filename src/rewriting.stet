@@ -1,0 +1,113 @@
+// Proves what a combo reads as after one of its names is replaced in the text. Nothing here runs.
+import ./moves { is_name }
+import ./notation { Combo, Slot, is_blank, is_combo, is_mark, is_slot }
+
+// Whether `start..end` is all of a slot's name, or a place in a slot that has none.
+pub spec fn spans_name(slot: Slot, start: Int, end: Int) -> Bool {
+  if slot.name.size == 0 {
+    slot.mark < start <= slot.stop and end == start
+  } else {
+    start == slot.start and end == slot.start + slot.name.size
+  }
+}
+
+// The bytes `start..end` of the line `before` give way to `name`, which makes the line `after`.
+pub spec data Rewrite { before: [u8], start: Int, end: Int, name: [u8], after: [u8] }
+
+pub spec fn Rewrite.replaces(self, slot: Slot) -> Bool {
+  0 <= @start <= @end <= @before.size
+    and @after == @before[..@start] + @name + @before[@end..]
+    and spans_name(slot, @start, @end)
+    and is_name(@name)
+}
+
+spec fn Rewrite.growth(self) -> Int { @name.size - (@end - @start) }
+
+// A slot whose bytes have only moved, by `shift`, has the same name.
+proof fn moved_slot(before: [u8], was: Slot, after: [u8], now: Slot, shift: Int) {
+  require is_slot(before, was), is_slot(after, now), now.mark == was.mark + shift
+  require was.stop + shift <= after.size, after.get(was.stop + shift) == before.get(was.stop)
+  require every at in was.mark + 1..was.stop { after[at + shift] == before[at] }
+  claim now.stop == was.stop + shift and now.name == was.name
+
+  prove every at in now.mark + 1..was.stop + shift { after[at] == before[at - shift] }
+  prove now.stop == was.stop + shift
+  prove (now.name.size == 0) == (was.name.size == 0)
+
+  if was.name.size > 0 {
+    prove now.start == was.start + shift
+    prove now.name.size == was.name.size
+    prove every at in 0..was.name.size { now.name.bytes[at] == was.name.bytes[at] }
+  }
+}
+
+proof fn replaced_slot(change: Rewrite, was: Slot, now: Slot) {
+  require change.replaces(was), is_slot(change.before, was), is_slot(change.after, now)
+  require now.mark == was.mark
+  claim now.stop == was.stop + change.growth() and now.name.bytes == change.name
+
+  spec name_end = change.start + change.name.size
+  spec stop = was.stop + change.growth()
+  prove every at in was.mark + 1..change.start { is_blank(change.after[at]) }
+  prove every at in change.start..name_end {
+    not is_blank(change.after[at]) and not is_mark(change.after[at])
+  }
+
+  prove every at in name_end..stop { is_blank(change.after[at]) }
+  prove stop == change.after.size or is_mark(change.after[stop])
+  prove now.stop == stop
+  prove not is_blank(change.after[change.start]) and not is_blank(change.after[name_end - 1])
+  prove now.start == change.start
+  prove now.start + now.name.size == name_end
+}
+
+proof fn slots_match(change: Rewrite, was: Combo, now: Combo, at: Int, index: Int) {
+  require is_combo(change.before, was), is_combo(change.after, now), now.start == was.start
+  require 0 <= at < was.slots.size, change.replaces(was.slots[at]), 0 <= index < was.slots.size
+  claim index < now.slots.size
+  claim now.slots[index].stop
+    == was.slots[index].stop + if index < at { 0 } else { change.growth() }
+  claim change.after.get(now.slots[index].stop) == change.before.get(was.slots[index].stop)
+  claim now.slots[index].name.bytes
+    == if index == at { change.name } else { was.slots[index].name.bytes }
+
+  if index > 0 { slots_match(change, was, now, at, index - 1) }
+  prove index < now.slots.size
+  if index < at {
+    in_order(change.before, was, index, at)
+    moved_slot(change.before, was.slots[index], change.after, now.slots[index], 0)
+  } else if index == at {
+    replaced_slot(change, was.slots[index], now.slots[index])
+  } else {
+    in_order(change.before, was, at, index)
+    moved_slot(change.before, was.slots[index], change.after, now.slots[index], change.growth())
+  }
+}
+
+proof fn in_order(line: [u8], combo: Combo, first: Int, later: Int) {
+  require is_combo(line, combo), 0 <= first < later < combo.slots.size
+  claim combo.slots[first].stop <= combo.slots[later].mark
+
+  if first < later - 1 { in_order(line, combo, first, later - 1) }
+}
+
+pub proof fn keeps_brace(change: Rewrite, was: Combo, at: Int) {
+  require is_combo(change.before, was), 0 <= at < was.slots.size, change.replaces(was.slots[at])
+  claim change.after.get(was.start) == '{'
+
+  if at > 0 { in_order(change.before, was, 0, at) }
+}
+
+// The combo has the new name in that slot, and is otherwise the same.
+pub proof fn reads_back(change: Rewrite, was: Combo, now: Combo, at: Int) {
+  require is_combo(change.before, was), is_combo(change.after, now), now.start == was.start
+  require 0 <= at < was.slots.size, change.replaces(was.slots[at])
+  claim now.slots.size == was.slots.size
+  claim every index, slot in was.slots {
+    now.slots[index].name.bytes == if index == at { change.name } else { slot.name.bytes }
+  } by {
+    slots_match(change, was, now, at, index)
+  }
+
+  slots_match(change, was, now, at, was.slots.size - 1)
+}
