@@ -8,6 +8,20 @@ pub fn save(edit state: App, paths: Paths, then_quit: Bool = false, overwrites: 
   claim state.notes.text == old state.notes.text
   claim before ui.quit() { files.save_notes returned _ }
 
+  // It saves what's on the screen, and the notes only count as saved if that worked.
+  claim before files.save_notes(path, notes, known, forced) {
+    path == paths.notes
+      and notes == old state.notes.text
+      and known == (old state.saved).value
+      and forced == overwrites
+  }
+
+  claim if files.save_notes returned _ {
+    state.saved.value == state.notes.text
+  } else {
+    state.saved == old state.saved
+  }
+
   state.popup = :closed
   files.save_notes(paths.notes, state.notes.text, state.saved.value, overwrites) catch e {
     match e {
@@ -24,6 +38,7 @@ pub fn save(edit state: App, paths: Paths, then_quit: Bool = false, overwrites: 
 }
 
 pub fn reload(edit state: App, paths: Paths) {
+  claim identical(state.notes, old state.notes) and state.saved == old state.saved
   claim files.read_moves(path: paths.moves) called
   claim every files.read_moves(_) returned roster {
     identical(state.roster.value, roster) and state.shows_change((old state.roster).value, roster)
@@ -43,5 +58,7 @@ pub fn reload(edit state: App, paths: Paths) {
 }
 
 pub fn quit(edit state: App) {
+  claim before ui.quit() { old state.notes.text == (old state.saved).value }
+
   if state.is_modified() { state.open(:unsaved) } else { ui.quit() }
 }

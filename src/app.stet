@@ -65,6 +65,19 @@ pub type Command =
 
 // `columns` is the width that the notes wrap to.
 pub fn App.run(edit self, command: Command, columns: Size) {
+  // Moving the caret never changes the notes, and no edit passes for a save.
+  claim if command is :left
+      | :right
+      | :down(_)
+      | :line_start
+      | :line_end
+      | :text_start
+      | :text_end {
+    @notes.text == old @notes.text
+  }
+
+  claim @saved == old @saved
+
   (goal_column, last_cut) = (@goal_column.take(), @last_cut.take())
   had_menu = @popup is :completions
   (@notice, @popup) = (:nothing, :closed)
@@ -222,6 +235,8 @@ pub fn App.go_to(edit self, offset: Size) {
 
 // After the last fault, this goes round to the first.
 pub fn App.go_to_next_fault(edit self) {
+  claim @notes.text == old @notes.text
+
   faults = checker.faults(@notes.text, @roster.value)
   if faults.is_empty() {
     @notice = :news("Every combo connects")

@@ -8,6 +8,7 @@ pub data Paths { notes: Path, moves: Path }
 pub data Trouble { message: Text }
 
 pub fn read_moves(path: Path) -> Roster {
+  claim never uses files except [io.read_text]
   claim if succeeds { moves.has_usable_names(result) }
 
   text = io.read_text(path) catch e { fail Trouble { message: "{e.unquoted()}" } }
@@ -16,6 +17,8 @@ pub fn read_moves(path: Path) -> Roster {
 
 // Returns none if the file doesn't exist yet.
 pub fn read_notes(path: Path) -> Text? {
+  claim never uses files except [io.read_text]
+
   io.read_text(path) catch e {
     if e.reason is :missing { return none }
     fail Trouble { message: "{e.unquoted()}" }
@@ -26,20 +29,33 @@ pub type SaveError = changed_elsewhere | failed(Text)
 
 // `known` is what the file held when it was last read or saved. If it holds anything else, that's
 // somebody's work, which is only replaced if `overwrites` is set.
-pub fn save_notes(path: Path, notes: Str, known: Str, overwrites: Bool) {
-  io.update(path, wait: 2s, found => {
-    if found is some(bytes) and bytes != known.bytes and bytes != notes.bytes and not overwrites {
-      fail SaveError.changed_elsewhere
-    }
+fn to_write(found: [u8]?, notes: Str, known: Str, overwrites: Bool) -> List<u8> {
+  claim succeeds == (overwrites or found is none or found == known.bytes or found == notes.bytes)
+  claim if succeeds { result == notes.bytes }
 
-    copy notes.bytes
-  }) catch io.Error(e) {
+  if found is some(bytes) and bytes != known.bytes and bytes != notes.bytes and not overwrites {
+    fail SaveError.changed_elsewhere
+  }
+
+  copy notes.bytes
+}
+
+pub fn save_notes(path: Path, notes: Str, known: Str, overwrites: Bool) {
+  claim never uses files except [io.update]
+  claim succeeds == io.update(path: path) returned _
+
+  io.update(path, wait: 2s, found => to_write(found, notes, known, overwrites)) catch io.Error(e) {
     fail SaveError.failed("{e.unquoted()}")
   }
 }
 
 // Writes notes that were never saved to a new file in the working folder, and returns its name.
 pub fn rescue(notes: Str) -> Text {
+  claim never uses files except [io.save_new]
+  claim if succeeds {
+    any io.save_new(_, written) returned _ { written == notes.bytes }
+  }
+
   var number = 0
   loop {
     number += 1

@@ -7,6 +7,7 @@ import screen_io { ScreenIo }
 import system
 import terminal
 import extra/term_ui as ui
+import ./actions
 import ./app { App }
 import ./files { Paths }
 import ./view
@@ -15,6 +16,10 @@ import ./view
 data Options { notes: cli.File, moves: cli.File }
 
 Options is cli.Cli { notes as "NOTES", moves as "MOVES" }
+
+// Only a save and a rescue write anything.
+claim never uses files except [files.read_moves, files.read_notes, files.save_notes, files.rescue]
+claim never uses files.save_notes except [actions.save]
 
 // How long the program has to finish after a signal such as SIGTERM.
 const time_to_stop = 5s
@@ -38,6 +43,10 @@ fn complain(message: Str) -> u8 { io.report(1, "combos: {system.unquoted_line(me
 
 // For when the program is stopped without being able to ask about saving.
 fn rescue_changes(state: App) {
+  claim if state.notes.text != state.saved.value {
+    files.rescue(notes: state.notes.text) returned _ or Console.print(state.notes.text) called
+  }
+
   if not state.is_modified() { return }
   name = files.rescue(state.notes.text) catch e {
     Console.print(state.notes.text)
@@ -49,6 +58,9 @@ fn rescue_changes(state: App) {
 }
 
 fn main() -> u8 {
+  // Unless the designer quit, and so was asked about them, unsaved notes are rescued.
+  claim not run_on_screen called or run_on_screen returned :quit or rescue_changes called
+
   options = cli.read<Options>("combos") catch e { return cli.report(e) }
   paths = Paths { notes: options.notes.path(), moves: options.moves.path() }
   roster = files.read_moves(paths.moves) catch e { return complain(e.message) }

@@ -1,8 +1,8 @@
 // These tests run the real main on a simulated machine.
 import extra/tui
 import server/scenarios {
-  CommandResult, HostProcess, becomes_true, power_loss, read_file, run_command, start_command,
-  write_file,
+  CommandResult, HostProcess, becomes_true, main_host, power_loss, read_file, run_command,
+  start_command, write_file,
 }
 
 fn screen(app: HostProcess) -> Text {
@@ -63,6 +63,64 @@ test "a signal puts unsaved notes in a new file, and leaves the old ones" with s
     _ = app.wait_for_exit(10s)
     expect read_file("rescued-notes-2.txt") == "new old"
     expect read_file("notes.txt") == "old" and read_file("rescued-notes-1.txt") == "older"
+  })
+}
+
+test "a hangup, an interrupt or a closed terminal rescues the notes, if they've changed"
+    with scenarios {
+  scenarios.run(main, autostart: false, () => {
+    write_file("moves.txt", "")
+    write_file("notes.txt", "old")
+    app = start_editor()
+    is_changed = each(true, false)
+    if is_changed { press(app, "new ", "new old") }
+    match each(0..3) {
+      0 => app.signal(:hup)
+      1 => app.signal(:int)
+      else => app.close_input()
+    }
+
+    expect app.wait_for_exit(10s) is not none
+    expect read_file("rescued-notes-1.txt") == if is_changed { "new old" } else { none }
+    expect read_file("notes.txt") == "old"
+  })
+}
+
+test "notes that can't be rescued to a file are printed" with scenarios {
+  scenarios.run(main, autostart: false, () => {
+    write_file("moves.txt", "")
+    app = start_editor()
+    press(app, "one\rtwo", "two")
+    main_host().edit_disk(disk => { disk.free_bytes = 0 })
+    app.signal(:term)
+    expect app.wait_for_exit(10s) is not none
+    expect app.terminal_output().replace("\r", "").contains("one\ntwo\n")
+  })
+}
+
+test "whatever fails in a save, the file is whole, and it's new if the editor quit" with scenarios {
+  scenarios.run(main, autostart: false, () => {
+    write_file("moves.txt", "")
+    write_file("notes.txt", "old")
+    app = start_editor()
+    press(app, "new \x11", "aren't saved")
+    code = simulate(() => {
+      app.type_text("s")
+      app.wait_for_exit(10m)
+    })
+
+    power_loss()
+    expect read_file("notes.txt") == "new old" or (code != 0 and read_file("notes.txt") == "old")
+  })
+}
+
+test "from the file to the save, bytes that weren't edited stay as they were" with scenarios {
+  scenarios.run(main, autostart: false, () => {
+    notes = "\u{feff}a \r\n\tb\rc\0\x1b[0m\n\n掌 "
+    write_file("moves.txt", "")
+    write_file("notes.txt", notes)
+    press(start_editor(), "\x1b[1;5F!\x13", "Saved")
+    expect read_file("notes.txt") == "{notes}!"
   })
 }
 

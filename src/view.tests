@@ -134,6 +134,47 @@ test "another program's changes are only overwritten on request" {
   expect Fs.files["notes.txt"] == "!ours" and not editor.session.has_quit()
 }
 
+test "a second save isn't taken for another program's, and a later change still is" {
+  var editor = Editor.new("")
+  editor.press("a{ctrl('s')}b{ctrl('s')}")
+  expect Fs.files["notes.txt"] == "ab" and editor.screen.contains("Saved")
+  Fs.write_file("notes.txt", "a")
+  editor.press("c{ctrl('s')}")
+  editor.press(escape)
+  expect Fs.files["notes.txt"] == "a" and editor.state.is_modified()
+}
+
+test "saving at the quit prompt doesn't overwrite another program's changes unasked" {
+  var editor = Editor.new("ours")
+  Fs.write_file("notes.txt", "theirs")
+  editor.press("!{ctrl('q')}s")
+  expect Fs.files["notes.txt"] == "theirs" and not editor.session.has_quit()
+  answer = each("o", "s", "d", "\r", escape, ctrl('c'))
+  editor.press(answer)
+  expect editor.session.has_quit() == (answer == "o")
+  expect Fs.files["notes.txt"] == if answer == "o" { "!ours" } else { "theirs" }
+}
+
+test "only D discards the changes, and no other key at the prompt edits them" {
+  var editor = Editor.new("")
+  editor.press("x{ctrl('q')}")
+  editor.press(
+    each(
+      "\r",
+      " ",
+      "\t",
+      "y",
+      "n",
+      "\x1b[200~d\x1b[201~",
+      backspace,
+      ctrl('q'),
+      ctrl('c'),
+      ctrl('d'),
+    )
+  )
+  expect editor.marked() == "x|" and not editor.session.has_quit()
+}
+
 test "the timing follows the caret" {
   var editor = Editor.new(`{jab > cross > hook} and prose`)
   expect editor.screen.contains("Write a combo in braces")
