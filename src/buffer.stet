@@ -5,6 +5,29 @@ import ./lines { Span }
 // One edit: at a byte offset, `removed` gave way to `inserted`. `caret` is where it was before.
 data Splice { at: Size, removed: Text, inserted: Text, caret: Size }
 
+spec fn Splice.undone(self, text: [u8]) -> [u8]? {
+  end = @at + @inserted.size
+  if end > text.size or text[@at..end] != @inserted.bytes { return none }
+  text[..@at] + @removed.bytes + text[end..]
+}
+
+spec fn Splice.redone(self, text: [u8]) -> [u8]? {
+  end = @at + @removed.size
+  if end > text.size or text[@at..end] != @removed.bytes { return none }
+  text[..@at] + @inserted.bytes + text[end..]
+}
+
+// Whether undoing the splices, from the last, takes out just what each put in and ends at `first`.
+spec fn leads_back(text: [u8], past: [Frozen<Splice>], first: [u8]) -> Bool {
+  splice = past.last() else return text == first
+  splice.undone(text) is some(earlier) and leads_back(earlier, past[..past.size - 1], first)
+}
+
+spec fn can_redo(text: [u8], future: [Frozen<Splice>]) -> Bool {
+  splice = future.last() else return true
+  splice.redone(text) is some(later) and can_redo(later, future[..future.size - 1])
+}
+
 // The caret is a byte offset, and is never inside a character as a person sees it. The splices are
 // frozen because the screen copies its state for every key.
 pub type Buffer {
@@ -13,9 +36,20 @@ pub type Buffer {
   past: List<Frozen<Splice>> = [],
   future: List<Frozen<Splice>> = [],
   is_in_word: Bool = false,  // whether the next letter joins the last splice
+  first: ProofOnly<Text>,    // the text that it was opened with
 }
+  // No edit is left out of the history, so undoing them all gives the first text.
+  claim leads_back(@text, @past, @first) and can_redo(@text, @future)
+  claim if @is_in_word {
+    @future.is_empty() and @past.last() is some(last) and @caret == last.at + last.inserted.size
+  }
+  claim every method { @first == old @first }
 
-pub fn Buffer.new(text: Str) -> Buffer { Buffer { text } }
+pub fn Buffer.new(text: Str) -> Buffer {
+  claim result.text == text and result.first == text
+
+  Buffer { text, first: proof_only(text) }
+}
 
 pub fn Buffer.line(self) -> Span { lines.at(@text, @caret) }
 
@@ -55,6 +89,7 @@ pub fn Buffer.replace(edit self, start: Size, end: Size, inserted: Str) {
   @past.push(Frozen.of(Splice { at: start, removed: @text[start..end], inserted, caret: @caret }))
   @future.clear()
   @text.replace_range(start, end, inserted)
+  @is_in_word = false
   @move_to(start + inserted.size)
 }
 
@@ -62,10 +97,14 @@ pub fn Buffer.insert(edit self, inserted: Str) { @replace(@caret, @caret, insert
 
 // A word that's typed a letter at a time is undone as one edit, with the space after it.
 pub fn Buffer.type_char(edit self, char: Char) {
+  spec caret = old @caret
+  claim @text.bytes == (old @text).bytes[..caret] + "{char}".bytes + (old @text).bytes[caret..]
+
   (typed, at) = ("{char}", @caret)
   if @is_in_word {
     @past[@past.size - 1].edit_value(splice => splice.inserted.add(typed))
     @text.insert(at, typed)
+    @is_in_word = false
     @move_to(at + typed.size)
   } else {
     @insert(typed)
@@ -85,15 +124,18 @@ pub fn Buffer.delete_back(edit self) { @replace(@previous_offset(), @caret, "") 
 pub fn Buffer.delete_forward(edit self) { @replace(@caret, @next_offset(), "") }
 
 pub fn Buffer.undo(edit self) {
+  claim @past.size == max(old @past.size - 1, 0)
+
   splice = @past.pop() else return
   @text.replace_range(splice.at, splice.at + splice.inserted.size, splice.removed)
-  @move_to(splice.caret)
   @future.push(splice)
+  @is_in_word = false
+  @move_to(splice.caret)
 }
 
 pub fn Buffer.redo(edit self) {
   splice = @future.pop() else return
   @text.replace_range(splice.at, splice.at + splice.removed.size, splice.inserted)
-  @move_to(splice.at + splice.inserted.size)
   @past.push(splice)
+  @move_to(splice.at + splice.inserted.size)
 }
