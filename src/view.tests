@@ -425,3 +425,69 @@ test "no keys can crash it on any screen, or change the notes beyond undoing" (
   for _ in 0..2 * pressed.size { editor.state.notes.undo() }
   expect editor.state.notes.text == notes
 }
+
+table Edit   | keys: Str {
+  letter     | "a"
+  wide       | "掌"
+  enter      | "\r"
+  erase      | backspace
+  ctrl_h     | "\x08"
+  delete     | "\x1b[3~"
+  go_left    | left
+  go_right   | right
+  line_start | "\x1b[H"
+  line_end   | end
+  text_start | "\x1b[1;5H"
+  text_end   | "\x1b[1;5F"
+}
+
+test "each key changes the notes as it would a plain list of characters" (edits: List<Edit>) {
+  var before = List<Text>(), after: List<Text> = ["e\u{301}", "\r\n", "\t", "}", "\r\n"]
+  var editor = Editor.new(after.join(""))
+  for step in edits.first_items(20) {
+    line_break = if (before + after).has("\r\n") { "\r\n" } else { "\n" }
+    match step {
+      :letter | :wide => before.push(step.keys)
+      :enter => before.push(line_break)
+      :erase | :ctrl_h => _ = before.pop()
+      :delete => if not after.is_empty() { _ = after.remove(0) }
+      :go_left => if before.pop() is some(char) { after.insert(0, char) }
+      :go_right => if not after.is_empty() { before.push(after.remove(0)) }
+      :line_start => {
+        start = before.find_last_where(char => char.ends_with("\n")).map(at => at + 1) else 0
+        after = before.split_off(start) + after
+      }
+      :line_end => while after.first() is some(char) and not char.ends_with("\n") {
+        before.push(after.remove(0))
+      }
+      :text_start => (before, after) = ([], before + after)
+      :text_end => (before, after) = (before + after, [])
+    }
+
+    editor.press(step.keys)
+    expect editor.marked() == "{before.join("")}|{after.join("")}"
+  }
+}
+
+test "keys that only look around leave the notes alone, even with the menu open" {
+  looks = [
+    up,
+    down,
+    page_down,
+    "\x1b[5~",
+    escape,
+    f2,
+    f3,
+    ctrl('n'),
+    ctrl('r'),
+    ctrl('s'),
+    ctrl('q'),
+  ]
+  notes = `{jab > } {jab > sweep}` + "\r\nend"
+  Fs.write_file("moves.txt", sample.move_file.replace("cross  6", "cross  8"))
+  var editor = Editor.new(notes)
+  editor.press(right.repeat(7) + each("", "\t"))
+  editor.press(looks[each(0..looks.size)])
+  editor.press(looks[each(0..looks.size)])
+  expect editor.state.notes.text == notes
+}
