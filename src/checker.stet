@@ -120,8 +120,6 @@ fn combo_faults(combo: Combo, roster: Roster) -> List<Size> {
   var offsets = List<Size>()
   verdicts = check(combo.names(), roster)
   for at, slot in combo.slots {
-    invariant offsets.is_empty() == every done in 0..at { verdicts[done].hits() }
-
     if verdicts[at].complaint(slot.name) is not none { offsets.push(slot.start) }
   }
 

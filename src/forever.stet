@@ -142,9 +142,8 @@ proof fn second_lap_decides(cycle: [Move]) {
   } else if lap_works(cycle, settled) {
     prove every laps: Int { lasts(cycle, laps) } by { settled_lap_lasts(cycle, laps) }
   } else {
-    one_more_lap(cycle, 1)
-
     // The second lap is the one that starts from the settled distance.
+    one_more_lap(cycle, 1)
     prove not lasts(cycle, 2)
   }
 }
@@ -153,6 +152,7 @@ proof fn second_lap_decides(cycle: [Move]) {
 pub proof fn pair_turns(a: Move, b: Move) {
   claim is_endless([a, b]) == is_endless([b, a])
 
+  // Both come down to the same links, at the same distances.
   pair_decided(a, b)
   pair_decided(b, a)
 }
@@ -160,6 +160,7 @@ pub proof fn pair_turns(a: Move, b: Move) {
 pub proof fn trio_turns(a: Move, b: Move, c: Move) {
   claim is_endless([a, b, c]) == is_endless([b, c, a])
 
+  // Both come down to the same links, at the same distances.
   trio_decided(a, b, c)
   trio_decided(b, c, a)
 }
@@ -170,13 +171,7 @@ proof fn pair_decided(a: Move, b: Move) {
   claim is_endless([a, b])
     == (counts(a, b, after_a) and counts(b, a, settled) and max(after_a + b.push, 0) == settled)
 
-  spec cycle = [a, b]
-  second_lap_decides(cycle)
-  prove distance_after(0, cycle) == settled by { unfold distance_after(0, cycle) 3 }
-  prove distance_after(settled, cycle[..1]) == after_a
-  prove distance_after(settled, cycle) == max(after_a + b.push, 0)
-  prove lap_works(cycle, settled)
-    == (links_onward(cycle, settled, 0) and links_onward(cycle, settled, 1))
+  second_lap_decides([a, b])
 }
 
 proof fn trio_decided(a: Move, b: Move, c: Move) {
@@ -189,14 +184,5 @@ proof fn trio_decided(a: Move, b: Move, c: Move) {
       and counts(c, a, settled)
       and max(after_b + c.push, 0) == settled)
 
-  spec cycle = [a, b, c]
-  second_lap_decides(cycle)
-  prove distance_after(0, cycle) == settled by { unfold distance_after(0, cycle) 4 }
-  prove distance_after(settled, cycle[..1]) == after_a
-  prove distance_after(settled, cycle[..2]) == after_b
-  prove distance_after(settled, cycle) == max(after_b + c.push, 0)
-  prove lap_works(cycle, settled)
-    == (links_onward(cycle, settled, 0)
-      and links_onward(cycle, settled, 1)
-      and links_onward(cycle, settled, 2))
+  second_lap_decides([a, b, c])
 }

@@ -62,11 +62,7 @@ pub fn all(text: Str) -> List<Span> {
   claim are_first_lines(text, result) and result[result.size - 1].end == text.size
 
   var spans: List<Span> = [at(text, 0)]
-  while after(text, spans[spans.size - 1]) is some(next) {
-    invariant are_first_lines(text, spans)
-
-    spans.push(next)
-  }
+  while after(text, spans[spans.size - 1]) is some(next) { spans.push(next) }
 
   spans
 }

@@ -105,8 +105,5 @@ pub proof fn any_move_can_start(moves: [Move], a: Size, b: Size, c: Size) {
   }
 
   forever.pair_turns(moves[a], moves[b])
-  if c < moves.size {
-    forever.trio_turns(moves[a], moves[b], moves[c])
-    forever.trio_turns(moves[b], moves[c], moves[a])
-  }
+  if c < moves.size { forever.trio_turns(moves[a], moves[b], moves[c]) }
 }

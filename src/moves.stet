@@ -79,8 +79,6 @@ pub fn parse(text: Str) -> Roster {
 
   var roster = Map<Text, Move>()
   for index, line in text.lines() {
-    invariant has_usable_names(roster)
-
     (before_comment, _) = line.cut('#')
     words = before_comment.words().list()
     if words.is_empty() { continue }

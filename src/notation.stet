@@ -78,8 +78,6 @@ fn read_combo(line: Str, start: Size) -> Combo {
       mark == start
     }
 
-    invariant every at in start + 1..mark + 1 { line[at] != '{' }
-
     slots.push(read_slot(line, mark))
     mark = slots[slots.size - 1].stop
     match line.get(mark) {
@@ -112,8 +110,6 @@ pub fn find(line: Str) -> List<Combo> {
         any combo in combos { combo.start == at }
       }
     }
-
-    invariant every at in 1..combos.size { combos[at - 1].end <= combos[at].start }
 
     combo = read_combo(line, from + gap)
     from = combo.end

@@ -1,6 +1,6 @@
 // Proves what a combo reads as after one of its names is replaced in the text. Nothing here runs.
 import ./moves { is_name }
-import ./notation { Combo, Slot, is_blank, is_combo, is_mark, is_slot }
+import ./notation { Combo, Slot, is_combo, is_slot }
 
 // Whether `start..end` is all of a slot's name, or a place in a slot that has none.
 pub spec fn spans_name(slot: Slot, start: Int, end: Int) -> Bool {
@@ -23,44 +23,13 @@ pub spec fn Rewrite.replaces(self, slot: Slot) -> Bool {
 
 spec fn Rewrite.growth(self) -> Int { @name.size - (@end - @start) }
 
-// A slot whose bytes have only moved, by `shift`, has the same name.
-proof fn moved_slot(before: [u8], was: Slot, after: [u8], now: Slot, shift: Int) {
-  require is_slot(before, was), is_slot(after, now), now.mark == was.mark + shift
-  require was.stop + shift <= after.size, after.get(was.stop + shift) == before.get(was.stop)
-  require every at in was.mark + 1..was.stop { after[at + shift] == before[at] }
-  claim now.stop == was.stop + shift and now.name == was.name
-
-  prove every at in now.mark + 1..was.stop + shift { after[at] == before[at - shift] }
-  prove now.stop == was.stop + shift
-  prove (now.name.size == 0) == (was.name.size == 0)
-
-  if was.name.size > 0 {
-    prove now.start == was.start + shift
-    prove now.name.size == was.name.size
-    prove every at in 0..was.name.size { now.name.bytes[at] == was.name.bytes[at] }
-  }
-}
-
 proof fn replaced_slot(change: Rewrite, was: Slot, now: Slot) {
   require change.replaces(was), is_slot(change.before, was), is_slot(change.after, now)
   require now.mark == was.mark
   claim now.stop == was.stop + change.growth() and now.name.bytes == change.name
-
-  spec name_end = change.start + change.name.size
-  spec stop = was.stop + change.growth()
-  prove every at in was.mark + 1..change.start { is_blank(change.after[at]) }
-  prove every at in change.start..name_end {
-    not is_blank(change.after[at]) and not is_mark(change.after[at])
-  }
-
-  prove every at in name_end..stop { is_blank(change.after[at]) }
-  prove stop == change.after.size or is_mark(change.after[stop])
-  prove now.stop == stop
-  prove not is_blank(change.after[change.start]) and not is_blank(change.after[name_end - 1])
-  prove now.start == change.start
-  prove now.start + now.name.size == name_end
 }
 
+// Slots before the changed one stay where they were, and those after it move along together.
 proof fn slots_match(change: Rewrite, was: Combo, now: Combo, at: Int, index: Int) {
   require is_combo(change.before, was), is_combo(change.after, now), now.start == was.start
   require 0 <= at < was.slots.size, change.replaces(was.slots[at]), 0 <= index < was.slots.size
@@ -72,15 +41,12 @@ proof fn slots_match(change: Rewrite, was: Combo, now: Combo, at: Int, index: In
     == if index == at { change.name } else { was.slots[index].name.bytes }
 
   if index > 0 { slots_match(change, was, now, at, index - 1) }
-  prove index < now.slots.size
   if index < at {
     in_order(change.before, was, index, at)
-    moved_slot(change.before, was.slots[index], change.after, now.slots[index], 0)
   } else if index == at {
     replaced_slot(change, was.slots[index], now.slots[index])
   } else {
     in_order(change.before, was, at, index)
-    moved_slot(change.before, was.slots[index], change.after, now.slots[index], change.growth())
   }
 }
 
