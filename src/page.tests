@@ -131,6 +131,14 @@ test "only a broken link's arrow is reversed" {
   expect runs.filter(run => run.text.contains(">")).map(run => run.style.reverse) == [false, true]
 }
 
+test "a link is green just if it counts, and one that wasn't checked is dim" {
+  runs = drawn(`{jab > jab > jab > jab > typo > jab}`, 0, 0, (80, 9)).runs()[0]
+  expect runs.filter(run => run.text.contains(">")).map(run => run.style)
+    == [Ink.link, :link, :escape, :faint, :faint].map(ink => ink.style)
+  expect runs.filter(run => run.text.contains("jab")).map(run => run.style)
+    == [Ink.hit, :hit, :hit, :miss, :faint].map(ink => ink.style)
+}
+
 test "an unknown name is remarked on once the caret has left it" {
   expect rows_of(drawn(`{jab > cro}`, 10, 0, (60, 9))).size == 1
   expect rows_of(drawn(`{jab > cro}`, 11, 0, (60, 9)))[1] == "          ╰ no move is named cro"

@@ -4,7 +4,7 @@ import ./checker
 import ./moves { Roster }
 import ./notation
 import ./sample
-import ./small_moves { SmallMove, play }
+import ./small_moves { SmallMove, play, roster_of }
 
 with Fs, Disk, FileInfo, FileControl = FakeDisk.new()
 
@@ -43,6 +43,13 @@ fn Editor.marked(self) -> Text {
   "{notes.text[..notes.caret]}|{notes.text[notes.caret..]}"
 }
 
+// The words inside a dialog's box, with one space between each two.
+fn Editor.dialog_text(self) -> Text {
+  box = @screen.cut_text("╭").1 else ""
+  inside = box.lines().filter_map(line => line.split_text("│").get(1)).join(" ")
+  inside.replace("┃", "").replace("─", "").words().list().join(" ")
+}
+
 fn after_keys(notes: Str, keys: Str) -> Text {
   var editor = Editor.new(notes)
   editor.press(keys)
@@ -61,6 +68,8 @@ test "a combo's braces come and go as a pair" {
   expect after_keys("prose", `{jab`) == `{jab|}prose`
   expect after_keys("", `{jab} ok`) == `{jab} ok|`
   expect after_keys("", "a\{{backspace}") == "a|"
+  expect after_keys("prose", "}") == "}|prose"
+  expect after_keys(`{jab}`, "{right}{backspace}") == "|jab}"
 }
 
 test "Enter, a paste, undo and redo edit the notes" {
@@ -92,6 +101,7 @@ test "F2 shows the moves, and keys don't reach the notes behind them" {
   var editor = Editor.new("")
   editor.press("{f2}x")
   expect editor.screen.contains("Recovery") and editor.screen.contains("elbow")
+  expect editor.dialog_text().starts_with("Move Windup Recovery Stun Push Reach jab 4 7 14 1 2")
   editor.press(escape)
   expect editor.marked() == "|" and not editor.screen.contains("Recovery")
 }
@@ -115,6 +125,15 @@ test "quitting asks about unsaved changes" {
   editor.press(answer)
   expect editor.session.has_quit() == (answer != escape)
   expect Fs.files.has("notes.txt") == (answer == "s")
+}
+
+test "a change that keeps the size is unsaved too, until it's undone" {
+  var editor = Editor.new("a")
+  editor.press("{end}{backspace}b{ctrl('q')}")
+  expect editor.screen.contains("aren't saved") and not editor.session.has_quit()
+  editor.press(escape)
+  editor.press("{ctrl('z').repeat(2)}{ctrl('q')}")
+  expect editor.session.has_quit()
 }
 
 test "a save that fails says so, and doesn't quit" {
@@ -243,6 +262,18 @@ test "wherever the caret is, Tab leaves a move that hits and changes nothing els
 test "Tab after a name starts the next link" {
   expect after_keys("", "\{j\t\t\r\t\r\t") == `{jab > jab > jab > cross|}`
   expect after_keys(`{jab > sweep}`, "{right.repeat(4)}\t") == `{jab > cross| > sweep}`
+  expect after_keys(`{jab  > sweep}`, "{right.repeat(5)}\t") == `{jab > cross|  > sweep}`
+}
+
+test "Tab adds no link if nothing fits between two moves" {
+  expect after_keys(`{jab > hook}`, "{right.repeat(4)}\t") == `{jab| > hook}`
+}
+
+test "when typing narrows the menu, its first move is the one that's chosen" {
+  roster = moves.parse("a 1 1 9 0\nba 1 1 9 0\nbb 1 1 9 0")
+  var editor = Editor.new("", roster)
+  editor.press("\{\t{down}{down}b\r")
+  expect editor.marked() == `{ba|}`
 }
 
 test "Tab changes nothing if no move connects" {
@@ -262,6 +293,25 @@ test "the panel says what could come next, and previews the menu's choice" {
   expect editor.screen.contains("▸cross") and editor.screen.contains("jab > cross  links")
   editor.press(escape)
   expect editor.marked() == `{jab > jab > |}` and not editor.screen.contains("▸")
+}
+
+test "the panel's next moves are those that hit when the combo is played up to the caret" (
+  small: [SmallMove; 3],
+  combo: [Pick; 3],
+  slot: Pick,
+) {
+  names = ["a", "b", "c"]
+  var editor = Editor.new("\{{combo.map(at => names[at]).join(" > ")}}", roster_of(small))
+  editor.press(right.repeat(2 + 4 * slot))
+  played = combo[..slot + 1].map(at => small[at].move())
+  hitting = [0, 1, 2].filter(next => play(played + [small[next].move()])[slot] == (0, 0))
+  listed = if hitting.is_empty() {
+    "no move connects"
+  } else {
+    hitting.map(at => names[at]).join("  ")
+  }
+
+  expect editor.screen.lines().any(row => row.trim() == "After {names[combo[slot]]}: {listed}")
 }
 
 type Choice = Int where 0 <= it <= 4
@@ -295,6 +345,26 @@ test "a reload lists what broke and what loops, and Enter goes to the fault" {
   // Once the combo is mended, the report no longer has it.
   editor.press("\t\r{f3}")
   expect editor.screen.contains("0 combos broke.") and editor.screen.contains("new loop")
+}
+
+test "the report shows all of each entry, and Enter goes to the one that's chosen" {
+  before = moves.parse("a 1 1 9 0\nb 1 1 3 0\nc 9 9 0 0")
+  var editor = Editor.new(`{a > b} {a > b > a > b}`, before)
+  editor.session.resize((80, 30))
+  Fs.write_file("moves.txt", "a 1 1 3 0\nb 2 0 3 0\nc 9 9 19 0")
+  editor.press(ctrl('r'))
+  expect editor.dialog_text().starts_with(
+    [
+      "2 combos broke. 3 short loops repeat forever (1 new).",
+      "broke line 1: a > b b is 1 frame late",
+      "broke line 1: a > b > a > b b is 1 frame late b is 1 frame late",
+      "new loop c > c …",
+      "old loop a > a …",
+      "old loop b > b …",
+    ].join(" ")
+  )
+  editor.press("{down}\r")
+  expect editor.marked() == `{a > b} {a > |b > a > b}`
 }
 
 test "each reload is compared with the last one that worked" {
@@ -345,8 +415,7 @@ test "the report's rows reach every combo and loop, and its shortfalls are whole
     "new loop poke > poke …",
     "old loop elbow > elbow …",
   ] {
-    inside = editor.screen.lines().filter_map(line => line.split_text("│").get(1))
-    expect inside.join(" ").replace("┃", "").words().list().join(" ").contains(row)
+    expect editor.dialog_text().contains(row)
     editor.press(down)
   }
 }
