@@ -13,7 +13,11 @@ pub fn Slot.end(self) -> Int { @start + @name.size }
 // It takes up the bytes `start..end` of its line, including its braces.
 pub data Combo { start: Size, end: Size, slots: List<Slot> } where slots.size > 0
 
-pub fn Combo.names(self) -> List<Text> { @slots.map(slot => slot.name) }
+pub fn Combo.names(self) -> List<Text> {
+  claim result.size == @slots.size and every at, slot in @slots { result[at] == slot.name }
+
+  @slots.map(slot => slot.name)
+}
 
 pub spec fn is_mark(byte: u8) -> Bool { byte is '{' | '}' | '>' }
 
