@@ -4,7 +4,7 @@
 - **Where does reach come from?** Links depend on it, but it isn't among a move's four numbers. A move may give it as a fifth, and has a reach of 3 steps if it doesn't.
 - **Does a hit count on the very frame that the stun ends?** The spec says "before", so it doesn't: it is 1 frame late. A link needs `recovery + windup < stun`.
 - **Do pushes add up?** Here they do. A combo starts at 0 steps, and each hit adds its push. A negative push pulls the opponent in, but never closer than 0 steps.
-- **How short is a short loop?** Here it has one, two or three different moves.
+- **How short is a short loop?** Here it has one, two or three different moves, each used once a lap. An endless loop that uses one twice a lap, such as jab > jab > hook, isn't listed itself, but a loop among its moves always is.
 
 ## Rules that must always hold
 1. A link counts only if the next hit arrives within reach before the stun ends, and then it always counts.
@@ -22,8 +22,9 @@
 - Links after an unknown move are dimmed and not checked, since its push is unknown, and nothing is completed there.
 - A broken link earlier in a combo doesn't stop completion. The panel's "After" list ignores the rest of the combo, where Tab doesn't.
 - Outside a combo, Tab types a tab, which is shown 4 columns wide.
-- A reload is compared with the moves that were loaded just before it. A combo that already had a fault is listed if another of its moves stops hitting. Loops that already repeated forever are listed last, as old.
+- A reload is compared with the moves that were loaded just before it. F3 compares the same two sets of moves again, on the notes as they are now. A combo that already had a fault is listed if another of its moves stops hitting. Loops that already repeated forever are listed last, as old.
 - Notes have to be UTF-8. Bytes that weren't edited are saved as they were, and new lines end as the first line does.
 - If another program has changed the notes' file, saving asks before it overwrites that. Quitting, by Ctrl-Q or Ctrl-C, asks about unsaved changes.
 - If a signal or a closed terminal stops the editor, unsaved notes go to a new file, rescued-notes-N.txt, in the working folder, or are printed if that fails. A SIGKILL or a power cut loses what wasn't saved.
-- The timing panel is hidden if it would leave the notes fewer than 3 rows. A chart that is too long for the screen is scaled down, and its numbers stay exact.
+- A shortfall that fits on neither side of its link goes on rows of its own, and wraps if it must. If a row of notes has more remarks than the page can hold, those at the caret are shown.
+- The timing panel is hidden if it would leave the notes fewer than 3 rows. A chart that is too long for the screen is scaled down, and its numbers stay exact. Its words end in … if they don't fit, and a number is never cut short.

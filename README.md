@@ -42,14 +42,44 @@ A combo is written in braces, on one line of the notes: `{jab > jab > cross}`. I
 To see a report, change cross's windup to 8 and elbow's stun to 17 in sample/moves.txt while the editor is open, and press Ctrl-R.
 
 ## What's proved
-These hold for any moves, and any list of names:
+The numbers are those of the rules in NOTES.md. The proofs hold for any moves and any notes, and are about calls that return: they don't rule out a panic.
+
+**Links (1, 2)**
+- The notes are split into lines with nothing left out. Each opening brace starts one combo, whose names are what's written between its marks.
 - Up to a combo's first unknown move, a link counts exactly when its hit arrives within reach before the stun ends. No link after that counts.
-- Each of those links' shortfalls is exact: that many frames and steps would mend it, and one fewer wouldn't.
-- The checker accepts every move that completion finds for a slot. They're exactly the moves that hit there, link into the next move and leave the later ones in reach.
-- A combo is judged to have broken exactly when one of its moves hit with the old data and doesn't with the new.
-- The loop search finds exactly the loops of one, two or three different moves that, started from the one that's first in the move file, are a true combo for any number of laps.
+- Each of those links' shortfalls is exact: that many frames and steps would mend it, and one fewer wouldn't. The words for it, such as "2 frames late, 1 step short", have those numbers.
+- Ctrl-N's search finds no fault exactly when every move of every combo hits.
 
-Also, choosing to save at the quit prompt only quits if the save succeeded.
+Reading a move's numbers from its file, where Ctrl-N lands, and all that's drawn are only tested.
 
-## What's only tested
-Reading the move file, finding combos in the notes, putting a completion into the text, gathering the report and telling new loops from old, that a loop is the same from any of its moves, editing and undo, what a save writes, and all that's drawn. The checker, completion, loops and reports are also compared with a model that plays fights frame by frame. test/run.stet drives the built program on 100,000 lines of notes and 1,000 moves.
+**Completion (3)**
+- The candidates for a slot are exactly the moves that hit there, link into the next move and leave the later ones in reach. Only those are offered.
+- If an offered move is put into the line and the line is read again, that combo has the move in that slot, its other moves are as they were, and the checker accepts the move. That holds for any name that a move file can give.
+- Accepting a choice puts it there, and changes nothing else in the notes.
+
+That no candidate which starts with the typed letters is left out, the " > " that Tab adds after a whole name, the menu's keys and the panel's "After" list are only tested.
+
+**Reloads (4, 5)**
+- A reload makes its report from the notes on the screen, the moves that were in use just before and those that it read. A move file that's refused changes nothing but the status line.
+- The report has one entry for each combo in which a move hit with the old data and doesn't with the new, and no others. Each has the combo's line and names, and points at the first such move.
+- It has exactly the loops of one, two or three different moves that are a true combo for any number of laps, whichever move they're started from. A loop is called old exactly when it was endless with the old data too.
+
+An entry's complaints, the order of the lines and loops, that no loop is listed twice, a loop's wording and the dialog are only tested.
+
+**Your notes (6)**
+- Undoing every edit gives the notes as they were opened. Moving the caret, Ctrl-N, reloading and saving don't change them.
+- Only a save and a rescue write to files, and a rescue only makes a new file.
+- A save is given the text on the screen, and the notes count as saved only if it succeeded. Its check refuses a file that holds anything but that text or what was last read or saved, unless it's told to overwrite.
+- Ctrl-Q's action quits by itself only if nothing is unsaved, and saving at the quit prompt only quits if the save succeeded.
+- If the editor ends any other way, short of being killed, unsaved notes are written to a rescue file or printed.
+
+Which key runs which action, what each editing key does, the prompts, and that the save's check is applied to the real file are only tested.
+
+## How the rest is tested
+- The checker, completion, loops and reports are compared with a model that plays fights frame by frame. So are the shortfalls on the page, the text that Tab leaves and the panel's next moves.
+- Shortfalls are checked to be drawn whole at each column of pages from 7 to 81 columns wide.
+- The editing keys are compared with a plain list of characters, and random keys are pressed on screens as small as one cell.
+- The real `main` runs on a simulated machine, with signals, two editors saving at once, and a failing disk, a kill or a power cut during a save.
+- test/run.stet drives the built program on 100,000 lines of notes and 1,000 moves.
+
+Indexes, arithmetic and `require` lines that the compiler can't prove safe are checked at run time. If one fails during a key, the editor goes back to its state before that key. The runtime also keeps the program to the files that package.stet lists.
