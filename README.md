@@ -71,9 +71,9 @@ An entry's complaints, the order of the lines and loops, that no loop is listed 
 - Only a save and a rescue write to files, and a rescue only makes a new file.
 - A save is given the text on the screen, and the notes count as saved only if it succeeded. Its check refuses a file that holds anything but that text or what was last read or saved, unless it's told to overwrite.
 - Ctrl-Q's action quits by itself only if nothing is unsaved, and saving at the quit prompt only quits if the save succeeded.
-- If the editor ends any other way, short of being killed, unsaved notes are written to a rescue file or printed.
+- If the screen is interrupted or fails, and you didn't quit, unsaved notes are written to a rescue file or printed.
 
-Which key runs which action, what each editing key does, the prompts, and that the save's check is applied to the real file are only tested.
+Which key runs which action, what each editing key does, the prompts, which signals interrupt the screen, and that the save's check is applied to the real file are only tested.
 
 ## How the rest is tested
 - The checker, completion, loops and reports are compared with a model that plays fights frame by frame. So are the shortfalls on the page, the text that Tab leaves and the panel's next moves.
