@@ -15,7 +15,7 @@ pub fn Editor.new(notes: Str, moves: Str, folder: Path = ".") -> Editor {
     error: :terminal,
     rows: 24,
     columns: 80,
-    folder,
+    folder: folder.any_links(),
     input_permit: exec.any_input(),
   }
 

@@ -1,16 +1,45 @@
 // The runtime keeps the built program to the limits in package.stet, which mustn't shut it out of
-// the files that the designer names.
+// the files that the designer names, wherever those are.
+import exec
 import file_details
 import io
 import ./editor { Editor }
 
-fn opens_linked_moves() {
-  io.make_folders("game")
-  io.make_folders("desk")
-  io.save("game/moves.txt", "jab 4 7 14 1")
-  file_details.make_symlink("../game/moves.txt", "desk/moves.txt")
-  var app = Editor.new("notes.txt", "moves.txt", folder: "desk")
-  app.press("\{jab > jab", "jab > jab  links")
+// How a file is named from the working folder, desk/. Beside that is game/.
+table Place     | prefix: Str | folder: Str {
+  here          | ""          | "desk"
+  elsewhere     | "../game/"  | "game"
+  linked        | "link-to-"  | "game"
+  linked_folder | "shared/"   | "game"
 }
 
-fn main() { opens_linked_moves() }
+fn reloads_saves_and_rescues(notes: Place, moves: Place) {
+  top: Path = "./{notes.name}-{moves.name}"
+  io.make_folders("{top}/desk")
+  io.make_folders("{top}/game")
+  file_details.make_symlink("../game", "{top}/desk/shared")
+  file_details.make_symlink("../game/notes.txt", "{top}/desk/link-to-notes.txt")
+  file_details.make_symlink("../game/moves.txt", "{top}/desk/link-to-moves.txt")
+  notes_file: Path = "{top}/{notes.folder}/notes.txt"
+  moves_file: Path = "{top}/{moves.folder}/moves.txt"
+  io.save(notes_file, `{jab > jab}`)
+  io.save(moves_file, "jab 4 7 14 1")
+
+  var app = Editor.new("{notes.prefix}notes.txt", "{moves.prefix}moves.txt", folder: "{top}/desk")
+  app.press("a\x13", "Saved")
+  if io.read_text(notes_file) != `a{jab > jab}` { panic("the save is wrong") }
+
+  app.press("b", "(modified)")
+  io.save(moves_file, "jab 4 7 9 1")
+  app.press("\x12", "1 combo broke")
+
+  _ = Exec.signal(app.child, :term, false)
+  _ = app.wait_for_end()
+  if io.read_text("{top}/desk/rescued-notes-1.txt") != `ab{jab > jab}` { panic("no rescue") }
+}
+
+fn main() {
+  for notes in Place.all {
+    for moves in Place.all { reloads_saves_and_rescues(notes, moves) }
+  }
+}
