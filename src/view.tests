@@ -153,6 +153,13 @@ test "another program's changes are only overwritten on request" {
   expect Fs.files["notes.txt"] == "!ours" and not editor.session.has_quit()
 }
 
+test "typing on after Ctrl-S doesn't overwrite another program's changes" {
+  var editor = Editor.new("ours")
+  Fs.write_file("notes.txt", "theirs")
+  editor.press("!{ctrl('s')}next combo")
+  expect Fs.files["notes.txt"] == "theirs"
+}
+
 test "a second save isn't taken for another program's, and a later change still is" {
   var editor = Editor.new("")
   editor.press("a{ctrl('s')}b{ctrl('s')}")
