@@ -160,6 +160,17 @@ test "typing on after Ctrl-S doesn't overwrite another program's changes" {
   expect Fs.files["notes.txt"] == "theirs"
 }
 
+test "no key that writes notes answers the question about overwriting" {
+  var editor = Editor.new("ours")
+  Fs.write_file("notes.txt", "theirs")
+  editor.press("!{ctrl('s')}")
+  printable = List.filled_by(95, n => "{Char(u8(32 + n))}")
+  for key in printable + ["掌", "\r", "\t", backspace, up, down, left, right, end] {
+    editor.press(key)
+    expect Fs.files["notes.txt"] == "theirs" and editor.screen.contains("Another program")
+  }
+}
+
 test "a second save isn't taken for another program's, and a later change still is" {
   var editor = Editor.new("")
   editor.press("a{ctrl('s')}b{ctrl('s')}")
