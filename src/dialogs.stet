@@ -85,7 +85,9 @@ pub fn unsaved(edit state: App, paths: Paths) {
 pub fn changed_elsewhere(edit state: App, paths: Paths, then_quit: Bool) {
   ui.dialog("changed", "Not saved", () => {
     ui.text("Another program has changed the notes' file. Saving would replace what it wrote.")
-    if ui.is_pressed(:char('o'), help: "overwrite it") {
+
+    // This opens unexpectedly, while the designer may be typing, so no plain key answers it.
+    if ui.is_pressed(:char('o'), mods: :ctrl, help: "overwrite it") {
       actions.save(edit state, paths, then_quit, overwrites: true)
     }
 

@@ -149,7 +149,7 @@ test "another program's changes are only overwritten on request" {
   Fs.write_file("notes.txt", "theirs")
   editor.press("!{ctrl('s')}")
   expect editor.screen.contains("Another program") and Fs.files["notes.txt"] == "theirs"
-  editor.press("o")
+  editor.press(ctrl('o'))
   expect Fs.files["notes.txt"] == "!ours" and not editor.session.has_quit()
 }
 
@@ -186,10 +186,10 @@ test "saving at the quit prompt doesn't overwrite another program's changes unas
   Fs.write_file("notes.txt", "theirs")
   editor.press("!{ctrl('q')}s")
   expect Fs.files["notes.txt"] == "theirs" and not editor.session.has_quit()
-  answer = each("o", "s", "d", "\r", escape, ctrl('c'))
+  answer = each(ctrl('o'), "o", "s", "d", "\r", escape, ctrl('c'))
   editor.press(answer)
-  expect editor.session.has_quit() == (answer == "o")
-  expect Fs.files["notes.txt"] == if answer == "o" { "!ours" } else { "theirs" }
+  expect editor.session.has_quit() == (answer == ctrl('o'))
+  expect Fs.files["notes.txt"] == if answer == ctrl('o') { "!ours" } else { "theirs" }
 }
 
 test "only D discards the changes, and no other key at the prompt edits them" {
