@@ -181,6 +181,15 @@ test "a second save isn't taken for another program's, and a later change still 
   expect Fs.files["notes.txt"] == "a" and editor.state.is_modified()
 }
 
+test "the status line doesn't say Saved after a save that was refused" {
+  var editor = Editor.new("")
+  editor.press("a{ctrl('s')}")
+  Fs.write_file("notes.txt", "theirs")
+  editor.press(ctrl('s'))
+  editor.press(escape)
+  expect editor.screen.contains("Not saved") and not editor.screen.contains("Saved")
+}
+
 test "saving at the quit prompt doesn't overwrite another program's changes unasked" {
   var editor = Editor.new("ours")
   Fs.write_file("notes.txt", "theirs")
