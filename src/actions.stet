@@ -22,6 +22,13 @@ pub fn save(edit state: App, paths: Paths, then_quit: Bool = false, overwrites: 
     state.saved == old state.saved
   }
 
+  // The status line tells of this save, and not of an earlier one.
+  claim if files.save_notes returned _ {
+    state.notice is :news(_)
+  } else {
+    state.notice is :failure(_)
+  }
+
   state.popup = :closed
   files.save_notes(paths.notes, state.notes.text, state.saved.value, overwrites) catch e {
     match e {
