@@ -32,7 +32,10 @@ pub fn save(edit state: App, paths: Paths, then_quit: Bool = false, overwrites: 
   state.popup = :closed
   files.save_notes(paths.notes, state.notes.text, state.saved.value, overwrites) catch e {
     match e {
-      :changed_elsewhere => state.open(:changed_elsewhere(then_quit))
+      :changed_elsewhere => {
+        state.notice = :failure("Not saved: another program has changed the file")
+        state.open(:changed_elsewhere(then_quit))
+      }
       :failed(reason) => state.notice = :failure("Not saved: {reason}")
     }
 
