@@ -117,6 +117,12 @@ test "saving keeps the bytes that weren't edited" {
   expect editor.session.has_quit()
 }
 
+test "a byte order mark stays in front of what's typed, cut or deleted" {
+  expect after_keys("\u{feff}a", "x") == "\u{feff}x|a"
+  expect after_keys("\u{feff}a\nb\n", "{ctrl('k')}{down}{ctrl('u')}") == "\u{feff}b\na\n|"
+  expect after_keys("\u{feff}ab", "\x1b[3~") == "\u{feff}|b"
+}
+
 test "quitting asks about unsaved changes" {
   var editor = Editor.new("")
   editor.press("x{ctrl(each('q', 'c'))}")
