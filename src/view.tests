@@ -528,6 +528,38 @@ test "no keys can crash it on any screen, or change the notes beyond undoing" (
   expect editor.state.notes.text == notes
 }
 
+table Wander | keys: Str {
+  letter     | "j"
+  open_combo | "\{"
+  tab        | "\t"
+  enter      | "\r"
+  erase      | backspace
+  delete     | "\x1b[3~"
+  go_up      | up
+  go_down    | down
+  go_left    | left
+  go_right   | right
+  page_up    | "\x1b[5~"
+  line_start | "\x1b[H"
+  text_start | "\x1b[1;5H"
+  cut        | "\x0b"
+  put_back   | "\x15"
+  undo       | "\x1a"
+  redo       | "\x19"
+}
+
+test "notes with a byte order mark are edited just as those without, and keep it" (
+  steps: List<Wander>,
+) {
+  notes = each("", "ab\r\nc")
+  var plain = Editor.new(notes), with_mark = Editor.new("\u{feff}{notes}")
+  for step in steps.first_items(12) {
+    plain.press(step.keys)
+    with_mark.press(step.keys)
+    expect with_mark.marked() == "\u{feff}{plain.marked()}" and with_mark.screen == plain.screen
+  }
+}
+
 table Edit   | keys: Str {
   letter     | "a"
   wide       | "掌"
