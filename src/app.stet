@@ -132,12 +132,13 @@ fn App.delete_back(edit self) {
 // Lines that are cut one after another are put back together.
 fn App.cut_line(edit self, is_adding: Bool) {
   line = @notes.line()
+  start = max(line.start, @notes.start)
   end = if lines.after(@notes.text, line) is some(next) { next.start } else { line.end }
-  if end == line.start { return }
+  if end == start { return }
 
   if not is_adding { @cut_lines.clear() }
-  @cut_lines.add(@notes.text[line.start..end])
-  @notes.replace(line.start, end, "")
+  @cut_lines.add(@notes.text[start..end])
+  @notes.replace(start, end, "")
   @last_cut = @notes.caret
 }
 

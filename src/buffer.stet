@@ -2,6 +2,8 @@
 import unicode
 import ./lines { Span }
 
+const byte_order_mark = "\u{feff}"
+
 // One edit: at a byte offset, `removed` gave way to `inserted`. `caret` is where it was before.
 data Splice { at: Size, removed: Text, inserted: Text, caret: Size }
 
@@ -32,7 +34,8 @@ spec fn can_redo(text: [u8], future: [Frozen<Splice>]) -> Bool {
 // frozen because the screen copies its state for every key.
 pub type Buffer {
   pub readonly text: Text,
-  pub readonly caret: Size = 0,
+  pub readonly start: Size,  // after the file's byte order mark, which the caret stays behind
+  pub readonly caret: Size,
   past: List<Frozen<Splice>> = [],
   future: List<Frozen<Splice>> = [],
   is_in_word: Bool = false,  // whether the next letter joins the last splice
@@ -48,7 +51,8 @@ pub type Buffer {
 pub fn Buffer.new(text: Str) -> Buffer {
   claim result.text == text and result.first == text
 
-  Buffer { text, first: proof_only(text) }
+  start = if text.starts_with(byte_order_mark) { byte_order_mark.size } else { 0 }
+  Buffer { text, start, caret: start, first: proof_only(text) }
 }
 
 pub fn Buffer.line(self) -> Span { lines.at(@text, @caret) }
@@ -67,7 +71,7 @@ fn Buffer.step_from(self, offset: Size) -> Size {
 pub fn Buffer.next_offset(self) -> Size { @step_from(@caret) }
 
 pub fn Buffer.previous_offset(self) -> Size {
-  if @caret == 0 { 0 } else { unicode.grapheme_start(@text, @caret - 1) }
+  if @caret == @start { @start } else { unicode.grapheme_start(@text, @caret - 1) }
 }
 
 // An edit can join two characters into one, so an offset inside one moves on to its end.
@@ -75,14 +79,14 @@ pub fn Buffer.move_to(edit self, offset: Size) {
   require offset <= @text.size
   claim @text == old @text
 
-  start = unicode.grapheme_start(@text, offset)
-  @caret = if start == offset { offset } else { @step_from(start) }
+  char_start = unicode.grapheme_start(@text, offset)
+  @caret = max(if char_start == offset { offset } else { @step_from(char_start) }, @start)
   @is_in_word = false
 }
 
 // Replaces the bytes `start..end`, and leaves the caret after what it put there.
 pub fn Buffer.replace(edit self, start: Size, end: Size, inserted: Str) {
-  require start <= end <= @text.size
+  require @start <= start <= end <= @text.size
   claim @text.bytes == (old @text).bytes[..start] + inserted.bytes + (old @text).bytes[end..]
 
   if start == end and inserted.is_empty() { return }
