@@ -42,6 +42,12 @@ test "a loop of a new move is new, and reordering the file changes nothing" {
   expect compare("", before, moves.parse("c 1 1 9 0")).new_loops == [:one(0)]
 }
 
+test "a new loop is listed even if it uses a move twice a lap" {
+  before = moves.parse("jab 4 7 14 1 1\nhook 4 7 14 -2 1")
+  report = compare("", before, moves.parse("jab 4 7 14 1 1\nhook 4 7 14 -2 2"))
+  expect report.new_loops.map(each => report.describe(each)) == ["jab > jab > hook > jab …"]
+}
+
 type Name = a | b | c
 
 test "a combo is listed just when a link that played well no longer does" (
