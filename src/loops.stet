@@ -93,17 +93,18 @@ pub fn find(moves: [Move]) -> List<Loop> {
 // Listing a loop only from its earliest move loses none, and adds none: whichever move the attacker
 // starts from, it's found just if it repeats forever.
 pub proof fn any_move_can_start(moves: [Move], a: Size, b: Size, c: Size) {
-  require a < moves.size, b < moves.size, a != b
+  require a < moves.size, b < moves.size, c < moves.size
 
-  claim if find(moves) returns found {
+  // A lap of just one move, however often, is that move's own loop.
+  claim if a != b and find(moves) returns found {
     is_endless([moves[a], moves[b]]) == (found.has(:two(a, b)) or found.has(:two(b, a)))
   }
 
-  claim if c < moves.size and c != a and c != b and find(moves) returns found {
+  claim if not (a == b == c) and find(moves) returns found {
     is_endless([moves[a], moves[b], moves[c]])
       == (found.has(:three(a, b, c)) or found.has(:three(b, c, a)) or found.has(:three(c, a, b)))
   }
 
   forever.pair_turns(moves[a], moves[b])
-  if c < moves.size { forever.trio_turns(moves[a], moves[b], moves[c]) }
+  forever.trio_turns(moves[a], moves[b], moves[c])
 }

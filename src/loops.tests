@@ -33,12 +33,14 @@ test "a loop is listed if it survives ten laps, wherever it's entered" (small: [
   for a in 0..4 {
     expect listed.has([a]) == survives(moves, [a])
     for b in 0..4 {
-      if b == a { continue }
-      expect (listed.has([a, b]) or listed.has([b, a])) == survives(moves, [a, b])
+      if b != a {
+        expect (listed.has([a, b]) or listed.has([b, a])) == survives(moves, [a, b])
+      }
+
       for c in 0..4 {
-        if c == a or c == b { continue }
-        is_found = listed.has([a, b, c]) or listed.has([b, c, a]) or listed.has([c, a, b])
-        expect is_found == survives(moves, [a, b, c])
+        if a == b == c { continue }
+        times = listed.count(lap => lap == [a, b, c] or lap == [b, c, a] or lap == [c, a, b])
+        expect times == if survives(moves, [a, b, c]) { 1 } else { 0 }
       }
     }
   }
