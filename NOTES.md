@@ -4,7 +4,7 @@
 - **Where does reach come from?** Links depend on it, but it isn't among a move's four numbers. A move may give it as a fifth, and has a reach of 3 steps if it doesn't.
 - **Does a hit count on the very frame that the stun ends?** The spec says "before", so it doesn't: it is 1 frame late. A link needs `recovery + windup < stun`.
 - **Do pushes add up?** Here they do. A combo starts at 0 steps, and each hit adds its push. A negative push pulls the opponent in, but never closer than 0 steps.
-- **How short is a short loop?** Here it has one, two or three different moves, each used once a lap. An endless loop that uses one twice a lap, such as jab > jab > hook, isn't listed itself, but a loop among its moves always is.
+- **How short is a short loop?** Here it has one, two or three hits a lap, and may use a move twice, as jab > jab > hook does. A longer one isn't listed.
 
 ## Rules that must always hold
 1. A link counts only if the next hit arrives within reach before the stun ends, and then it always counts.

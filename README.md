@@ -32,7 +32,7 @@ A combo is written in braces, on one line of the notes: `{jab > jab > cross}`. I
 |-|-|
 | Tab | In a combo, completes a move, or after a whole name adds the next one. In its menu, Up and Down choose, Enter accepts and Esc closes |
 | Ctrl-N | Goes to the next broken link or unknown move |
-| Ctrl-R | Reloads the move file, and lists the combos that broke and the loops of up to three moves that repeat forever. Enter goes to a combo |
+| Ctrl-R | Reloads the move file, and lists the combos that broke and the loops of up to three hits that repeat forever. Enter goes to a combo |
 | F2, F3 | Shows the moves, or the last reload's report |
 | Ctrl-S, Ctrl-Q | Saves, quits |
 | Ctrl-Z, Ctrl-Y | Undoes, redoes |
@@ -62,7 +62,7 @@ That no candidate which starts with the typed letters is left out, the " > " tha
 **Reloads (4, 5)**
 - A reload makes its report from the notes on the screen, the moves that were in use just before and those that it read. A move file that's refused changes nothing but the status line.
 - The report has one entry for each combo in which a move hit with the old data and doesn't with the new, and no others. Each has the combo's line and names, and points at the first such move.
-- It has exactly the loops of one, two or three different moves that are a true combo for any number of laps, whichever move they're started from. A loop is called old exactly when it was endless with the old data too.
+- It has exactly the loops of one, two or three hits a lap that are a true combo for any number of laps, whichever move they're started from. A lap of one move two or three times is listed as that move's own loop. A loop is called old exactly when it was endless with the old data too.
 
 An entry's complaints, the order of the lines and loops, that no loop is listed twice, a loop's wording and the dialog are only tested.
 

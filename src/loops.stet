@@ -20,22 +20,21 @@ table Loop.size(self) -> Int {
   :three(_, _, _) => 3
 }
 
-// A loop is the same wherever it's entered, so it's only listed from its earliest move.
+// A loop is the same wherever it's entered, so it's only listed from its earliest move. If
+// that comes twice in a lap, it's listed with both at the start.
 pub spec fn is_listed(moves: [Move], found: Loop) -> Bool {
   match found {
     :one(a) => a < moves.size and is_endless([moves[a]])
     :two(a, b) => a < b < moves.size and is_endless([moves[a], moves[b]])
-    :three(a, b, c) => a < b < moves.size
-      and a < c < moves.size
-      and b != c
-      and is_endless([moves[a], moves[b], moves[c]])
+    :three(a, b, c) =>
+      a <= b < moves.size and a < c < moves.size and is_endless([moves[a], moves[b], moves[c]])
   }
 }
 
 // Whether the search has passed this loop, when it's about to try the moves a, b and c.
 spec fn is_passed(found: Loop, a: Int, b: Int, c: Int) -> Bool {
   match found {
-    :one(x) => x < a or (x == a and b > a)
+    :one(x) => x < a or (x == a and (b > a or c > a))
     :two(x, y) => x < a or (x == a and (y < b or (y == b and c > a)))
     :three(x, y, z) => x < a or (x == a and (y < b or (y == b and z < c)))
   }
@@ -53,7 +52,7 @@ proof fn late_link_ends_loop(first: Move, second: Move, third: Move) {
   prove not forever.lasts([first, second, third], 1)
 }
 
-// Returns the loops of up to three different moves that repeat forever, the shortest first.
+// Returns the loops of up to three hits a lap that repeat forever, the shortest first.
 pub fn find(moves: [Move]) -> List<Loop> {
   claim every each: Loop { result.has(each) == is_listed(moves, each) }
 
@@ -61,11 +60,11 @@ pub fn find(moves: [Move]) -> List<Loop> {
   for a in 0..moves.size {
     invariant holds_all_before(found, moves, a, a, a)
 
-    if repeats_forever([moves[a]]) { found.push(:one(a)) }
-    for b in a + 1..moves.size {
+    for b in a..moves.size {
       invariant holds_all_before(found, moves, a, b, a)
 
-      if repeats_forever([moves[a], moves[b]]) { found.push(:two(a, b)) }
+      if b == a and repeats_forever([moves[a]]) { found.push(:one(a)) }
+      if b > a and repeats_forever([moves[a], moves[b]]) { found.push(:two(a, b)) }
 
       // Most pairs don't link, which saves trying every third move.
       if links.spare_frames(moves[a], moves[b]) < 0 {
@@ -79,9 +78,7 @@ pub fn find(moves: [Move]) -> List<Loop> {
       for c in a + 1..moves.size {
         invariant holds_all_before(found, moves, a, b, c)
 
-        if c != b and repeats_forever([moves[a], moves[b], moves[c]]) {
-          found.push(:three(a, b, c))
-        }
+        if repeats_forever([moves[a], moves[b], moves[c]]) { found.push(:three(a, b, c)) }
       }
     }
   }
@@ -107,4 +104,5 @@ pub proof fn any_move_can_start(moves: [Move], a: Size, b: Size, c: Size) {
 
   forever.pair_turns(moves[a], moves[b])
   forever.trio_turns(moves[a], moves[b], moves[c])
+  forever.trio_turns(moves[b], moves[c], moves[a])
 }

@@ -18,8 +18,14 @@ test "each loop is listed once, the shortest first" {
     :two(0, 1),
     :two(0, 2),
     :two(1, 2),
+    :three(0, 0, 1),
+    :three(0, 0, 2),
+    :three(0, 1, 1),
     :three(0, 1, 2),
     :three(0, 2, 1),
+    :three(0, 2, 2),
+    :three(1, 1, 2),
+    :three(1, 2, 2),
   ]
 }
 
@@ -48,7 +54,7 @@ test "a loop is listed if it survives ten laps, wherever it's entered" (small: [
 
 type Position = Int where 0 <= it <= 2
 
-test "an endless loop that uses a move twice a lap always holds one that's listed" (
+test "an endless loop of up to five hits a lap always holds one that's listed" (
   small: [SmallMove; 3],
   lap: [Position; 5],
 ) {

@@ -124,7 +124,8 @@ test "loops are named and told apart as playing them does, though the file is re
     Map.of_pairs([("c", before[2].move()), ("a", before[0].move()), ("b", before[1].move())])
   report = compare("", reordered, roster_of(after))
   var new_loops = List<Text>(), old_loops = List<Text>()
-  for written in ["a", "b", "c", "a > b", "a > c", "b > c", "a > b > c", "a > c > b"] {
+  for lap in "a b c ab ac bc aab aac abb abc acb acc bbc bcc".words() {
+    written = lap.char_list().map(name => "{name}").join(" > ")
     cycle = written.split_text(" > ").map(name => Size(name[0] - 'a'))
     if not lasts_ten_laps(after, cycle) { continue }
     description = "{written} > {written[..1]} …"
