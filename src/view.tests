@@ -13,6 +13,7 @@ const down = "\x1b[B"
 const right = "\x1b[C"
 const left = "\x1b[D"
 const end = "\x1b[F"
+const page_up = "\x1b[5~"
 const page_down = "\x1b[6~"
 const f2 = "\x1bOQ"
 const f3 = "\x1bOR"
@@ -95,6 +96,17 @@ test "the page follows the caret, and stays put when it comes back a row" {
   expect editor.screen.contains(".!") and not editor.screen.contains("note 1.")
   editor.press(up)
   expect editor.screen.lines()[0] == first_row
+}
+
+test "Page Down passes no broken link without showing it" {
+  var editor = Editor.new(List.filled_by(30, n => "note {n}. \{jab > sweep}").join("\n"))
+  var seen = copy editor.screen
+  for _ in 0..5 {
+    editor.press(page_down)
+    seen.add(editor.screen)
+  }
+
+  for n in 0..30 { expect seen.contains("note {n}.") }
 }
 
 test "F2 shows the moves, and keys don't reach the notes behind them" {
@@ -539,7 +551,7 @@ table Wander | keys: Str {
   go_down    | down
   go_left    | left
   go_right   | right
-  page_up    | "\x1b[5~"
+  page_up    | page_up
   line_start | "\x1b[H"
   text_start | "\x1b[1;5H"
   cut        | "\x0b"
@@ -604,19 +616,7 @@ test "each key changes the notes as it would a plain list of characters" (edits:
 }
 
 test "keys that only look around leave the notes alone, even with the menu open" {
-  looks = [
-    up,
-    down,
-    page_down,
-    "\x1b[5~",
-    escape,
-    f2,
-    f3,
-    ctrl('n'),
-    ctrl('r'),
-    ctrl('s'),
-    ctrl('q'),
-  ]
+  looks = [up, down, page_down, page_up, escape, f2, f3, ctrl('n'), ctrl('r'), ctrl('s'), ctrl('q')]
   notes = `{jab > } {jab > sweep}` + "\r\nend"
   Fs.write_file("moves.txt", sample.move_file.replace("cross  6", "cross  8"))
   var editor = Editor.new(notes)
