@@ -109,6 +109,44 @@ test "Page Down passes no broken link without showing it" {
   for n in 0..30 { expect seen.contains("note {n}.") }
 }
 
+test "the list of keys leaves room for the notes on a small screen" {
+  var editor = Editor.new("hello")
+  editor.session.resize((30, 4))
+  editor.press("")
+  expect editor.screen.contains("hello") and editor.screen.contains("notes.txt")
+}
+
+table Phrase | written: Str {
+  prose      | "and then some more words "
+  broken     | `{jab > sweep} `
+  unknown    | `{jab > typo} `
+  newline    | "\n"
+}
+
+type PageColumns = Int where 30 <= it <= 60
+type PageRows = Int where 4 <= it <= 16
+
+test "paging from either end of the notes to the other shows every word" (
+  phrases: [Phrase; 16],
+  size: (PageColumns, PageRows),
+  is_upward: Bool,
+) {
+  notes = List.filled_by(phrases.size, n => "w{n}. {phrases[n].written}").join("")
+  var editor = Editor.new(notes)
+  editor.session.resize((size.0, size.1))
+  editor.state.go_to(if is_upward { notes.size } else { 0 })
+  editor.press("")
+  var seen = copy editor.screen
+  while editor.state.notes.caret != if is_upward { 0 } else { notes.size } {
+    caret = editor.state.notes.caret
+    editor.press(if is_upward { page_up } else { page_down })
+    expect editor.state.notes.caret != caret
+    seen.add(editor.screen)
+  }
+
+  for n in 0..phrases.size { expect seen.contains("w{n}.") }
+}
+
 test "F2 shows the moves, and keys don't reach the notes behind them" {
   var editor = Editor.new("")
   editor.press("{f2}x")
