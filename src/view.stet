@@ -99,14 +99,20 @@ fn shortcuts(edit state: App, paths: Paths) {
 
 // This runs again after every key, so the notes only change inside a handler.
 pub fn show(edit state: App, paths: Paths) {
-  ui.with_size((_, rows) => {
-    ui.with_size((width, height) => notes_page(edit state, width, height))
-    if rows >= fewest_rows_for_panel { panel.show(state) }
-  })
+  ui.with_size((_, screen_rows) => {
+    ui.with_size((_, rows) => {
+      ui.with_size((width, height) => notes_page(edit state, width, height))
+      if rows >= fewest_rows_for_panel { panel.show(state) }
+    })
 
-  shortcuts(edit state, paths)
-  status_line(state, paths)
-  ui.key_help()
+    shortcuts(edit state, paths)
+
+    // These wrap, and mustn't crowd out the notes.
+    ui.column(height: :at_most(screen_rows.ceil_div(2)), () => {
+      status_line(state, paths)
+      ui.key_help()
+    })
+  })
 
   match state.popup {
     :closed | :completions => {}
