@@ -33,7 +33,7 @@ fn inks_for(verdict: Verdict) -> (Ink, Ink) {
   }
 }
 
-fn Marked.mark_slot(edit self, slot: Slot, verdict: Verdict, caret: Size, columns: Size) {
+fn Marked.mark_slot(edit self, slot: Slot, verdict: Verdict, caret: Size?, columns: Size) {
   (mark_ink, name_ink) = inks_for(verdict)
   @inks[slot.mark] = mark_ink
   for at in slot.start..slot.end() { @inks[at] = name_ink }
@@ -44,7 +44,7 @@ fn Marked.mark_slot(edit self, slot: Slot, verdict: Verdict, caret: Size, column
   }
 
   // Every name is unknown while it's being typed, and a remark would make the rows jump.
-  is_being_typed = slot.mark < caret - @line.start <= slot.stop
+  is_being_typed = caret is some(at) and slot.mark < at - @line.start <= slot.stop
   if verdict is :unknown
       and not is_being_typed
       and verdict.complaint(slot.name) is some(complaint) {
@@ -54,18 +54,18 @@ fn Marked.mark_slot(edit self, slot: Slot, verdict: Verdict, caret: Size, column
   }
 }
 
-fn mark(notes: Buffer, line: Span, roster: Roster, columns: Size) -> Marked {
+fn mark(text: Str, line: Span, roster: Roster, columns: Size, caret: Size?) -> Marked {
   var marked = Marked {
     line,
-    rows: wrap.rows(notes.text, line, columns),
+    rows: wrap.rows(text, line, columns),
     inks: List.filled(line.end - line.start, Ink.prose),
     remarks: [],
   }
 
-  for combo in notation.find(notes.text[line.start..line.end]) {
+  for combo in notation.find(text[line.start..line.end]) {
     marked.inks[combo.end - 1] = :faint
     for at, verdict in checker.check(combo.names(), roster) {
-      marked.mark_slot(combo.slots[at], verdict, notes.caret, columns)
+      marked.mark_slot(combo.slots[at], verdict, caret, columns)
     }
   }
 
@@ -81,6 +81,11 @@ fn Marked.labels(self, text: Str, row: Span, columns: Size) -> List<Label> {
   )
 }
 
+// How much of the page a row takes, with its remarks.
+fn Marked.height(self, text: Str, index: Int, columns: Size) -> Int {
+  1 + remarks.height(@labels(text, @rows[index], columns))
+}
+
 // The columns for line numbers, with a space on each side.
 fn gutter_width(notes: Buffer) -> Size { max("{notes.text.count("\n") + 1}".size, 3) + 2 }
 
@@ -92,18 +97,18 @@ pub fn text_columns(notes: Buffer, page_columns: Size) -> Size {
 // `top` is an offset in the first row that's shown. Returns the nearest one that keeps the caret's
 // row and its remarks in view.
 pub fn scroll(notes: Buffer, roster: Roster, top: Size, columns: Size, height: Size) -> Size {
-  var marked = mark(notes, notes.line(), roster, columns)
+  var marked = mark(notes.text, notes.line(), roster, columns, notes.caret)
   var index = wrap.row_with(marked.rows, notes.caret)
   latest = marked.rows[index].start
   var earliest = latest, used = 0
   loop {
-    used += 1 + remarks.height(marked.labels(notes.text, marked.rows[index], columns))
+    used += marked.height(notes.text, index, columns)
     if used > height { break }
     earliest = marked.rows[index].start
     if earliest <= top { break }
     if index == 0 {
       line = lines.before(notes.text, marked.line) else break
-      marked = mark(notes, line, roster, columns)
+      marked = mark(notes.text, line, roster, columns, notes.caret)
       index = marked.rows.size
     }
 
@@ -111,6 +116,39 @@ pub fn scroll(notes: Buffer, roster: Roster, top: Size, columns: Size, height: S
   }
 
   top.clamp(earliest, latest)
+}
+
+// How many rows down the caret goes for a page, or up if that's negative. It passes only as many
+// as fit on the page with their remarks, so that none goes by unseen.
+pub fn page_jump(
+  notes: Buffer,
+  roster: Roster,
+  is_upward: Bool,
+  columns: Size,
+  height: Size,
+) -> Int {
+  step = if is_upward { -1 } else { 1 }
+  var marked = mark(notes.text, notes.line(), roster, columns, caret: none)
+  var index: Int = wrap.row_with(marked.rows, notes.caret), passed = 0, used = 0
+  loop {
+    index += step
+    if not (0 <= index < marked.rows.size) {
+      next = if is_upward {
+        lines.before(notes.text, marked.line)
+      } else {
+        lines.after(notes.text, marked.line)
+      }
+
+      // A row past the last is that end of the notes.
+      line = next else return step * (passed + 1)
+      marked = mark(notes.text, line, roster, columns, caret: none)
+      index = if is_upward { marked.rows.size - 1 } else { 0 }
+    }
+
+    used += marked.height(notes.text, index, columns)
+    if used > height { return step * max(passed, 1) }
+    passed += 1
+  }
 }
 
 fn draw_text(edit frame: Frame, left: Int, y: Int, text: Str, marked: Marked, row: Span) {
@@ -131,7 +169,7 @@ pub fn draw(edit frame: Frame, notes: Buffer, roster: Roster, top: Size) {
   var line = lines.at(notes.text, top), y = 0
   var number = notes.text[..line.start].count("\n") + 1
   while y < frame.rows {
-    marked = mark(notes, line, roster, columns)
+    marked = mark(notes.text, line, roster, columns, notes.caret)
     first = if top > line.start { wrap.row_with(marked.rows, top) } else { 0 }
     has_caret = line.start <= notes.caret <= line.end
     if first == 0 {

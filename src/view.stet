@@ -14,29 +14,27 @@ const fewest_rows_for_panel = 10
 
 const bar = Style { reverse: true }
 
-table command_for(event: Event, page_rows: Int) -> Command? {
-  :key(:char(char), :plain) | _ => :write(char)
-  :key(:enter, :plain)      | _ => :paste("\n")
-  :paste(text)              | _ => :paste(text)
-  :key(:backspace, _)       | _ => :delete_back
-  :key(:char('h'), :ctrl)   | _ => :delete_back
-  :key(:delete, _)          | _ => :delete_forward
-  :key(:char('k'), :ctrl)   | _ => :cut_line
-  :key(:char('u'), :ctrl)   | _ => :put_back
-  :key(:char('z'), :ctrl)   | _ => :undo
-  :key(:char('y'), :ctrl)   | _ => :redo
-  :key(:left, _)            | _ => :left
-  :key(:right, _)           | _ => :right
-  :key(:up, _)              | _ => :down(-1)
-  :key(:down, _)            | _ => :down(1)
-  :key(:page_up, _)         | _ => :down(-page_rows)
-  :key(:page_down, _)       | _ => :down(page_rows)
-  :key(:home, :ctrl)        | _ => :text_start
-  :key(:end, :ctrl)         | _ => :text_end
-  :key(:home, _)            | _ => :line_start
-  :key(:end, _)             | _ => :line_end
-  :key(:tab, :plain)        | _ => :complete
-  _                         | _ => none
+table command_for(event: Event) -> Command? {
+  :key(:char(char), :plain) => :write(char)
+  :key(:enter, :plain)      => :paste("\n")
+  :paste(text)              => :paste(text)
+  :key(:backspace, _)       => :delete_back
+  :key(:char('h'), :ctrl)   => :delete_back
+  :key(:delete, _)          => :delete_forward
+  :key(:char('k'), :ctrl)   => :cut_line
+  :key(:char('u'), :ctrl)   => :put_back
+  :key(:char('z'), :ctrl)   => :undo
+  :key(:char('y'), :ctrl)   => :redo
+  :key(:left, _)            => :left
+  :key(:right, _)           => :right
+  :key(:up, _)              => :down(-1)
+  :key(:down, _)            => :down(1)
+  :key(:home, :ctrl)        => :text_start
+  :key(:end, :ctrl)         => :text_end
+  :key(:home, _)            => :line_start
+  :key(:end, _)             => :line_end
+  :key(:tab, :plain)        => :complete
+  _                         => none
 }
 
 // Returns false for a key that the menu doesn't use.
@@ -56,7 +54,14 @@ fn notes_page(edit state: App, width: Size, height: Size) {
   columns = page.text_columns(state.notes, width)
   ui.on_event(event => {
     if state.popup is :completions and press_in_menu(edit state, event) { return true }
-    command = command_for(event, height) else return false
+    command = if event is :key(key, _) and key is :page_up | :page_down {
+      Command.down(
+        page.page_jump(state.notes, state.roster.value, key is :page_up, columns, height)
+      )
+    } else {
+      command_for(event) else return false
+    }
+
     state.run(command, columns)
     true
   })
