@@ -3,16 +3,29 @@
 import exec
 import io
 import tasks
+import unix
 import ./editor { Editor }
+
+// Each key that searches, with the signals of a kill and of a closed terminal.
+table Stop | key: Str | signal: unix.SignalKind {
+  reload   | "\x12"   | :term
+  report   | "\x1bOR" | :hup
+}
+
+fn rescues(stop: Stop) {
+  folder: Path = "./{stop.name}"
+  io.make_folders(folder)
+  var app = Editor.new("notes.txt", "../moves.txt", folder)
+  app.press("unsaved", "(modified)")
+  app.press(stop.key)
+  _ = tasks.sleep(500ms)
+  _ = Exec.signal(app.child, stop.signal, false)
+  _ = app.wait_for_end()
+  if io.read_text("{folder}/rescued-notes-1.txt") != "unsaved" { panic("the rescue is wrong") }
+}
 
 fn main() {
   // They all link in time, and push too far to loop, so every three have to be tried.
   io.save("moves.txt", List.filled_by(2200, n => "m{n} 2 2 9 1\n").join(""))
-  var app = Editor.new("notes.txt", "moves.txt")
-  app.press("unsaved", "(modified)")
-  app.press("\x12")
-  _ = tasks.sleep(500ms)
-  _ = Exec.signal(app.child, :term, false)
-  _ = app.wait_for_end()
-  if io.read_text("rescued-notes-1.txt") != "unsaved" { panic("the rescue is wrong") }
+  _ = tasks.map(Stop.all, stop => rescues(stop))
 }
