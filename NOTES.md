@@ -25,6 +25,6 @@
 - A reload is compared with the moves that were loaded just before it. F3 compares the same two sets of moves again, on the notes as they are now. A combo that already had a fault is listed if another of its moves stops hitting. Loops that already repeated forever are listed last, as old.
 - Notes have to be UTF-8. Bytes that weren't edited are saved as they were, a byte order mark stays at the start, and new lines end as the first line does.
 - If another program has changed the notes' file, saving asks before it overwrites that. Only Ctrl-O says yes, so that typing on after Ctrl-S can't. Quitting, by Ctrl-Q or Ctrl-C, asks about unsaved changes.
-- If a signal or a closed terminal stops the editor, unsaved notes go to a new file, rescued-notes-N.txt, in the working folder, or are printed if that fails. A SIGKILL or a power cut loses what wasn't saved.
+- If a signal or a closed terminal stops the editor, unsaved notes go to a new file, rescued-notes-N.txt, in the working folder, or are printed if that fails. A reload that's under way is finished first. A SIGKILL or a power cut loses what wasn't saved.
 - A shortfall that fits on neither side of its link goes on rows of its own, and wraps if it must. If a row of notes has more remarks than the page can hold, those at the caret are shown.
 - The timing panel is hidden if it would leave the notes fewer than 3 rows. A chart that is too long for the screen is scaled down, and its numbers stay exact. Its words end in … if they don't fit, and a number is never cut short.

@@ -21,8 +21,9 @@ Options is cli.Cli { notes as "NOTES", moves as "MOVES" }
 claim never uses files except [files.read_moves, files.read_notes, files.save_notes, files.rescue]
 claim never uses files.save_notes except [actions.save]
 
-// How long the program has to finish after a signal such as SIGTERM.
-const time_to_stop = 5s
+// How long the program has to finish after a signal such as SIGTERM. The notes can't be rescued
+// until the key in hand is done, and a search for loops among thousands of moves takes minutes.
+const time_to_stop = 1h
 
 // Takes over the terminal, runs the view until it ends, and then puts the terminal back.
 fn run_on_screen(edit state: App, paths: Paths) -> ui.Ending {
