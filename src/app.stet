@@ -151,6 +151,16 @@ fn App.offer(self) -> Offer? {
 }
 
 pub fn App.offered(self) -> List<Text> {
+  // The menu and the panel list just the offer for the caret's place, with the moves in use.
+  claim if lines.at(@notes.text, @notes.caret) returns line
+      and completion.offer(
+        @notes.text[line.start..line.end],
+        @notes.caret - line.start,
+        @roster.value,
+      ) returns found {
+    if found is some(offer) { result == offer.names } else { result.is_empty() }
+  }
+
   if @offer() is some(offer) { offer.names } else { [] }
 }
 

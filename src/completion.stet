@@ -78,6 +78,19 @@ pub fn offer(line: Str, caret: Size, roster: Roster) -> Offer? {
     }
   }
 
+  // No move that works there is left out, if it starts with the letters before the caret.
+  claim if result is some(found)
+      and notation.slot_at(line, caret) is some((combo, at))
+      and (every byte in combo.slots[at].name.bytes { not notation.is_blank(byte) }) {
+    typed = line.bytes[found.start..caret.clamp(found.start, found.end)]
+    every name in roster.keys() {
+      if name.bytes.starts_with(typed)
+          and works_at(known_moves(with_name(combo.names(), at, name), roster), at) {
+        found.names.has(name)
+      }
+    }
+  }
+
   (combo, at) = try notation.slot_at(line, caret)
   slot = combo.slots[at]
   (start, end) = if slot.name.is_empty() { (caret, caret) } else { (slot.start, slot.end()) }
