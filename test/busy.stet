@@ -18,14 +18,20 @@ fn rescues(stop: Stop) {
   var app = Editor.new("notes.txt", "../moves.txt", folder)
   app.press("unsaved", "(modified)")
   app.press(stop.key)
-  _ = tasks.sleep(500ms)
+  _ = tasks.sleep(100ms)
   _ = Exec.signal(app.child, stop.signal, false)
+
+  // The pause makes the search a long one, however fast the machine and the build are.
+  _ = tasks.sleep(100ms)
+  _ = Exec.signal(app.child, :stop, false)
+  _ = tasks.sleep(8s)
+  _ = Exec.signal(app.child, :cont, false)
   _ = app.wait_for_end()
   if io.read_text("{folder}/rescued-notes-1.txt") != "unsaved" { panic("the rescue is wrong") }
 }
 
 fn main() {
   // They all link in time, and push too far to loop, so every three have to be tried.
-  io.save("moves.txt", List.filled_by(2200, n => "m{n} 2 2 9 1\n").join(""))
+  io.save("moves.txt", List.filled_by(1100, n => "m{n} 2 2 9 1\n").join(""))
   _ = tasks.map(Stop.all, stop => rescues(stop))
 }
