@@ -5,6 +5,9 @@
 - **Does a hit count on the very frame that the stun ends?** The spec says "before", so it doesn't: it is 1 frame late. A link needs `recovery + windup < stun`.
 - **Do pushes add up?** Here they do. A combo starts at 0 steps, and each hit adds its push. A negative push pulls the opponent in, but never closer than 0 steps.
 - **How short is a short loop?** Here it has one, two or three hits a lap, and may use a move twice, as jab > jab > hook does. A longer one isn't listed.
+- **May a report stop after so many loops?** Here it lists them all, and the editor takes no keys meanwhile. If every move links into every other, 300 moves take 450 MB and 500 take 2 GB, and running out of memory would lose unsaved notes. A limit would end that, but bend rule 5.
+- **Should F3 list a combo that was written after the reload?** Here it does, if the combo would have worked with the earlier moves: F3 compares the same two sets of moves again, on the notes as they are now. So a half-mended combo stays listed. Keeping the reload's own list would drop a combo at its first edit, or keep it once it's mended.
+- **What should Tab do after a whole name that starts a longer one?** Here, after `kick`, it adds the next link and doesn't offer `kick_low`, even if only that connects. It could offer the longer names first.
 
 ## Rules that must always hold
 1. A link counts only if the next hit arrives within reach before the stun ends, and then it always counts.
@@ -22,9 +25,10 @@
 - Links after an unknown move are dimmed and not checked, since its push is unknown, and nothing is completed there.
 - A broken link earlier in a combo doesn't stop completion. The panel's "After" list ignores the rest of the combo, where Tab doesn't.
 - Outside a combo, Tab types a tab, which is shown 4 columns wide.
-- A reload is compared with the moves that were loaded just before it. F3 compares the same two sets of moves again, on the notes as they are now. A combo that already had a fault is listed if another of its moves stops hitting. Loops that already repeated forever are listed last, as old.
+- A reload is compared with the moves that were loaded just before it. A combo that already had a fault is listed if another of its moves stops hitting. Loops that already repeated forever are listed last, as old.
 - Notes have to be UTF-8. Bytes that weren't edited are saved as they were, a byte order mark stays at the start, and new lines end as the first line does.
 - If another program has changed the notes' file, saving asks before it overwrites that. Only Ctrl-O says yes, so that typing on after Ctrl-S can't. Quitting, by Ctrl-Q or Ctrl-C, asks about unsaved changes.
 - If a signal or a closed terminal stops the editor, unsaved notes go to a new file, rescued-notes-N.txt, in the working folder, or are printed if that fails. A reload that's under way is finished first. A SIGKILL or a power cut loses what wasn't saved.
 - A shortfall that fits on neither side of its link goes on rows of its own, and wraps if it must. If a row of notes has more remarks than the page can hold, those at the caret are shown.
+- The status line and the list of keys take half of the screen at most. Page Up and Page Down pass no row without showing it.
 - The timing panel is hidden if it would leave the notes fewer than 3 rows. A chart that is too long for the screen is scaled down, and its numbers stay exact. Its words end in … if they don't fit, and a number is never cut short.

@@ -53,11 +53,11 @@ The numbers are those of the rules in NOTES.md. The proofs hold for any moves an
 Reading a move's numbers from its file, where Ctrl-N lands, and all that's drawn are only tested.
 
 **Completion (3)**
-- The candidates for a slot are exactly the moves that hit there, link into the next move and leave the later ones in reach. Only those are offered.
+- The candidates for a slot are exactly the moves that hit there, link into the next move and leave the later ones in reach. The menu is given only those, and every one that starts with the letters before the caret, unless the slot holds several words.
 - If an offered move is put into the line and the line is read again, that combo has the move in that slot, its other moves are as they were, and the checker accepts the move. That holds for any name that a move file can give.
 - Accepting a choice puts it there, and changes nothing else in the notes.
 
-That no candidate which starts with the typed letters is left out, the " > " that Tab adds after a whole name, the menu's keys and the panel's "After" list are only tested.
+That the typed letters narrow the menu, the " > " that Tab adds after a whole name, the menu's keys and the panel's "After" list are only tested.
 
 **Reloads (4, 5)**
 - A reload makes its report from the notes on the screen, the moves that were in use just before and those that it read. A move file that's refused changes nothing but the status line.
@@ -69,17 +69,17 @@ An entry's complaints, the order of the lines and loops, that no loop is listed 
 **Your notes (6)**
 - Undoing every edit gives the notes as they were opened. Moving the caret, Ctrl-N, reloading and saving don't change them.
 - Only a save and a rescue write to files, and a rescue only makes a new file.
-- A save is given the text on the screen, and the notes count as saved only if it succeeded. Its check refuses a file that holds anything but that text or what was last read or saved, unless it's told to overwrite.
+- A save is given the text on the screen, and the notes count as saved only if it succeeded. If it didn't, the status line is given a failure. Its check refuses a file that holds anything but that text or what was last read or saved, unless it's told to overwrite.
 - Ctrl-Q's action quits by itself only if nothing is unsaved, and saving at the quit prompt only quits if the save succeeded.
 - If the screen is interrupted or fails, and you didn't quit, unsaved notes are written to a rescue file or printed.
 
-Which key runs which action, what each editing key does, the prompts, which signals interrupt the screen, and that the save's check is applied to the real file are only tested.
+Which key runs which action, what each editing key does, that a byte order mark stays in front, the prompts, which signals interrupt the screen, and that the save's check is applied to the real file are only tested.
 
 ## How the rest is tested
 - The checker, completion, loops and reports are compared with a model that plays fights frame by frame. So are the shortfalls on the page, the text that Tab leaves and the panel's next moves.
 - Shortfalls are checked to be drawn whole at each column of pages from 7 to 81 columns wide.
-- The editing keys are compared with a plain list of characters, and random keys are pressed on screens as small as one cell.
+- The editing keys are compared with a plain list of characters, and random keys are pressed on screens as small as one cell. Paging through drawn notes has to show every word.
 - The real `main` runs on a simulated machine, with signals, two editors saving at once, and a failing disk, a kill or a power cut during a save.
-- test/run.stet drives the built program on 100,000 lines of notes and 1,000 moves.
+- test/run.stet drives the built program on 100,000 lines of notes and 1,000 moves. test/places.stet gives it files in other folders and behind links, and test/busy.stet stops it during a long reload.
 
 Indexes, arithmetic and `require` lines that the compiler can't prove safe are checked at run time. If one fails during a key, the editor goes back to its state before that key. The runtime also keeps the program to the files that package.stet lists.
