@@ -60,7 +60,7 @@ Reading a move's numbers from its file, where Ctrl-N lands, and all that's drawn
 That the typed letters narrow the menu, the " > " that Tab adds after a whole name, the menu's keys and the panel's "After" list are only tested.
 
 **Reloads (4, 5)**
-- A reload makes its report from the notes on the screen, the moves that were in use just before and those that it read. A move file that's refused changes nothing but the status line.
+- A reload makes its report from the notes on the screen, the moves that were in use just before and those that it read. A move file that's refused changes nothing but the status line. Saving and the editing commands change neither set of moves.
 - The report has one entry for each combo in which a move hit with the old data and doesn't with the new, and no others. Each has the combo's line and names, and points at the first such move.
 - It has exactly the loops of one, two or three hits a lap that are a true combo for any number of laps, whichever move they're started from. A lap of one move two or three times is listed as that move's own loop. A loop is called old exactly when it was endless with the old data too.
 
@@ -71,9 +71,9 @@ An entry's complaints, the order of the lines and loops, that no loop is listed 
 - Only a save and a rescue write to files, and a rescue only makes a new file.
 - A save is given the text on the screen, and the notes count as saved only if it succeeded. If it didn't, the status line is given a failure. Its check refuses a file that holds anything but that text or what was last read or saved, unless it's told to overwrite.
 - Ctrl-Q's action quits by itself only if nothing is unsaved, and saving at the quit prompt only quits if the save succeeded.
-- If the screen is interrupted or fails, and you didn't quit, unsaved notes are written to a rescue file or printed.
+- If the screen is interrupted or fails, and you didn't quit, the rescue runs. It writes the unsaved notes that it's given to a rescue file, or prints them.
 
-Which key runs which action, what each editing key does, that a byte order mark stays in front, the prompts, which signals interrupt the screen, and that the save's check is applied to the real file are only tested.
+Which key runs which action, what each editing key does, that a byte order mark stays in front, the prompts, which signals interrupt the screen, that the rescue is given the screen's notes and has time to run, and that the save's check is applied to the real file are only tested.
 
 ## How the rest is tested
 - The checker, completion, loops and reports are compared with a model that plays fights frame by frame. So are the shortfalls on the page, the text that Tab leaves and the panel's next moves.

@@ -4,8 +4,9 @@ import ./app { App }
 import ./files { Paths }
 
 pub fn save(edit state: App, paths: Paths, then_quit: Bool = false, overwrites: Bool = false) {
-  // Saving, or failing to, leaves the text on the screen alone.
+  // Saving, or failing to, leaves the text on the screen and the moves alone.
   claim state.notes.text == old state.notes.text
+  claim state.has_moves_of(old state)
   claim before ui.quit() { files.save_notes returned _ }
 
   // It saves what's on the screen, and the notes only count as saved if that worked.

@@ -45,6 +45,11 @@ pub fn App.new(notes: Str, roster: Roster) -> App {
 
 pub fn App.is_modified(self) -> Bool { @notes.text != @saved.value }
 
+// Whether the moves in use, and those that F3 compares them with, are the same in both.
+pub spec fn App.has_moves_of(self, other: App) -> Bool {
+  identical(@roster, other.roster) and identical(@earlier_roster, other.earlier_roster)
+}
+
 pub type Command =
   | write(Char)
   | paste(Text)
@@ -76,7 +81,7 @@ pub fn App.run(edit self, command: Command, columns: Size) {
     @notes.text == old @notes.text
   }
 
-  claim @saved == old @saved
+  claim @saved == old @saved and @has_moves_of(old self)
 
   (goal_column, last_cut) = (@goal_column.take(), @last_cut.take())
   had_menu = @popup is :completions
