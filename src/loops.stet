@@ -104,5 +104,4 @@ pub proof fn any_move_can_start(moves: [Move], a: Size, b: Size, c: Size) {
 
   forever.pair_turns(moves[a], moves[b])
   forever.trio_turns(moves[a], moves[b], moves[c])
-  forever.trio_turns(moves[b], moves[c], moves[a])
 }
