@@ -78,7 +78,7 @@ Which key runs which action, what each editing key does, that a byte order mark 
 ## How the rest is tested
 - The checker, completion, loops and reports are compared with a model that plays fights frame by frame. So are the shortfalls on the page, the text that Tab leaves and the panel's next moves.
 - Shortfalls are checked to be drawn whole at each column of pages from 7 to 81 columns wide.
-- The editing keys are compared with a plain list of characters, and random keys are pressed on screens as small as one cell. Paging through drawn notes has to show every word.
+- The editing keys are compared with a plain list of characters, and random keys are pressed on screens as small as one cell. Paging through generated notes has to show every word.
 - The real `main` runs on a simulated machine, with signals, two editors saving at once, and a failing disk, a kill or a power cut during a save.
 - test/run.stet drives the built program on 100,000 lines of notes and 1,000 moves. test/places.stet gives it files in other folders and behind links, and test/busy.stet stops it during a long reload.
 
