@@ -183,6 +183,16 @@ test "quitting asks about unsaved changes" {
   expect Fs.files.has("notes.txt") == (answer == "s")
 }
 
+test "typing on after Ctrl-C leaves the quit prompt open, and loses nothing" {
+  Fs.write_file("notes.txt", "intro")
+  var editor = Editor.new("intro")
+  editor.press("my work{ctrl('c')}and so on")
+  expect not editor.session.has_quit() and editor.screen.contains("aren't saved")
+  expect Fs.files["notes.txt"] == "intro"
+  editor.press(escape)
+  expect editor.state.notes.text == "my workintro"
+}
+
 test "a change that keeps the size is unsaved too, until it's undone" {
   var editor = Editor.new("a")
   editor.press("{end}{backspace}b{ctrl('q')}")
