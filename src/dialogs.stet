@@ -73,7 +73,14 @@ pub fn reload_report(edit state: App, frozen: Frozen<Report>) {
   })
 }
 
+// A prompt can open while the designer is typing, so none of these keys may answer one.
+spec fn types_text(key: tui.Key, mods: tui.Mods) -> Bool {
+  key is :char(_) | :enter | :tab and mods is not :ctrl
+}
+
 pub fn unsaved(edit state: App, paths: Paths) {
+  claim before ui.is_pressed(key, mods, _) { not types_text(key, mods) }
+
   ui.dialog("unsaved", "Quit", () => {
     ui.text("The notes have changes that aren't saved.")
     if ui.is_pressed(:char('s'), help: "save") { actions.save(edit state, paths, then_quit: true) }
@@ -83,10 +90,10 @@ pub fn unsaved(edit state: App, paths: Paths) {
 }
 
 pub fn changed_elsewhere(edit state: App, paths: Paths, then_quit: Bool) {
+  claim before ui.is_pressed(key, mods, _) { not types_text(key, mods) }
+
   ui.dialog("changed", "Not saved", () => {
     ui.text("Another program has changed the notes' file. Saving would replace what it wrote.")
-
-    // This opens unexpectedly, while the designer may be typing, so no plain key answers it.
     if ui.is_pressed(:char('o'), mods: :ctrl, help: "overwrite it") {
       actions.save(edit state, paths, then_quit, overwrites: true)
     }

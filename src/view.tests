@@ -237,6 +237,32 @@ test "no key that writes notes answers the question about overwriting" {
   }
 }
 
+// The keys that open each prompt, once the notes are edited and another program has saved too.
+table Prompt | keys: Str | question: Str {
+  quit       | "\x11"    | "aren't saved"
+  interrupt  | "\x03"    | "aren't saved"
+  overwrite  | "\x13"    | "Another program"
+}
+
+test "nothing that's typed or pasted answers a prompt, or reaches the notes" (other: Text) {
+  set_time_limit(120s)
+  prompt = each(Prompt.all)
+  var editor = Editor.new("ours")
+  Fs.write_file("notes.txt", "theirs")
+  editor.press("!{prompt.keys}")
+
+  // Whatever the prompt listens for is tried, so that a key that's added later is too.
+  var typed = editor.session.active_events().filter(event => command_for(event) is not none)
+  for char in other.chars { typed.push(:key(:char(char), :plain)) }
+  typed += [:key(:enter, :plain), :key(:tab, :plain), :paste(other), :paste("sd\x13\x04\x0f\x03")]
+  for event in typed {
+    editor.session.send_event(event)
+    editor.press("")
+    expect not editor.session.has_quit() and editor.screen.contains(prompt.question)
+    expect editor.marked() == "!|ours" and Fs.files["notes.txt"] == "theirs"
+  }
+}
+
 test "a second save isn't taken for another program's, and a later change still is" {
   var editor = Editor.new("")
   editor.press("a{ctrl('s')}b{ctrl('s')}")
