@@ -16,6 +16,7 @@
 4. A reload lists every combo that it broke, and no other.
 5. A reload lists every short loop that repeats forever, and no loop that the opponent gets out of.
 6. My notes are never lost or changed unless I ask for it.
+7. Typing on at a prompt never loses or overwrites anybody's work.
 
 ## Other rules
 - A move's name is case-sensitive, and has no spaces, braces, `>` or `#`. Its numbers are within a billion of 0, and only its push may be negative.
@@ -27,7 +28,8 @@
 - Outside a combo, Tab types a tab, which is shown 4 columns wide.
 - A reload is compared with the moves that were loaded just before it. A combo that already had a fault is listed if another of its moves stops hitting. Loops that already repeated forever are listed last, as old.
 - Notes have to be UTF-8. Bytes that weren't edited are saved as they were, a byte order mark stays at the start, and new lines end as the first line does.
-- If another program has changed the notes' file, saving asks before it overwrites that. Only Ctrl-O says yes, so that typing on after Ctrl-S can't. Quitting, by Ctrl-Q or Ctrl-C, asks about unsaved changes.
+- If another program has changed the notes' file, saving asks before it overwrites that. Only Ctrl-O says yes.
+- Quitting, by Ctrl-Q or Ctrl-C, asks about unsaved changes. What's typed or pasted at either prompt is dropped.
 - If a signal or a closed terminal stops the editor, unsaved notes go to a new file, rescued-notes-N.txt, in the working folder, or are printed if that fails. A reload that's under way is finished first. A SIGKILL or a power cut loses what wasn't saved.
 - A shortfall that fits on neither side of its link goes on rows of its own, and wraps if it must. If a row of notes has more remarks than the page can hold, those at the caret are shown.
 - The status line and the list of keys take half of the screen at most. Page Up and Page Down pass no row without showing it.

@@ -34,7 +34,8 @@ A combo is written in braces, on one line of the notes: `{jab > jab > cross}`. I
 | Ctrl-N | Goes to the next broken link or unknown move |
 | Ctrl-R | Reloads the move file, and lists the combos that broke and the loops of up to three hits that repeat forever. Enter goes to a combo |
 | F2, F3 | Shows the moves, or the last reload's report |
-| Ctrl-S, Ctrl-Q | Saves, quits |
+| Ctrl-S | Saves |
+| Ctrl-Q or Ctrl-C | Quits. If there are unsaved changes it asks: Ctrl-S saves and quits, Ctrl-D discards and quits, and Esc or Ctrl-C goes back |
 | Ctrl-Z, Ctrl-Y | Undoes, redoes |
 | Ctrl-K, Ctrl-U | Cuts a line, puts the cut lines back |
 | Arrows, Home, End, Page Up, Page Down | Moves the caret. Ctrl-Home and Ctrl-End go to the ends of the notes |
@@ -66,14 +67,15 @@ That the typed letters narrow the menu, the " > " that Tab adds after a whole na
 
 An entry's complaints, the order of the lines and loops, that no loop is listed twice, a loop's wording and the dialog are only tested.
 
-**Your notes (6)**
+**Your notes (6, 7)**
 - Undoing every edit gives the notes as they were opened. Moving the caret, Ctrl-N, reloading and saving don't change them.
 - Only a save and a rescue write to files, and a rescue only makes a new file.
 - A save is given the text on the screen, and the notes count as saved only if it succeeded. If it didn't, the status line is given a failure. Its check refuses a file that holds anything but that text or what was last read or saved, unless it's told to overwrite.
 - Ctrl-Q's action quits by itself only if nothing is unsaved, and saving at the quit prompt only quits if the save succeeded.
+- Neither the quit prompt nor the question about overwriting has a shortcut that types text.
 - If the screen is interrupted or fails, and you didn't quit, the rescue runs. It writes the unsaved notes that it's given to a rescue file, or prints them.
 
-Which key runs which action, what each editing key does, that a byte order mark stays in front, the prompts, which signals interrupt the screen, that the rescue is given the screen's notes and has time to run, and that the save's check is applied to the real file are only tested.
+Which key runs which action, what each editing key does, that a byte order mark stays in front, that typing and pastes at a prompt do nothing, what its answers do, which signals interrupt the screen, that the rescue is given the screen's notes and has time to run, and that the save's check is applied to the real file are only tested.
 
 ## How the rest is tested
 - The checker, completion, loops and reports are compared with a model that plays fights frame by frame. So are the shortfalls on the page, the text that Tab leaves and the panel's next moves.

@@ -83,9 +83,12 @@ pub fn unsaved(edit state: App, paths: Paths) {
 
   ui.dialog("unsaved", "Quit", () => {
     ui.text("The notes have changes that aren't saved.")
-    if ui.is_pressed(:char('s'), help: "save") { actions.save(edit state, paths, then_quit: true) }
-    if ui.is_pressed(:char('d'), help: "discard them") { ui.quit() }
-    ways_back(edit state)
+    if ui.is_pressed(:char('s'), mods: :ctrl, help: "save and quit") {
+      actions.save(edit state, paths, then_quit: true)
+    }
+
+    if ui.is_pressed(:char('d'), mods: :ctrl, help: "discard and quit") { ui.quit() }
+    ways_back(edit state, ctrl_c_help: "back")
   })
 }
 
@@ -102,8 +105,9 @@ pub fn changed_elsewhere(edit state: App, paths: Paths, then_quit: Bool) {
   })
 }
 
-fn ways_back(edit state: App) {
-  if ui.is_pressed(:escape, help: "back") or ui.is_pressed(:char('c'), mods: :ctrl) {
+fn ways_back(edit state: App, ctrl_c_help: Str = "") {
+  if ui.is_pressed(:escape, help: "back")
+      or ui.is_pressed(:char('c'), mods: :ctrl, help: ctrl_c_help) {
     state.popup = :closed
   }
 

@@ -52,6 +52,19 @@ fn start_editor() -> HostProcess {
   app
 }
 
+test "after typing on at the quit prompt, Ctrl-S saves and Ctrl-D discards" with scenarios {
+  scenarios.run(main, autostart: false, () => {
+    write_file("moves.txt", "")
+    write_file("notes.txt", "intro")
+    app = start_editor()
+    press(app, "my work\x03and so on", "aren't saved")
+    (answer, left) = each(("\x13", "my workintro"), ("\x04", "intro"))
+    app.type_text(answer)
+    expect app.wait_for_exit(5s) == 0
+    expect read_file("notes.txt") == left and read_file("rescued-notes-1.txt") is none
+  })
+}
+
 test "a signal puts unsaved notes in a new file, and leaves the old ones" with scenarios {
   scenarios.run(main, autostart: false, () => {
     write_file("moves.txt", "")
@@ -105,7 +118,7 @@ test "whatever fails in a save, the file is whole, and it's new if the editor qu
     app = start_editor()
     press(app, "new \x11", "aren't saved")
     code = simulate(() => {
-      app.type_text("s")
+      app.type_text("\x13")
       app.wait_for_exit(10m)
     })
 

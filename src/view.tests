@@ -177,10 +177,22 @@ test "quitting asks about unsaved changes" {
   var editor = Editor.new("")
   editor.press("x{ctrl(each('q', 'c'))}")
   expect editor.screen.contains("aren't saved") and not editor.session.has_quit()
-  answer = each("s", "d", escape)
+  expect editor.dialog_text()
+    .ends_with("ctrl+s save and quit ctrl+d discard and quit escape back ctrl+c back")
+  answer = each(ctrl('s'), ctrl('d'), escape, ctrl('c'))
   editor.press(answer)
-  expect editor.session.has_quit() == (answer != escape)
-  expect Fs.files.has("notes.txt") == (answer == "s")
+  expect editor.session.has_quit() == (answer == ctrl('s') or answer == ctrl('d'))
+  expect Fs.files.has("notes.txt") == (answer == ctrl('s'))
+  expect editor.session.has_quit() or editor.state.popup is :closed
+}
+
+test "Ctrl-D does nothing away from the quit prompt" {
+  var editor = Editor.new("ours")
+  Fs.write_file("notes.txt", "theirs")
+  editor.press("!" + each("", "\{\t", f2, f3, ctrl('s')))
+  screen = editor.screen
+  editor.press(ctrl('d'))
+  expect editor.screen == screen and not editor.session.has_quit()
 }
 
 test "typing on after Ctrl-C leaves the quit prompt open, and loses nothing" {
@@ -205,7 +217,7 @@ test "a change that keeps the size is unsaved too, until it's undone" {
 test "a save that fails says so, and doesn't quit" {
   var editor = Editor.new("")
   Fs.free_bytes = 0
-  editor.press("x{ctrl('q')}s")
+  editor.press("x{ctrl('q')}{ctrl('s')}")
   expect editor.screen.contains("Not saved: notes.txt") and not editor.session.has_quit()
   expect editor.state.is_modified()
 }
@@ -285,7 +297,7 @@ test "the status line doesn't say Saved after a save that was refused" {
 test "saving at the quit prompt doesn't overwrite another program's changes unasked" {
   var editor = Editor.new("ours")
   Fs.write_file("notes.txt", "theirs")
-  editor.press("!{ctrl('q')}s")
+  editor.press("!{ctrl('q')}{ctrl('s')}")
   expect Fs.files["notes.txt"] == "theirs" and not editor.session.has_quit()
   answer = each(ctrl('o'), "o", "s", "d", "\r", escape, ctrl('c'))
   editor.press(answer)
@@ -293,7 +305,7 @@ test "saving at the quit prompt doesn't overwrite another program's changes unas
   expect Fs.files["notes.txt"] == if answer == ctrl('o') { "!ours" } else { "theirs" }
 }
 
-test "only D discards the changes, and no other key at the prompt edits them" {
+test "only Ctrl-D discards the changes, and no other key at the prompt edits them" {
   var editor = Editor.new("")
   editor.press("x{ctrl('q')}")
   editor.press(
@@ -307,7 +319,8 @@ test "only D discards the changes, and no other key at the prompt edits them" {
       backspace,
       ctrl('q'),
       ctrl('c'),
-      ctrl('d'),
+      "d",
+      "s",
     )
   )
   expect editor.marked() == "x|" and not editor.session.has_quit()
