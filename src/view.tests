@@ -51,6 +51,11 @@ fn Editor.dialog_text(self) -> Text {
   inside.replace("┃", "").replace("─", "").words().list().join(" ")
 }
 
+// The panel's list of moves and the status line, at 80 by 24 with one row of keys below them.
+fn Editor.move_list(self) -> Str { @screen.lines()[21].trim() }
+
+fn Editor.status(self) -> Str { @screen.lines()[22].trim() }
+
 fn after_keys(notes: Str, keys: Str) -> Text {
   var editor = Editor.new(notes)
   editor.press(keys)
@@ -413,6 +418,23 @@ test "Tab changes nothing if no move connects" {
   typed = each(`{sweep`, `{jab > sw`)
   editor.press("{typed}\t")
   expect editor.marked() == "{typed}|}" and editor.screen.contains("No move connects here")
+}
+
+test "after an unknown move, the panel and Tab say that nothing was checked" {
+  (notes, title) = each((`{crss > jab}`, "After jab:"), (`{crss > }`, "Tab completes:"))
+  var editor = Editor.new(notes)
+  editor.press("{end}{left}")
+  expect editor.move_list() == "{title} nothing was checked, as no move is named crss"
+  editor.press("\t")
+  expect editor.status() == "Nothing was checked, as no move is named crss"
+  expect editor.state.notes.text == notes
+  expect not editor.screen.lower_ascii().contains("no move connects")
+}
+
+test "where it was checked, the panel says that no move connects" {
+  var editor = Editor.new(`{sweep}`)
+  editor.press("{end}{left}")
+  expect editor.move_list() == "After sweep: no move connects"
 }
 
 test "the panel says what could come next, and previews the menu's choice" {
