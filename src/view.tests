@@ -431,6 +431,47 @@ test "after an unknown move, the panel and Tab say that nothing was checked" {
   expect not editor.screen.lower_ascii().contains("no move connects")
 }
 
+// What a slot can hold, and the fault that it is if it isn't a move.
+table Filling | name: Str | fault: Str {
+  a           | "a"       | ""
+  b           | "b"       | ""
+  typo        | "typo"    | "no move is named typo"
+  wide_typo   | "掌"      | "no move is named 掌"
+  empty       | ""        | "a move is missing"
+  prose       | "a b"     | "no move is named a b"
+}
+
+test "wherever the caret is, the panel and Tab say so just if no move could be tried there" (
+  small: [SmallMove; 3],
+  combo: [Filling; 3],
+  slot: Pick,
+  chars_before_caret: Choice,
+) {
+  written = combo.map(filling => " {filling.name} ")
+  head = "\{" + written[..slot].map(text => "{text}>").join("")
+  notes = "\{{written.join(">")}}"
+  var editor = Editor.new(notes, roster_of(small))
+  editor.state.go_to(
+    head.size + Text.from_chars(written[slot].char_list().first_items(chars_before_caret)).size
+  )
+  editor.press("")
+  listed = copy editor.move_list()
+  editor.press("\t")
+
+  reason = if combo[..slot].first_where(filling => not filling.fault.is_empty()) is some(first) {
+    first.fault
+  } else if combo[slot] is :prose {
+    "a move's name is one word"
+  } else {
+    expect not listed.contains("checked") and not editor.status().contains("checked")
+    return
+  }
+
+  expect listed.ends_with(": nothing was checked, as {reason}")
+  expect editor.status() == "Nothing was checked, as {reason}"
+  expect editor.state.notes.text == notes and editor.state.popup is :closed
+}
+
 test "where it was checked, the panel says that no move connects" {
   var editor = Editor.new(`{sweep}`)
   editor.press("{end}{left}")
