@@ -17,13 +17,15 @@
 5. A reload lists every short loop that repeats forever, and no loop that the opponent gets out of.
 6. My notes are never lost or changed unless I ask for it.
 7. Typing on at a prompt never loses or overwrites anybody's work.
+8. The editor tells me that no move connects only where it checked.
 
 ## Other rules
 - A move's name is case-sensitive, and has no spaces, braces, `>` or `#`. Its numbers are within a billion of 0, and only its push may be negative.
 - One bad line, or a name that's used twice, refuses the whole move file. At the start the program then exits with 1, and at a reload it keeps the old moves.
 - A combo's first move always hits. A brace that's never closed runs to the next opening brace or the end of the line. Typing `{` adds its `}`.
 - A move that misses still pushes, so each later link is judged as if it had hit.
-- Links after an unknown move are dimmed and not checked, since its push is unknown, and nothing is completed there.
+- Links after an unknown move are dimmed and not checked, since its push is unknown, and nothing is completed there. The panel's list and Tab say that nothing was checked, and name the combo's first unknown move. An empty slot counts as one, and is called missing.
+- Nothing is checked or completed in a slot that holds several words, and the panel and Tab say so. In a slot with one unknown word, "no move connects" is about the moves that start with the letters before the caret.
 - A broken link earlier in a combo doesn't stop completion. The panel's "After" list ignores the rest of the combo, where Tab doesn't.
 - Outside a combo, Tab types a tab, which is shown 4 columns wide.
 - A reload is compared with the moves that were loaded just before it. A combo that already had a fault is listed if another of its moves stops hitting. Loops that already repeated forever are listed last, as old.

@@ -53,12 +53,13 @@ The numbers are those of the rules in NOTES.md. The proofs hold for any moves an
 
 Reading a move's numbers from its file, where Ctrl-N lands, and all that's drawn are only tested.
 
-**Completion (3)**
+**Completion (3, 8)**
 - The candidates for a slot are exactly the moves that hit there, link into the next move and leave the later ones in reach. The menu is given only those, and every one that starts with the letters before the caret, unless the slot holds several words.
 - If an offered move is put into the line and the line is read again, that combo has the move in that slot, its other moves are as they were, and the checker accepts the move. That holds for any name that a move file can give.
 - Accepting a choice puts it there, and changes nothing else in the notes.
+- A slot is given a reason why nothing was checked exactly when it follows an unknown move or holds several words. After an unknown move, the reason is about the combo's first.
 
-That the typed letters narrow the menu, the " > " that Tab adds after a whole name, the menu's keys and the panel's "After" list are only tested.
+That the typed letters narrow the menu, the " > " that Tab adds after a whole name, the menu's keys, the panel's "After" list, and that the panel and Tab give that reason in place of "no move connects" are only tested.
 
 **Reloads (4, 5)**
 - A reload makes its report from the notes on the screen, the moves that were in use just before and those that it read. A move file that's refused changes nothing but the status line. Saving and the editing commands change neither set of moves.

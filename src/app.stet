@@ -184,11 +184,19 @@ fn App.extend_combo(edit self) -> Bool {
   true
 }
 
+fn App.why_no_choice(self) -> Text {
+  (line, caret) = @notes.line_and_caret()
+  (combo, at) = notation.slot_at(line, caret) else panic("Tab only completes inside a combo")
+  reason =
+    completion.why_unchecked(combo.names(), at, @roster.value) else return "No move connects here"
+  "Nothing was checked, as {reason}"
+}
+
 fn App.complete(edit self) {
   if @offer() is none { return @notes.insert("\t") }
   choices = if @extend_combo() { @offered().size } else { 0 }
   match choices {
-    0 => @notice = :failure("No move connects here")
+    0 => @notice = :failure(@why_no_choice())
     1 => @accept(0)
     else => @open(:completions)
   }

@@ -65,6 +65,26 @@ pub fn followers(names: [Text], roster: Roster) -> List<Text> {
   candidates(longer, names.size, roster)
 }
 
+// Several words are prose after an unclosed brace, and completion mustn't swallow them.
+fn is_prose(name: Str) -> Bool { name.words().count() > 1 }
+
+// Says why no move can be tried in a slot, if none can. Having no moves to list there doesn't mean
+// that none connects.
+pub fn why_unchecked(names: [Text], at: Size, roster: Roster) -> Text? {
+  require at < names.size
+  spec follows_known = every name in names[..at] { roster.has(name) }
+  claim (result is none) == (follows_known and not is_prose(names[at]))
+
+  // It's the combo's first unknown move that's named.
+  claim if names[..at].first_where(name => not roster.has(name)) is some(first) {
+    result == Verdict.unknown.complaint(first)
+  }
+
+  known = known_moves(names, roster).size
+  if known < at { return Verdict.unknown.complaint(names[known]) }
+  if is_prose(names[at]) { "a move's name is one word" } else { none }
+}
+
 // Any of `names` can replace the bytes `start..end` of a line.
 pub data Offer { start: Size, end: Size, names: List<Text> }
 
@@ -94,9 +114,7 @@ pub fn offer(line: Str, caret: Size, roster: Roster) -> Offer? {
   (combo, at) = try notation.slot_at(line, caret)
   slot = combo.slots[at]
   (start, end) = if slot.name.is_empty() { (caret, caret) } else { (slot.start, slot.end()) }
-
-  // Several words are prose after an unclosed brace, and completion mustn't swallow them.
-  if slot.name.words().count() > 1 { return Offer { start, end, names: [] } }
+  if is_prose(slot.name) { return Offer { start, end, names: [] } }
 
   typed = line[start..caret.clamp(start, end)]
   names = candidates(combo.names(), at, roster).filter(name => name.starts_with(typed))
