@@ -478,6 +478,17 @@ test "where it was checked, the panel says that no move connects" {
   expect editor.move_list() == "After sweep: no move connects"
 }
 
+test "Tab's message doesn't follow the caret to a combo in the report" {
+  var editor = Editor.new(`{jab > cross} {sweep}`)
+  Fs.write_file("moves.txt", sample.move_file.replace("cross  6", "cross  8"))
+  editor.press(ctrl('r'))
+  editor.press(escape)
+  editor.press("{end}{left}\t")
+  expect editor.status() == "No move connects here"
+  editor.press("{f3}\r")
+  expect editor.marked() == `{jab > |cross} {sweep}` and editor.status() == "notes.txt"
+}
+
 test "the panel says what could come next, and previews the menu's choice" {
   var editor = Editor.new("")
   editor.press(`{jab > jab`)
