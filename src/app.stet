@@ -254,7 +254,7 @@ pub fn App.change_roster(edit self, roster: Roster) {
 
 pub fn App.go_to(edit self, offset: Size) {
   @notes.move_to(offset)
-  (@popup, @goal_column) = (:closed, none)
+  (@notice, @popup, @goal_column) = (:nothing, :closed, none)
 }
 
 // After the last fault, this goes round to the first.
