@@ -654,6 +654,24 @@ test "Ctrl-N visits each fault in turn" {
   expect editor.screen.contains("Every combo connects")
 }
 
+test "Ctrl-N says what's wrong with an unknown name, even with no room for the panel" {
+  var editor = Editor.new(`Try {jab > crss > sweep} here`)
+  editor.session.resize((80, each(24, 8)))
+  editor.press(ctrl('n'))
+  expect editor.marked() == `Try {jab > |crss > sweep} here`
+  expect editor.screen.contains("no move is named crss") and editor.screen.contains("Fault 1 of 1")
+}
+
+test "a name that's being typed gets no remark" {
+  var editor = Editor.new("")
+  editor.press(`{jab > cr`)
+  expect not editor.screen.contains("no move is named")
+
+  // Nor does one that's being mended after Ctrl-N.
+  editor.press("ss}{ctrl('n')}c")
+  expect editor.marked() == `{jab > c|crss}` and not editor.screen.contains("no move is named")
+}
+
 table Stroke  | keys: Str {
   open_combo  | "\{"
   close_combo | "}"
