@@ -662,6 +662,35 @@ test "Ctrl-N says what's wrong with an unknown name, even with no room for the p
   expect editor.screen.contains("no move is named crss") and editor.screen.contains("Fault 1 of 1")
 }
 
+type WideEnough = Int where 40 <= it <= 90
+type AnyRows = Int where 1 <= it <= 24
+
+test "Ctrl-N tells of each unknown or missing move that it lands on, on a screen of any height" (
+  small: [SmallMove; 3],
+  combos: [[Filling; 3]; 2],
+  size: (WideEnough, AnyRows),
+) {
+  notes = combos.map(combo => "\{{combo.map(filling => filling.name).join(" > ")}}").join("\n")
+  var editor = Editor.new(notes, roster_of(small))
+  editor.session.resize((size.0, size.1))
+  for _ in checker.faults(notes, roster_of(small)) {
+    editor.press(ctrl('n'))
+    before_caret = notes[..editor.state.notes.caret]
+    slot = before_caret.lines()[before_caret.count("\n")].count(">")
+    filling = combos[before_caret.count("\n")][slot]
+    expect editor.screen.contains("Fault ") and editor.screen.contains(filling.fault)
+  }
+}
+
+test "Enter in the report tells of a move that's gone, on a screen of any height" (rows: AnyRows) {
+  var editor = Editor.new(`{jab > cross}`)
+  Fs.write_file("moves.txt", sample.move_file.replace("cross", "straight"))
+  editor.press(ctrl('r'))
+  editor.session.resize((80, rows))
+  editor.press("\r")
+  expect editor.marked() == `{jab > |cross}` and editor.screen.contains("no move is named cross")
+}
+
 test "a name that's being typed gets no remark" {
   var editor = Editor.new("")
   editor.press(`{jab > cr`)
