@@ -26,6 +26,7 @@
 - A move that misses still pushes, so each later link is judged as if it had hit.
 - Links after an unknown move are dimmed and not checked, since its push is unknown, and nothing is completed there. The panel's list and Tab say that nothing was checked, and name the combo's first unknown move. An empty slot counts as one, and is called missing.
 - Nothing is checked or completed in a slot that holds several words, and the panel and Tab say so. In a slot with one unknown word, "no move connects" is about the moves that start with the letters before the caret.
+- An unknown or missing name has no remark while the caret is in its slot. If Ctrl-N or Enter in the report put the caret there, the status line says what's wrong, until the next edit or movement.
 - A broken link earlier in a combo doesn't stop completion. The panel's "After" list ignores the rest of the combo, where Tab doesn't.
 - Outside a combo, Tab types a tab, which is shown 4 columns wide.
 - A reload is compared with the moves that were loaded just before it. A combo that already had a fault is listed if another of its moves stops hitting. Loops that already repeated forever are listed last, as old.

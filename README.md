@@ -51,7 +51,7 @@ The numbers are those of the rules in NOTES.md. The proofs hold for any moves an
 - Each of those links' shortfalls is exact: that many frames and steps would mend it, and one fewer wouldn't. The words for it, such as "2 frames late, 1 step short", have those numbers.
 - Ctrl-N's search finds no fault exactly when every move of every combo hits.
 
-Reading a move's numbers from its file, where Ctrl-N lands, and all that's drawn are only tested.
+Reading a move's numbers from its file, where Ctrl-N lands and what it says there, and all that's drawn are only tested.
 
 **Completion (3, 8)**
 - The candidates for a slot are exactly the moves that hit there, link into the next move and leave the later ones in reach. The menu is given only those, and every one that starts with the letters before the caret, unless the slot holds several words.

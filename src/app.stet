@@ -252,9 +252,19 @@ pub fn App.change_roster(edit self, roster: Roster) {
   @open_report()
 }
 
+// What's wrong with the name at the caret, if it isn't a move's. The page doesn't remark on that
+// name, as it may be half typed.
+fn App.unknown_at_caret(self) -> Text? {
+  (line, caret) = @notes.line_and_caret()
+  (combo, at) = try notation.slot_at(line, caret)
+  name = combo.slots[at].name
+  if @roster.value.has(name) { none } else { checker.Verdict.unknown.complaint(name) }
+}
+
 pub fn App.go_to(edit self, offset: Size) {
   @notes.move_to(offset)
-  (@notice, @popup, @goal_column) = (:nothing, :closed, none)
+  (@popup, @goal_column) = (:closed, none)
+  @notice = if @unknown_at_caret() is some(complaint) { :news(complaint) } else { :nothing }
 }
 
 // After the last fault, this goes round to the first.
@@ -269,5 +279,6 @@ pub fn App.go_to_next_fault(edit self) {
 
   next = faults.find_where(offset => offset > @notes.caret) else 0
   @go_to(faults[next])
-  @notice = :news("Fault {next + 1} of {faults.size}")
+  place = "Fault {next + 1} of {faults.size}"
+  @notice = :news(@unknown_at_caret().map(complaint => "{place}: {complaint}") else place)
 }
