@@ -1,13 +1,7 @@
 # Notes
 
 ## Open questions about the spec
-- **Where does reach come from?** Links depend on it, but it isn't among a move's four numbers. A move may give it as a fifth, and has a reach of 3 steps if it doesn't.
-- **Does a hit count on the very frame that the stun ends?** The spec says "before", so it doesn't: it is 1 frame late. A link needs `recovery + windup < stun`.
-- **Do pushes add up?** Here they do. A combo starts at 0 steps, and each hit adds its push. A negative push pulls the opponent in, but never closer than 0 steps.
-- **How short is a short loop?** Here it has one, two or three hits a lap, and may use a move twice, as jab > jab > hook does. A longer one isn't listed.
-- **May a report stop after so many loops?** Here it lists them all, and the editor takes no keys meanwhile. If every move links into every other, 300 moves take 450 MB and 500 take 2 GB, and running out of memory would lose unsaved notes. A limit would end that, but bend rule 5.
-- **Should F3 list a combo that was written after the reload?** Here it does, if the combo would have worked with the earlier moves: F3 compares the same two sets of moves again, on the notes as they are now. So a half-mended combo stays listed. Keeping the reload's own list would drop a combo at its first edit, or keep it once it's mended.
-- **What should Tab do after a whole name that starts a longer one?** Here, after `kick`, it adds the next link and doesn't offer `kick_low`, even if only that connects. It could offer the longer names first.
+None.
 
 ## Rules that must always hold
 1. A link counts only if the next hit arrives within reach before the stun ends, and then it always counts.
@@ -20,6 +14,9 @@
 8. The editor tells me that no move connects only where it checked.
 
 ## Other rules
+- Reach is a move's optional fifth number, and is 3 steps by default.
+- A hit on the very frame that the stun ends is 1 frame late: a link needs `recovery + windup < stun`.
+- Pushes add up from 0 steps. A negative push pulls the opponent in, but never closer than 0 steps.
 - A move's name is case-sensitive, and has no spaces, braces, `>` or `#`. Its numbers are within a billion of 0, and only its push may be negative.
 - One bad line, or a name that's used twice, refuses the whole move file. At the start the program then exits with 1, and at a reload it keeps the old moves.
 - A combo's first move always hits. A brace that's never closed runs to the next opening brace or the end of the line. Typing `{` adds its `}`.
@@ -28,8 +25,15 @@
 - Nothing is checked or completed in a slot that holds several words, and the panel and Tab say so. In a slot with one unknown word, "no move connects" is about the moves that start with the letters before the caret.
 - An unknown or missing name has no remark while the caret is in its slot. If Ctrl-N or Enter in the report put the caret there, the status line says what's wrong, until the next edit or movement.
 - A broken link earlier in a combo doesn't stop completion. The panel's "After" list ignores the rest of the combo, where Tab doesn't.
+- At the end of a whole name, Tab adds the next link, unless a longer name that starts with it would connect in that place. Then it offers the typed name, if that would connect too, and the longer ones in the move file's order. One choice alone is put in at once, and several open the menu.
+- In that menu, a longer name replaces the typed one, and the typed one goes on to the next link. Typing or Backspace makes it the usual menu, where a choice is only put in.
 - Outside a combo, Tab types a tab, which is shown 4 columns wide.
 - A reload is compared with the moves that were loaded just before it. A combo that already had a fault is listed if another of its moves stops hitting. Loops that already repeated forever are listed last, as old.
+- A short loop has up to three hits a lap, and may use a move twice, as jab > jab > hook does.
+- A report is never capped, and the editor takes no keys while it's made.
+- F3 compares the same two sets of moves again, on the notes as they are now. So it may list a combo that was written after the reload, and a half-mended combo stays listed.
+- Ctrl-J is ignored.
+- Notes in a missing folder open, and saving them fails with a message.
 - Notes have to be UTF-8. Bytes that weren't edited are saved as they were, a byte order mark stays at the start, and new lines end as the first line does.
 - If another program has changed the notes' file, saving asks before it overwrites that. Only Ctrl-O says yes.
 - Quitting, by Ctrl-Q or Ctrl-C, asks about unsaved changes. What's typed or pasted at either prompt is dropped.

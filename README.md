@@ -42,6 +42,8 @@ A combo is written in braces, on one line of the notes: `{jab > jab > cross}`. I
 
 To see a report, change cross's windup to 8 and elbow's stun to 17 in sample/moves.txt while the editor is open, and press Ctrl-R.
 
+**A report can take a lot of memory.** It's never capped, and if hundreds of moves all link into one another, it has a loop for every three of them: 300 such moves take 450 MB, and 500 take 2 GB. Running out of memory loses unsaved notes, so save before you press Ctrl-R or F3 with such a file.
+
 ## What's proved
 The numbers are those of the rules in NOTES.md. The proofs hold for any moves and any notes, and are about calls that return: they don't rule out a panic.
 
