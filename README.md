@@ -30,7 +30,7 @@ A combo is written in braces, on one line of the notes: `{jab > jab > cross}`. I
 ## Keys
 | Key | What it does |
 |-|-|
-| Tab | In a combo, completes a move, or after a whole name adds the next one. In its menu, Up and Down choose, Enter accepts and Esc closes |
+| Tab | In a combo, completes a move, or after a whole name adds the next one. If longer names that start with that one would connect, as kick_low after kick, it offers those, after the typed name if that connects too. In its menu, Up and Down choose, Enter accepts and Esc closes |
 | Ctrl-N | Goes to the next broken link or unknown move |
 | Ctrl-R | Reloads the move file, and lists the combos that broke and the loops of up to three hits that repeat forever. Enter goes to a combo |
 | F2, F3 | Shows the moves, or the last reload's report |
@@ -56,12 +56,13 @@ The numbers are those of the rules in NOTES.md. The proofs hold for any moves an
 Reading a move's numbers from its file, where Ctrl-N lands and what it says there, and all that's drawn are only tested.
 
 **Completion (3, 8)**
-- The candidates for a slot are exactly the moves that hit there, link into the next move and leave the later ones in reach. The menu is given only those, and every one that starts with the letters before the caret, unless the slot holds several words.
+- The candidates for a slot are exactly the moves that hit there, link into the next move and leave the later ones in reach. Every menu is given only those. The usual one has all that start with the letters before the caret, unless the slot holds several words.
+- At the end of a whole name that starts a longer candidate, its family is just the names of the usual menu, with the typed one first if it's among them. Anywhere else it has no family.
 - If an offered move is put into the line and the line is read again, that combo has the move in that slot, its other moves are as they were, and the checker accepts the move. That holds for any name that a move file can give.
-- Accepting a choice puts it there, and changes nothing else in the notes.
+- Accepting a choice puts it there, and changes nothing else in the notes. The exception is the typed name in its family's menu, which goes on to the next link.
 - A slot is given a reason why nothing was checked exactly when it follows an unknown move or holds several words. After an unknown move, the reason is about the combo's first.
 
-That the typed letters narrow the menu, the " > " that Tab adds after a whole name, the menu's keys, the panel's "After" list, and that the panel and Tab give that reason in place of "no move connects" are only tested.
+That the typed letters narrow the menu, that Tab offers the family and in what order the longer names come, the " > " that Tab adds after a whole name, the menu's keys, the panel's "After" list, and that the panel and Tab give that reason in place of "no move connects" are only tested.
 
 **Reloads (4, 5)**
 - A reload makes its report from the notes on the screen, the moves that were in use just before and those that it read. A move file that's refused changes nothing but the status line. Saving and the editing commands change neither set of moves.

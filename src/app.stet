@@ -12,10 +12,13 @@ import ./wrap
 pub type Popup =
   | closed
   | completions
+  | family  // the menu of a whole name and the longer ones that start with it
   | move_table
   | report(Frozen<Report>)
   | unsaved
   | changed_elsewhere(then_quit: Bool)
+
+pub fn Popup.is_menu(self) -> Bool { self is :completions | :family }
 
 // A message for the status line, which lasts until the next edit or movement.
 pub type Notice = nothing | news(Text) | failure(Text)
@@ -84,7 +87,7 @@ pub fn App.run(edit self, command: Command, columns: Size) {
   claim @saved == old @saved and @has_moves_of(old self)
 
   (goal_column, last_cut) = (@goal_column.take(), @last_cut.take())
-  had_menu = @popup is :completions
+  had_menu = @popup.is_menu()
   (@notice, @popup) = (:nothing, :closed)
   match command {
     :write(char) => @write(char)
@@ -169,6 +172,19 @@ pub fn App.offered(self) -> List<Text> {
   if @offer() is some(offer) { offer.names } else { [] }
 }
 
+fn App.family(self) -> List<Text> {
+  (line, caret) = @notes.line_and_caret()
+  completion.family(line, caret, @roster.value)
+}
+
+// The rows of the menu that's open.
+pub fn App.menu(self) -> List<Text> {
+  claim if @popup is :completions { result == @offered() }
+  claim every name in result { @offered().has(name) }
+
+  if @popup is :family { @family() } else { @offered() }
+}
+
 // After a finished name, starts another link. Returns false if no move could take that link.
 fn App.extend_combo(edit self) -> Bool {
   (line, caret) = @notes.line_and_caret()
@@ -194,15 +210,44 @@ fn App.why_no_choice(self) -> Text {
 
 fn App.complete(edit self) {
   if @offer() is none { return @notes.insert("\t") }
-  choices = if @extend_combo() { @offered().size } else { 0 }
+  match @family() {
+    [] => @complete_or_extend()
+    [longer] => @accept(longer)
+    else => @open(:family)
+  }
+}
+
+fn App.complete_or_extend(edit self) {
+  choices: List<Text> = if @extend_combo() { @offered() } else { [] }
   match choices {
-    0 => @notice = :failure(@why_no_choice())
-    1 => @accept(0)
+    [] => @notice = :failure(@why_no_choice())
+    [only] => @accept(only)
     else => @open(:completions)
   }
 }
 
-pub fn App.accept(edit self, choice: Size) {
+// Takes the menu's selected row.
+pub fn App.choose(edit self) {
+  // It's put in, unless it's the name that was typed in the menu of that name's family.
+  spec was = old self
+  claim if was.menu() returns names
+      and was.notes.line_and_caret() returns (line, caret)
+      and notation.slot_at(line, caret) returns some((combo, at))
+      and (was.popup is not :family or names[was.selected] != combo.slots[at].name) {
+    App.accept(name: names[was.selected]) called and App.complete_or_extend never called
+  }
+
+  name = @menu()[@selected]
+  (line, caret) = @notes.line_and_caret()
+  (combo, at) = notation.slot_at(line, caret) else panic("the menu is only open inside a combo")
+  goes_on = @popup is :family and name == combo.slots[at].name
+  @popup = :closed
+  if goes_on { @complete_or_extend() } else { @accept(name) }
+}
+
+fn App.accept(edit self, name: Str) {
+  proved require @offered().has(name)
+
   // The chosen name takes the place of the offer's span, and the rest of the notes stay.
   spec text = old @notes.text
   spec caret = old @notes.caret
@@ -213,19 +258,16 @@ pub fn App.accept(edit self, choice: Size) {
         @roster.value,
       ) returns some(found) {
     @notes.text.bytes
-      == text.bytes[..line.start + found.start]
-        + found.names[choice].bytes
-        + text.bytes[line.start + found.end..]
+      == text.bytes[..line.start + found.start] + name.bytes + text.bytes[line.start + found.end..]
   }
 
-  offer = @offer() else panic("the menu is only open inside a combo")
+  offer = @offer() else panic("a name is only offered inside a combo")
   start = @notes.line().start
-  @notes.replace(start + offer.start, start + offer.end, offer.names[choice])
-  @popup = :closed
+  @notes.replace(start + offer.start, start + offer.end, name)
 }
 
 pub fn App.move_in_menu(edit self, down: Int) {
-  @selected = (@selected + down).floor_mod(@offered().size)
+  @selected = (@selected + down).floor_mod(@menu().size)
 }
 
 pub spec fn App.shows_change(self, before: Roster, after: Roster) -> Bool {

@@ -121,6 +121,32 @@ pub fn offer(line: Str, caret: Size, roster: Roster) -> Offer? {
   Offer { start, end, names }
 }
 
+// At the end of a whole name that starts longer ones which work there, returns the offer's names
+// with the typed one first. It's empty anywhere else.
+pub fn family(line: Str, caret: Size, roster: Roster) -> List<Text> {
+  claim if offer(line, caret, roster) returns some(found)
+      and notation.slot_at(line, caret) returns some((combo, at)) {
+    slot = combo.slots[at]
+    if caret == slot.end()
+        and roster.has(slot.name)
+        and any name in found.names { name != slot.name } {
+      (every name in result { found.names.has(name) })
+        and (every name in found.names { result.has(name) })
+        and (result[0] == slot.name) == found.names.has(slot.name)
+    } else {
+      result.is_empty()
+    }
+  }
+
+  (combo, at) = notation.slot_at(line, caret) else return []
+  typed = combo.slots[at].name
+  if caret != combo.slots[at].end() or not roster.has(typed) { return [] }
+
+  found = offer(line, caret, roster) else panic("the caret is in a combo")
+  longer = found.names.filter(name => name != typed)
+  if longer.is_empty() or not found.names.has(typed) { longer } else { [typed] + longer }
+}
+
 // Put any offered name into the line, and read the line again. The combo then has that move in that
 // slot, its other moves are as they were, and the checker accepts it.
 pub proof fn offers_are_accepted(

@@ -46,7 +46,7 @@ pub fn show(state: App) {
   var shown = if roster.has(names[at]) { link_under(combo, at, caret) } else { at }
 
   // The menu's choice is shown as if it had been accepted.
-  if state.popup is :completions { (names[at], shown) = (state.offered()[state.selected], at) }
+  if state.popup.is_menu() { (names[at], shown) = (state.menu()[state.selected], at) }
   ui.canvas(
     height: :fixed(timing.height),
     (edit frame) => timing.draw(edit frame, names, shown, roster),

@@ -42,7 +42,7 @@ fn press_in_menu(edit state: App, event: Event) -> Bool {
   match event {
     :key(:up, _) | :key(:tab, :shift) => state.move_in_menu(-1)
     :key(:down, _) | :key(:tab, _) => state.move_in_menu(1)
-    :key(:enter, _) => state.accept(state.selected)
+    :key(:enter, _) => state.choose()
     :key(:escape, _) => state.popup = :closed
     else => return false
   }
@@ -53,7 +53,7 @@ fn press_in_menu(edit state: App, event: Event) -> Bool {
 fn notes_page(edit state: App, width: Size, height: Size) {
   columns = page.text_columns(state.notes, width)
   ui.on_event(event => {
-    if state.popup is :completions and press_in_menu(edit state, event) { return true }
+    if state.popup.is_menu() and press_in_menu(edit state, event) { return true }
     command = if event is :key(key, _) and key is :page_up | :page_down {
       Command.down(
         page.page_jump(state.notes, state.roster.value, key is :page_up, columns, height)
@@ -75,7 +75,7 @@ fn notes_page(edit state: App, width: Size, height: Size) {
       frame.rows,
     )
     page.draw(edit frame, state.notes, state.roster.value, state.top)
-    if state.popup is :completions { menu.draw(edit frame, state.offered(), state.selected) }
+    if state.popup.is_menu() { menu.draw(edit frame, state.menu(), state.selected) }
   })
 }
 
@@ -120,7 +120,7 @@ pub fn show(edit state: App, paths: Paths) {
   })
 
   match state.popup {
-    :closed | :completions => {}
+    :closed | :completions | :family => {}
     :move_table => dialogs.move_table(edit state)
     :report(found) => dialogs.reload_report(edit state, copy found)
     :unsaved => dialogs.unsaved(edit state, paths)

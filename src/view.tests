@@ -373,22 +373,15 @@ test "wherever the caret is, Tab leaves a move that hits and changes nothing els
   head = "掌\r\n\{掌} or \{ " + names[..slot].map(name => "{name} > ").join("")
   tail = names[slot + 1..].map(name => ">{name}").join("") + "} é\r\n\{"
 
-  // At a name's end, Tab would start another link.
+  // At a name's end, Tab would offer its family or start another link.
   typed = Text.from_chars(names[slot].char_list()[..min(letters_before_caret, combo[slot])])
   var editor = Editor.new(head + names[slot] + tail, roster)
   editor.state.go_to(head.size + typed.size)
   editor.press("\t")
   if editor.state.popup is :completions { editor.press("{down.repeat(choice)}\r") }
 
-  fitting = [0, 1, 2].filter(at => {
-    var chain = combo.map(each => small[each].move())
-    chain[slot] = small[at].move()
-    misses = [(0, 0)] + play(chain)
-    nested_names[at].starts_with(typed)
-      and misses[slot..].first_items(2).all(miss => miss == (0, 0))
-      and misses[slot..].all(miss => miss.1 == 0)
-  })
-
+  starting = [0, 1, 2].filter(at => nested_names[at].starts_with(typed))
+  fitting = playable(small, combo.map(at => Int(at)), slot, starting)
   if fitting.is_empty() {
     expect editor.state.notes.text == head + names[slot] + tail
   } else {
@@ -404,6 +397,139 @@ test "Tab after a name starts the next link" {
 
 test "Tab adds no link if nothing fits between two moves" {
   expect after_keys(`{jab > hook}`, "{right.repeat(4)}\t") == `{jab| > hook}`
+}
+
+const kicks = """
+  jab        4  7  14  0
+  kick       9  9  18  1
+  kick_low   5  9  18  1
+  kick_high 12  9  18  1
+  step       4  4  20  0
+  """
+
+fn with_kicks(keys: Str, move_file: Str = kicks) -> Editor {
+  var editor = Editor.new("", moves.parse(move_file))
+  editor.press(keys)
+  editor
+}
+
+// The names in the menu on the screen, which is below the notes' only row.
+fn Editor.menu(self) -> List<Text> {
+  rows = @screen.lines()[1..9].map(row => row.replace("▸", ""))
+  if @screen.contains("▸") {
+    rows.filter_map(row => row.words().first().map(name => "{name}"))
+  } else {
+    []
+  }
+}
+
+test "Tab puts in a longer name at once, if it's the only one that connects" {
+  var editor = with_kicks("\{jab > kick\t")
+  expect editor.marked() == `{jab > kick_low|}` and editor.menu() == []
+  editor.press(ctrl('z'))
+  expect editor.marked() == `{jab > kick|}`
+}
+
+test "Tab offers a whole name and the longer ones, and a longer one takes its place" {
+  var editor = with_kicks("\{step > kick\t")
+  expect editor.marked() == `{step > kick|}` and editor.menu() == ["kick", "kick_low", "kick_high"]
+  editor.press("{down}\r")
+  expect editor.marked() == `{step > kick_low|}` and editor.menu() == []
+}
+
+test "choosing the typed name goes on to the next link" {
+  editor = with_kicks("\{step > kick\t\r")
+  expect editor.marked() == `{step > kick > |}` and editor.menu() == ["jab", "kick_low", "step"]
+}
+
+test "Tab after a name that starts no longer one goes on to the next link" {
+  editor = with_kicks("\{step > kick_low\t")
+  expect editor.marked() == `{step > kick_low > |}` and editor.menu() == ["jab", "kick_low", "step"]
+}
+
+test "the typed name comes first only in Tab's menu, and the panel previews the right row" {
+  kick_last = "kick_low 5 9 18 1\nkick_high 12 9 18 1\nkick 9 9 18 1\nstep 4 4 20 0"
+  var editor = with_kicks("\{step > kick\t", kick_last)
+  expect editor.menu() == ["kick", "kick_low", "kick_high"]
+  expect editor.screen.contains("step > kick  links")
+  editor.press(down)
+  expect editor.screen.contains("step > kick_low  links")
+
+  // A menu that typing has narrowed keeps the file's order, and its choice adds no link.
+  editor = with_kicks("\{step > \tkick", kick_last)
+  expect editor.menu() == ["kick_low", "kick_high", "kick"]
+  editor.press("{up}\r")
+  expect editor.marked() == `{step > kick|}` and editor.menu() == []
+}
+
+test "typing narrows the menu of longer names, and Esc closes it" {
+  expect with_kicks("\{step > kick\t_").menu() == ["kick_low", "kick_high"]
+  expect with_kicks("\{step > kick\t_h\r").marked() == `{step > kick_high|}`
+  editor = with_kicks("\{step > kick\t{escape}")
+  expect editor.marked() == `{step > kick|}` and editor.menu() == []
+}
+
+test "Tab offers no longer name past a space, or after an unknown move" {
+  expect with_kicks("\{jab > kick \t").marked() == `{jab > kick > | }`
+  editor = with_kicks("\{stp > kick\t")
+  expect editor.marked() == `{stp > kick|}`
+  expect editor.status() == "Nothing was checked, as no move is named stp"
+}
+
+// Those of the moves at `picks` that could be at `slot` in a combo, by playing it with each.
+fn playable(small: [SmallMove], combo: [Int], slot: Size, picks: [Int]) -> List<Int> {
+  picks.filter(pick => {
+    var chain = combo.map(each => small[each].move())
+    chain[slot] = small[pick].move()
+    misses = [(0, 0)] + play(chain)
+    misses[slot..].first_items(2).all(miss => miss == (0, 0))
+      and misses[slot..].all(miss => miss.1 == 0)
+  })
+}
+
+type Length = Int where 1 <= it <= 3
+
+test "at the end of a whole name, Tab offers the family that plays, or else the next link" (
+  small: [SmallMove; 3],
+  picks: [Pick; 3],
+  length: Length,
+  at: Pick,
+  choice: Pick,
+) {
+  file_order: List<Int> = each([0, 1, 2], [2, 0, 1], [2, 1, 0])
+  roster = Map.of(file_order, pick => (nested_names[pick], small[pick].move()))
+  (combo, slot) = (picks[..length].map(pick => Int(pick)), at % length)
+  head = "\{" + combo[..slot].map(pick => "{nested_names[pick]} > ").join("")
+  tail = combo[slot + 1..].map(pick => " > {nested_names[pick]}").join("") + "}"
+  typed = nested_names[combo[slot]]
+  var editor = Editor.new(head + typed + tail, roster)
+  editor.state.go_to(head.size + typed.size)
+  editor.press("\t")
+
+  longer = playable(small, combo, slot, file_order.filter(pick => pick > combo[slot]))
+  if not longer.is_empty() {
+    names = (playable(small, combo, slot, [combo[slot]]) + longer).map(pick => nested_names[pick])
+    if names.size > 1 {
+      expect editor.marked() == "{head}{typed}|{tail}" and editor.state.menu() == names
+      editor.press("{down.repeat(choice)}\r")
+    }
+
+    chosen = names[choice % names.size]
+    if chosen != typed {
+      expect editor.marked() == "{head}{chosen}|{tail}" and editor.state.popup is :closed
+      return
+    }
+  }
+
+  extended = combo[..slot + 1] + [0] + combo[slot + 1..]
+  next = playable(small, extended, slot + 1, file_order).map(pick => nested_names[pick])
+  expect editor.state.popup.is_menu() == (next.size > 1)
+  match next {
+    [] => expect editor.marked() == "{head}{typed}|{tail}"
+      and editor.status() == "No move connects here"
+    [only] => expect editor.marked() == "{head}{typed} > {only}|{tail}"
+    else => expect editor.marked() == "{head}{typed} > |{tail}" and editor.state.menu() == next
+  }
 }
 
 test "when typing narrows the menu, its first move is the one that's chosen" {
@@ -523,13 +649,14 @@ test "the panel's next moves are those that hit when the combo is played up to t
 type Choice = Int where 0 <= it <= 4
 
 test "a combo that's built only by completion never has a fault" (choices: List<Choice>) {
-  var editor = Editor.new("")
+  roster = moves.parse(each(sample.move_file, kicks))
+  var editor = Editor.new("", roster)
   editor.press("\{")
   for choice in choices.first_items(6) {
     editor.press("\t")
-    if editor.state.popup is :completions { editor.press("{down.repeat(choice)}\r") }
+    while editor.state.popup.is_menu() { editor.press("{down.repeat(choice)}\r") }
     names = notation.find(editor.state.notes.text)[0].names()
-    expect checker.check(names, sample.roster()).all(verdict => verdict.hits())
+    expect checker.check(names, roster).all(verdict => verdict.hits())
   }
 }
 
@@ -738,7 +865,7 @@ test "no keys can crash it on any screen, or change the notes beyond undoing" (
   set_time_limit(120s)
   notes = `a {jab > sweep > } b` + "\r\n" + `{jab`
   Fs.write_file("moves.txt", sample.move_file.replace("cross  6", "cross  8"))
-  var editor = Editor.new(notes)
+  var editor = Editor.new(notes, moves.parse("{sample.move_file}\ncross_up 5 9 18 1"))
   editor.session.resize((size.0, size.1))
   pressed = strokes.first_items(30)
   for stroke in pressed { editor.press(stroke.keys) }
