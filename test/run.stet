@@ -7,6 +7,21 @@ fn move_file(jab: Str) -> Text {
   List.filled_by(1000, n => "m{n} 2 2 {if n < 100 { 9 } else { 4 }} 1\n").join("") + "jab {jab}\n"
 }
 
+// Opens the notes that main has saved, and leaves them as they are.
+fn mistypes_and_discards() {
+  saved = io.read_text("notes.txt")
+  var app = Editor.new("notes.txt", "moves.txt")
+  app.press("\x1b[1;5F \{m1\t", "m12")
+  app.press("\x1b[B\r > m2x > m3\t", "Nothing was checked, as no move is named m2x")
+
+  // The caret goes back to just before the typo, which is the last fault.
+  app.press("\x1b[D".repeat(10) + "\x0e", "Fault 100004 of 100004: no move is named m2x")
+  app.press("\x03and so on", "discard and quit")
+  app.press("\x04")
+  if not app.wait_for_end() is :exited(0) { panic("it didn't end cleanly") }
+  if io.read_text("notes.txt") != saved { panic("the discarded changes were saved") }
+}
+
 fn main() {
   notes = "Notes about \{jab > jab} and \{m1 > m2 > m3}, among other things.\n".repeat(100_000)
   io.save("notes.txt", notes)
@@ -23,4 +38,6 @@ fn main() {
   app.press("\x12", "100,001 combos broke. 0 short loops repeat forever")
   app.press("\r\x11")
   if not app.wait_for_end() is :exited(0) { panic("it didn't end cleanly") }
+
+  mistypes_and_discards()
 }
