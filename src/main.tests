@@ -162,6 +162,15 @@ test "notes that were called saved survive a power loss" with scenarios {
   })
 }
 
+test "notes in a missing folder open, and saving them fails with a message" with scenarios {
+  scenarios.run(main, autostart: false, () => {
+    write_file("moves.txt", "")
+    app = start_command("gone/notes.txt moves.txt", has_terminal: true)
+    press(app, "", "gone/notes.txt")
+    press(app, "new\x13", "Not saved: gone/notes.txt")
+  })
+}
+
 test "notes that aren't text are refused" with scenarios {
   scenarios.run(main, autostart: false, () => {
     write_file("moves.txt", "")

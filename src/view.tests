@@ -84,6 +84,8 @@ test "Enter, a paste, undo and redo edit the notes" {
   expect after_keys("", "one two{ctrl('z')}{ctrl('z')}{ctrl('y')}") == "one |"
 }
 
+test "Ctrl-J is ignored" { expect after_keys("", "a{ctrl('j')}b") == "ab|" }
+
 test "Down keeps its column across a short line" {
   expect after_keys("abcd\nx\nabcd", "{right.repeat(3)}{down}{down}") == "abcd\nx\nabc|d"
 }
