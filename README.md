@@ -60,9 +60,9 @@ Reading a move's numbers from its file, where Ctrl-N lands and what it says ther
 - At the end of a whole name that starts a longer candidate, its family is just the names of the usual menu, with the typed one first if it's among them. Anywhere else it has no family.
 - If an offered move is put into the line and the line is read again, that combo has the move in that slot, its other moves are as they were, and the checker accepts the move. That holds for any name that a move file can give.
 - Accepting a choice puts it there, and changes nothing else in the notes. The exception is the typed name in its family's menu, which goes on to the next link.
-- A slot is given a reason why nothing was checked exactly when it follows an unknown move or holds several words. After an unknown move, the reason is about the combo's first.
+- Every slot after an unknown move is given a reason why nothing was checked, which is about the combo's first unknown move.
 
-That the typed letters narrow the menu, that Tab offers the family and in what order the longer names come, the " > " that Tab adds after a whole name, the menu's keys, the panel's "After" list, and that the panel and Tab give that reason in place of "no move connects" are only tested.
+That the typed letters narrow the menu, that Tab offers the family and in what order the longer names come, the " > " that Tab adds after a whole name, the menu's keys and the panel's "After" list are only tested. So are which other slots count as unchecked, and that the panel and Tab give the reason in place of "no move connects".
 
 **Reloads (4, 5)**
 - A reload makes its report from the notes on the screen, the moves that were in use just before and those that it read. A move file that's refused changes nothing but the status line. Saving and the editing commands change neither set of moves.
