@@ -1,35 +1,43 @@
 # Notes
 
 ## Open questions about the spec
-None.
+- Should the panel's "After" list leave out a `once` cancel that's written later in the combo? It has always ignored the rest of the combo, but the ticket on cancels says that its rules go for the panel's lists. So it leaves that cancel out, unless it's the very next link, and ignores the rest otherwise.
 
 ## Rules that must always hold
 1. A link counts only if the next hit arrives within reach before the stun ends, and then it always counts.
 2. Every broken link tells me exactly how many frames and steps it is short by.
-3. Completion never offers me a move that the checker would then reject.
+3. Completion never offers me a move or a cancel that the checker would then reject.
 4. A reload lists every combo that it broke, and no other.
-5. A reload lists every short loop that repeats forever, and no loop that the opponent gets out of.
+5. A reload lists every short loop that repeats forever, by links or cancels, and no loop that the opponent gets out of.
 6. My notes are never lost or changed unless I ask for it.
 7. Typing on at a prompt never loses or overwrites anybody's work.
 8. The editor tells me that no move connects only where it checked.
+9. A cancel counts only if the move file allows it there and its hit arrives within reach before the stun ends, and then it always counts.
 
 ## Other rules
 - Reach is a move's optional fifth number, and is 3 steps by default.
 - A hit on the very frame that the stun ends is 1 frame late: a link needs `recovery + windup < stun`.
 - Pushes add up from 0 steps. A negative push pulls the opponent in, but never closer than 0 steps.
 - A move's name is case-sensitive, and has no spaces, braces, `>` or `#`. Its numbers are within a billion of 0, and only its push may be negative.
-- One bad line, or a name that's used twice, refuses the whole move file. At the start the program then exits with 1, and at a reload it keeps the old moves.
+- A line of the move file that has `>>` outside its comment is a cancel line. It's read from its end, so a move may be named `once` or `2`. Its delay is from 0 to a billion, and may exceed the recovery.
+- One bad line, a name or a cancel's pair that's given twice, or a cancel with a move that the file doesn't have refuses the whole move file. The last is only reported if nothing else is wrong. At the start the program then exits with 1, and at a reload it keeps the old moves.
 - A combo's first move always hits. A brace that's never closed runs to the next opening brace or the end of the line. Typing `{` adds its `}`.
 - A move that misses still pushes, so each later link is judged as if it had hit.
-- Links after an unknown move are dimmed and not checked, since its push is unknown, and nothing is completed there. The panel's list and Tab say that nothing was checked, and name the combo's first unknown move. An empty slot counts as one, and is called missing.
-- Nothing is checked or completed in a slot that holds several words, and the panel and Tab say so. In a slot with one unknown word, "no move connects" is about the moves that start with the letters before the caret.
+- Marks are read from the left, so `>>>` is a cancel into a missing move, and then a link. `> >` is a missing move. A caret inside a `>>` is in the slot after it.
+- A cancel that isn't listed is refused, even if a plain link would count. Writing a `once` pair with `>>` uses it, whether or not it hits, and its later uses in that combo are refused.
+- A refused cancel is a fault with no shortfall, and the panel draws no chart for it. Its move doesn't hit, but later links are judged as if it had.
+- After a `>>` with no move yet, the panel draws the shortest delay of the cancels that are allowed there.
+- Links and cancels after an unknown move are dimmed and not checked, since its push is unknown, and nothing is completed there. The panel's list and Tab say that nothing was checked, and name the combo's first unknown move. An empty slot counts as one, and is called missing.
+- Nothing is checked or completed in a slot that holds several words, and the panel and Tab say so. In a slot with one unknown word, "no move connects" is about the moves that start with the letters before the caret. If there are none, the panel and Tab say "no move starts with crss".
 - An unknown or missing name has no remark while the caret is in its slot. If Ctrl-N or Enter in the report put the caret there, the status line says what's wrong, until the next edit or movement.
-- A broken link earlier in a combo doesn't stop completion. The panel's "After" list ignores the rest of the combo, where Tab doesn't.
-- At the end of a whole name, Tab adds the next link, unless a longer name that starts with it would connect in that place. Then it offers the typed name, if that would connect too, and the longer ones in the move file's order. One choice alone is put in at once, and several open the menu.
-- In that menu, a longer name replaces the typed one, and the typed one goes on to the next link. Typing or Backspace makes it the usual menu, where a choice is only put in.
+- A broken link earlier in a combo doesn't stop completion. The panel's "After" list ignores the rest of the combo, but for its `once` cancels, where Tab doesn't.
+- After `>`, the plain links are offered first, and then the moves that connect only as a cancel, each group in the move file's order. Choosing one of those changes that mark alone, and one Ctrl-Z undoes the mark and the name.
+- Nothing is offered that would use up a `once` cancel written later in the combo, by the cancel into it or the one out of it. That holds even if an unknown move comes between.
+- At the end of a whole name, Tab adds the next link, unless a longer name that starts with it would connect in that place. Then it offers the typed name, if that would connect either way, and the longer ones in the usual menu's order. One choice alone is put in at once, and several open the menu.
+- In that menu, a longer name replaces the typed one, and the typed one goes on to the next link, after turning its `>` into `>>` if its row says so. Typing or Backspace makes it the usual menu, where a choice is only put in.
 - Outside a combo, Tab types a tab, which is shown 4 columns wide.
-- A reload is compared with the moves that were loaded just before it. A combo that already had a fault is listed if another of its moves stops hitting. Loops that already repeated forever are listed last, as old.
-- A short loop has up to three hits a lap, and may use a move twice, as jab > jab > hook does.
+- A reload is compared with the moves that were loaded just before it, and a change to the cancels alone counts as a change. A combo that already had a fault is listed if another of its moves stops hitting. Loops that already repeated forever are listed last, as old.
+- A short loop has up to three hits a lap, and may use a move twice, as jab > jab > hook does. It may use any cancel that isn't `once`, and is listed with `>>` only where a plain link would be late. It's old if those moves, in that order, repeated forever before by either kind of link.
 - A report is never capped, and the editor takes no keys while it's made.
 - F3 compares the same two sets of moves again, on the notes as they are now. So it may list a combo that was written after the reload, and a half-mended combo stays listed.
 - Ctrl-J is ignored.
