@@ -203,9 +203,13 @@ fn App.extend_combo(edit self) -> Bool {
 fn App.why_no_choice(self) -> Text {
   (line, caret) = @notes.line_and_caret()
   (combo, at) = notation.slot_at(line, caret) else panic("Tab only completes inside a combo")
-  reason =
-    completion.why_unchecked(combo.names(), at, @roster.value) else return "No move connects here"
-  "Nothing was checked, as {reason}"
+  if completion.why_unchecked(combo.names(), at, @roster.value) is some(reason) {
+    "Nothing was checked, as {reason}"
+  } else if completion.unknown_start(combo.slots[at], caret, @roster.value) is some(typed) {
+    "No move starts with {typed}"
+  } else {
+    "No move connects here"
+  }
 }
 
 fn App.complete(edit self) {

@@ -2,7 +2,7 @@
 import ./checker { Verdict, hits_at, known_moves }
 import ./links
 import ./moves { Move, Roster }
-import ./notation { Combo }
+import ./notation { Combo, Slot }
 import ./rewriting { Rewrite, spans_name }
 
 // Whether everything that the move at `at` has a say in works: it hits, the next move links from
@@ -85,6 +85,12 @@ pub fn why_unchecked(names: [Text], at: Size, roster: Roster) -> Text? {
   if is_prose(names[at]) { "a move's name is one word" } else { none }
 }
 
+// Returns the letters before the caret, if no move's name starts with them.
+pub fn unknown_start(slot: Slot, caret: Size, roster: Roster) -> Text? {
+  typed = slot.before(caret)
+  if typed.is_empty() or roster.any((name, _) => name.starts_with(typed)) { none } else { typed }
+}
+
 // Any of `names` can replace the bytes `start..end` of a line.
 pub data Offer { start: Size, end: Size, names: List<Text> }
 
@@ -116,7 +122,7 @@ pub fn offer(line: Str, caret: Size, roster: Roster) -> Offer? {
   (start, end) = if slot.name.is_empty() { (caret, caret) } else { (slot.start, slot.end()) }
   if is_prose(slot.name) { return Offer { start, end, names: [] } }
 
-  typed = line[start..caret.clamp(start, end)]
+  typed = slot.before(caret)
   names = candidates(combo.names(), at, roster).filter(name => name.starts_with(typed))
   Offer { start, end, names }
 }

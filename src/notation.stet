@@ -10,6 +10,9 @@ pub data Slot {
 
 pub fn Slot.end(self) -> Int { @start + @name.size }
 
+// The part of the name that's before the caret.
+pub fn Slot.before(self, caret: Size) -> Str { @name[..caret.clamp(@start, @end()) - @start] }
+
 // It takes up the bytes `start..end` of its line, including its braces.
 pub data Combo { start: Size, end: Size, slots: List<Slot> } where slots.size > 0
 

@@ -23,15 +23,8 @@ fn draw_hint(edit frame: Frame) {
   for row, text in hint { frame.put(2, row + 2, text, Style { dim: true }) }
 }
 
-fn move_list(title: Str, names: [Text], why_unchecked: Text?) {
-  listed = if why_unchecked is some(reason) {
-    "nothing was checked, as {reason}"
-  } else if names.is_empty() {
-    "no move connects"
-  } else {
-    names.join("  ")
-  }
-
+fn move_list(title: Str, names: [Text], if_empty: Str) {
+  listed: Text = if names.is_empty() { if_empty } else { names.join("  ") }
   style = Style { color: if names.is_empty() { :yellow } else { :green } }
   ui.styled_text([Run { text: " {title} " }, Run { text: listed, style }], wraps: false)
 }
@@ -51,10 +44,17 @@ pub fn show(state: App) {
     height: :fixed(timing.height),
     (edit frame) => timing.draw(edit frame, names, shown, roster),
   )
-  why_unchecked = completion.why_unchecked(names, at, roster)
-  if roster.has(names[at]) {
-    move_list("After {names[at]}:", completion.followers(names[..at + 1], roster), why_unchecked)
+  if_empty = if completion.why_unchecked(names, at, roster) is some(reason) {
+    "nothing was checked, as {reason}"
+  } else if completion.unknown_start(combo.slots[at], caret, roster) is some(typed) {
+    "no move starts with {typed}"
   } else {
-    move_list("Tab completes:", state.offered(), why_unchecked)
+    "no move connects"
+  }
+
+  if roster.has(names[at]) {
+    move_list("After {names[at]}:", completion.followers(names[..at + 1], roster), if_empty)
+  } else {
+    move_list("Tab completes:", state.offered(), if_empty)
   }
 }

@@ -548,6 +548,27 @@ test "Tab changes nothing if no move connects" {
   expect editor.marked() == "{typed}|}" and editor.screen.contains("No move connects here")
 }
 
+test "the panel and Tab tell letters that start no move from a move that doesn't connect" {
+  (typed, back, listed, status) = each(
+    ("crss", 0, "no move starts with crss", "No move starts with crss"),
+    ("crss ", 0, "no move starts with crss", "No move starts with crss"),
+    ("crss", 1, "no move starts with crs", "No move starts with crs"),
+    ("sw", 0, "no move connects", "No move connects here"),
+    ("swx", 1, "no move connects", "No move connects here"),
+  )
+  var editor = Editor.new("")
+  editor.press("\{jab > {typed}{left.repeat(back)}\t")
+  expect editor.state.notes.text == "\{jab > {typed}}"
+  expect editor.move_list() == "Tab completes: {listed}" and editor.status() == status
+}
+
+test "with no letters and no moves, it's still that no move connects" {
+  var editor = Editor.new("", moves.parse(""))
+  editor.press("\{\t")
+  expect editor.move_list() == "Tab completes: no move connects"
+  expect editor.status() == "No move connects here"
+}
+
 test "after an unknown move, the panel and Tab say that nothing was checked" {
   (notes, title) = each((`{crss > jab}`, "After jab:"), (`{crss > }`, "Tab completes:"))
   var editor = Editor.new(notes)
