@@ -190,7 +190,7 @@ fn App.extend_combo(edit self) -> Bool {
   (line, caret) = @notes.line_and_caret()
   (combo, at) = notation.slot_at(line, caret) else return true
   slot = combo.slots[at]
-  if caret < slot.end() or not @roster.value.has(slot.name) { return true }
+  if caret < slot.end() or not @roster.value.moves.has(slot.name) { return true }
 
   var names = combo.names()
   names.insert(at + 1, "")
@@ -304,7 +304,7 @@ fn App.unknown_at_caret(self) -> Text? {
   (line, caret) = @notes.line_and_caret()
   (combo, at) = try notation.slot_at(line, caret)
   name = combo.slots[at].name
-  if @roster.value.has(name) { none } else { checker.Verdict.unknown.complaint(name) }
+  if @roster.value.moves.has(name) { none } else { checker.Verdict.unknown.complaint(name) }
 }
 
 pub fn App.go_to(edit self, offset: Size) {

@@ -21,12 +21,12 @@ pub fn Verdict.hits(self) -> Bool {
 // Looks up the names, as far as the first that isn't in the roster.
 pub fn known_moves(names: [Text], roster: Roster) -> List<Move> {
   claim result.size <= names.size
-  claim every at, move in result { roster.get(names[at]) == move }
-  claim result.size == names.size or not roster.has(names[result.size])
+  claim every at, move in result { roster.moves.get(names[at]) == move }
+  claim result.size == names.size or not roster.moves.has(names[result.size])
 
   var chain = List<Move>()
   for name in names {
-    move = roster.get(name) else break
+    move = roster.moves.get(name) else break
     chain.push(move)
   }
 
@@ -48,8 +48,8 @@ pub fn check(names: [Text], roster: Roster) -> List<Verdict> {
 
   // So every move that doesn't hit has a shortfall, is unknown or follows one that is.
   claim every at, verdict in result {
-    (verdict is :opener) == (at == 0 and roster.has(names[0]))
-      and (verdict is :unknown) == not roster.has(names[at])
+    (verdict is :opener) == (at == 0 and roster.moves.has(names[0]))
+      and (verdict is :unknown) == not roster.moves.has(names[at])
       and (verdict is :link(_)) == (1 <= at < known_moves(names, roster).size)
   }
 
@@ -57,7 +57,7 @@ pub fn check(names: [Text], roster: Roster) -> List<Verdict> {
   found = links.check(chain)
   List.filled_by(names.size, at => {
     if at >= chain.size {
-      if roster.has(names[at]) { Verdict.unchecked } else { Verdict.unknown }
+      if roster.moves.has(names[at]) { Verdict.unchecked } else { Verdict.unknown }
     } else if at == 0 {
       Verdict.opener
     } else {

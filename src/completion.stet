@@ -51,11 +51,11 @@ pub fn candidates(names: [Text], at: Size, roster: Roster) -> List<Text> {
     works_at(known_moves(with_name(names, at, name), roster), at)
   }
 
-  claim every name in roster.keys() {
+  claim every name in roster.moves.keys() {
     if works_at(known_moves(with_name(names, at, name), roster), at) { result.has(name) }
   }
 
-  roster.keys().filter(name => works(with_name(names, at, name), at, roster))
+  roster.moves.keys().filter(name => works(with_name(names, at, name), at, roster))
 }
 
 // Returns the moves that could come next, if the combo ended with these.
@@ -72,11 +72,11 @@ fn is_prose(name: Str) -> Bool { name.words().count() > 1 }
 // that none connects.
 pub fn why_unchecked(names: [Text], at: Size, roster: Roster) -> Text? {
   require at < names.size
-  spec follows_known = every name in names[..at] { roster.has(name) }
+  spec follows_known = every name in names[..at] { roster.moves.has(name) }
   claim (result is none) == (follows_known and not is_prose(names[at]))
 
   // It's the combo's first unknown move that's named.
-  claim if names[..at].first_where(name => not roster.has(name)) is some(first) {
+  claim if names[..at].first_where(name => not roster.moves.has(name)) is some(first) {
     result == Verdict.unknown.complaint(first)
   }
 
@@ -88,7 +88,11 @@ pub fn why_unchecked(names: [Text], at: Size, roster: Roster) -> Text? {
 // Returns the letters before the caret, if no move's name starts with them.
 pub fn unknown_start(slot: Slot, caret: Size, roster: Roster) -> Text? {
   typed = slot.before(caret)
-  if typed.is_empty() or roster.any((name, _) => name.starts_with(typed)) { none } else { typed }
+  if typed.is_empty() or roster.moves.any((name, _) => name.starts_with(typed)) {
+    none
+  } else {
+    typed
+  }
 }
 
 // Any of `names` can replace the bytes `start..end` of a line.
@@ -100,7 +104,8 @@ pub fn offer(line: Str, caret: Size, roster: Roster) -> Offer? {
   claim (result is none) == (notation.slot_at(line, caret) is none)
   claim if result is some(found) and notation.slot_at(line, caret) is some((combo, at)) {
     spans_name(combo.slots[at], found.start, found.end) and every name in found.names {
-      roster.has(name) and works_at(known_moves(with_name(combo.names(), at, name), roster), at)
+      roster.moves.has(name)
+        and works_at(known_moves(with_name(combo.names(), at, name), roster), at)
     }
   }
 
@@ -109,7 +114,7 @@ pub fn offer(line: Str, caret: Size, roster: Roster) -> Offer? {
       and notation.slot_at(line, caret) is some((combo, at))
       and (every byte in combo.slots[at].name.bytes { not notation.is_blank(byte) }) {
     typed = line.bytes[found.start..caret.clamp(found.start, found.end)]
-    every name in roster.keys() {
+    every name in roster.moves.keys() {
       if name.bytes.starts_with(typed)
           and works_at(known_moves(with_name(combo.names(), at, name), roster), at) {
         found.names.has(name)
@@ -134,7 +139,7 @@ pub fn family(line: Str, caret: Size, roster: Roster) -> List<Text> {
       and notation.slot_at(line, caret) returns some((combo, at)) {
     slot = combo.slots[at]
     if caret == slot.end()
-        and roster.has(slot.name)
+        and roster.moves.has(slot.name)
         and any name in found.names { name != slot.name } {
       (every name in result { found.names.has(name) })
         and (every name in found.names { result.has(name) })
@@ -146,7 +151,7 @@ pub fn family(line: Str, caret: Size, roster: Roster) -> List<Text> {
 
   (combo, at) = notation.slot_at(line, caret) else return []
   typed = combo.slots[at].name
-  if caret != combo.slots[at].end() or not roster.has(typed) { return [] }
+  if caret != combo.slots[at].end() or not roster.moves.has(typed) { return [] }
 
   found = offer(line, caret, roster) else panic("the caret is in a combo")
   longer = found.names.filter(name => name != typed)

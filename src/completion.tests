@@ -1,5 +1,5 @@
 import ./sample
-import ./small_moves { SmallMove, play }
+import ./small_moves { SmallMove, play, roster_of }
 
 // The caret is at the | in the line.
 fn offered(marked: Str) -> List<Text>? {
@@ -48,7 +48,7 @@ test "a slot's offers are the moves that make a true combo, if any does" (
   before: List<Name>,
   after: List<Name>,
 ) {
-  roster = Map.of(Name.all, name => ("{name.name}", small[Int(name)].move()))
+  roster = roster_of(small)
   (head, tail) = (before.first_items(2), after.first_items(2))
   opening = "so \{" + head.map(name => "{name.name} > ").join("")
   line = opening + tail.map(name => " > {name.name}").join("") + "} works"

@@ -16,7 +16,7 @@ const move_columns = [
 ]
 
 pub fn move_table(edit state: App) {
-  entries = state.roster.value.entry_list()
+  entries = state.roster.value.moves.entry_list()
   ui.dialog("moves", "Moves", width: :percent(96), height: :percent(80), () => {
     state.selected = ui.table_list(
       "moves",

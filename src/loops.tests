@@ -3,10 +3,10 @@ import ./small_moves { SmallMove, play }
 
 test "the sample has no loop, until the elbow stuns for longer" {
   var roster = sample.roster()
-  roster["elbow"] = Move { windup: 5, recovery: 10, stun: 15, push: 0, reach: 1 }
-  expect find(roster.values()).is_empty()
-  roster["elbow"] = Move { windup: 5, recovery: 10, stun: 16, push: 0, reach: 1 }
-  expect find(roster.values()) == [:one(2)]
+  roster.moves["elbow"] = Move { windup: 5, recovery: 10, stun: 15, push: 0, reach: 1 }
+  expect find(roster.moves.values()).is_empty()
+  roster.moves["elbow"] = Move { windup: 5, recovery: 10, stun: 16, push: 0, reach: 1 }
+  expect find(roster.moves.values()) == [:one(2)]
 }
 
 test "each loop is listed once, the shortest first" {

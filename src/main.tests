@@ -4,6 +4,7 @@ import server/scenarios {
   CommandResult, HostProcess, becomes_true, main_host, power_loss, read_file, run_command,
   start_command, write_file,
 }
+import ./sample
 
 fn screen(app: HostProcess) -> Text {
   var pane = tui.Pane.new(80, 24, 0)
@@ -37,6 +38,12 @@ test "it says why it can't start" with scenarios {
     expect run_command("notes.txt moves.txt") == CommandResult {
       exit_code: 1,
       stderr: "combos: moves.txt: line 2: jab is already listed\n",
+    }
+
+    write_file("moves.txt", "{sample.cancel_file}\njab >> kick 2")
+    expect run_command("notes.txt moves.txt") == CommandResult {
+      exit_code: 1,
+      stderr: "combos: moves.txt: line 8: no move is named kick\n",
     }
 
     write_file("moves.txt", "jab 4 7 14 1")

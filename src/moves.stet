@@ -1,4 +1,4 @@
-// Attacks, and the move file that lists them.
+// Attacks and their cancels, and the move file that lists them.
 import ./notation { is_blank, is_mark }
 
 const largest = 1_000_000_000
@@ -15,8 +15,18 @@ pub data Move {
   reach: Amount = usual_reach,  // the most steps away that it can hit
 }
 
-// Every move by its name, in the order of the file.
-pub type Roster = Map<Text, Move>
+// Lets one move cut another's recovery short.
+pub data Cancel {
+  delay: Amount,  // frames from the first move's hit until the second starts
+  is_once: Bool,  // whether a combo may only use it once
+}
+
+pub data Roster {
+  moves: Map<Text, Move>,                         // by name, in the order of the file
+  cancels: Map<Text, Map<Text, Cancel>> = Map(),  // by the first move's name, and then the second's
+}
+
+pub fn Roster.cancel(self, from: Str, into: Str) -> Cancel? { (try @cancels.get(from)).get(into) }
 
 pub type Problem =
   | wrong_columns
@@ -24,6 +34,9 @@ pub type Problem =
   | repeated_name(Text)
   | bad_amount(column: Text, found: Text)
   | bad_push(found: Text)
+  | bad_cancel
+  | repeated_cancel(from: Text, into: Text)
+  | unknown_move(Text)
 
 pub data BadLine { number: Int, problem: Problem }
 
@@ -34,6 +47,9 @@ pub fn BadLine.message(self) -> Text {
     :repeated_name(name) => "{name} is already listed"
     :bad_amount(column, found) => "{column} is {found}, not a whole number from 0 to a billion"
     :bad_push(found) => "push is {found}, not a whole number within a billion of 0"
+    :bad_cancel => "expected a move, >>, one or more moves, a delay and perhaps once"
+    :repeated_cancel(from, into) => "{from} >> {into} is already listed"
+    :unknown_move(name) => "no move is named {name}"
   }
 
   "line {@number}: {reason}"
@@ -55,16 +71,16 @@ pub spec fn is_name(name: [u8]) -> Bool {
 }
 
 pub spec fn has_usable_names(roster: Roster) -> Bool {
-  every name, _ in roster { is_name(name) }
+  every name, _ in roster.moves { is_name(name) }
 }
 
 fn add_move(edit roster: Roster, words: [Str]) {
   if words.size is not 5 | 6 { fail Problem.wrong_columns }
   name = words[0]
   if name.bytes.any(byte => byte is '{' | '}' | '>') { fail Problem.bad_name(name) }
-  if roster.has(name) { fail Problem.repeated_name(name) }
+  if roster.moves.has(name) { fail Problem.repeated_name(name) }
 
-  roster[name] = Move {
+  roster.moves[name] = Move {
     windup: parse_amount("windup", words[1]),
     recovery: parse_amount("recovery", words[2]),
     stun: parse_amount("stun", words[3]),
@@ -73,16 +89,52 @@ fn add_move(edit roster: Roster, words: [Str]) {
   }
 }
 
+// Returns the names of the line's moves. It's read from the end, since a move may be named once
+// or 2.
+fn add_cancels(edit roster: Roster, words: [Str]) -> List<Text> {
+  is_once = words.last() == "once"
+  delay_at = words.size - if is_once { 2 } else { 1 }
+  if delay_at < 3 or words[1] != ">>" or words[2..].has(">>") { fail Problem.bad_cancel }
+  cancel = Cancel { delay: parse_amount("delay", words[delay_at]), is_once }
+
+  from = words[0]
+  var names: List<Text> = [from]
+  edit listed = roster.cancels.get_or_insert(from, Map())
+  for into in words[2..delay_at] {
+    if listed.has(into) { fail Problem.repeated_cancel(from, into) }
+    listed[into] = cancel
+    names.push(into)
+  }
+
+  names
+}
+
 // One bad line refuses the whole file, since a skipped move would look like a deleted one.
 pub fn parse(text: Str) -> Roster {
   claim if succeeds { has_usable_names(result) }
 
-  var roster = Map<Text, Move>()
+  var roster = Roster { moves: Map() }, cancel_lines = List<(Int, List<Text>)>()
   for index, line in text.lines() {
     (before_comment, _) = line.cut('#')
     words = before_comment.words().list()
     if words.is_empty() { continue }
-    add_move(edit roster, words) catch problem { fail BadLine { number: index + 1, problem } }
+    number = index + 1
+    {
+      if before_comment.contains(">>") {
+        cancel_lines.push((number, add_cancels(edit roster, words)))
+      } else {
+        add_move(edit roster, words)
+      }
+    } catch problem {
+      fail BadLine { number, problem }
+    }
+  }
+
+  // A cancel may come before its moves.
+  for (number, names) in cancel_lines {
+    if names.first_where(name => not roster.moves.has(name)) is some(name) {
+      fail BadLine { number, problem: :unknown_move(name) }
+    }
   }
 
   roster

@@ -36,7 +36,7 @@ pub fn show(state: App) {
 
   roster = state.roster.value
   var names = combo.names()
-  var shown = if roster.has(names[at]) { link_under(combo, at, caret) } else { at }
+  var shown = if roster.moves.has(names[at]) { link_under(combo, at, caret) } else { at }
 
   // The menu's choice is shown as if it had been accepted.
   if state.popup.is_menu() { (names[at], shown) = (state.menu()[state.selected], at) }
@@ -52,7 +52,7 @@ pub fn show(state: App) {
     "no move connects"
   }
 
-  if roster.has(names[at]) {
+  if roster.moves.has(names[at]) {
     move_list("After {names[at]}:", completion.followers(names[..at + 1], roster), if_empty)
   } else {
     move_list("Tab completes:", state.offered(), if_empty)

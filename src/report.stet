@@ -123,15 +123,15 @@ fn broken_combos(notes: Str, change: Change) -> List<Breakage> {
 pub spec fn was_endless(found: Loop, names: [Text], before: Roster) -> Bool {
   match found {
     :one(a) =>
-      a < names.size and before.get(names[a]) is some(first) and forever.is_endless([first])
+      a < names.size and before.moves.get(names[a]) is some(first) and forever.is_endless([first])
     :two(a, b) => max(a, b) < names.size
-      and before.get(names[a]) is some(first)
-      and before.get(names[b]) is some(second)
+      and before.moves.get(names[a]) is some(first)
+      and before.moves.get(names[b]) is some(second)
       and forever.is_endless([first, second])
     :three(a, b, c) => max(a, max(b, c)) < names.size
-      and before.get(names[a]) is some(first)
-      and before.get(names[b]) is some(second)
-      and before.get(names[c]) is some(third)
+      and before.moves.get(names[a]) is some(first)
+      and before.moves.get(names[b]) is some(second)
+      and before.moves.get(names[c]) is some(third)
       and forever.is_endless([first, second, third])
   }
 }
@@ -140,7 +140,7 @@ pub spec fn was_endless(found: Loop, names: [Text], before: Roster) -> Bool {
 fn is_old(found: Loop, earlier: [Move?]) -> Bool {
   claim every names: List<Text>, before: Roster {
     if earlier.size == names.size
-        and (every at, name in names { earlier[at] == before.get(name) }) {
+        and (every at, name in names { earlier[at] == before.moves.get(name) }) {
       result == was_endless(found, names, before)
     }
   }
@@ -154,20 +154,22 @@ pub fn compare(notes: Str, before: Roster, after: Roster) -> Report {
   claim lists_lines(result.broken, notes, lines.all(notes), Change { before, after })
 
   // Every loop that the search finds is listed, as either new or old.
-  claim result.move_names == after.keys()
+  claim result.move_names == after.moves.keys()
   claim every found: Loop {
     result.old_loops.has(found)
-        == (loops.is_listed(after.values(), found) and was_endless(found, after.keys(), before))
+        == (loops.is_listed(after.moves.values(), found)
+          and was_endless(found, after.moves.keys(), before))
       and result.new_loops.has(found)
-        == (loops.is_listed(after.values(), found) and not was_endless(found, after.keys(), before))
+        == (loops.is_listed(after.moves.values(), found)
+          and not was_endless(found, after.moves.keys(), before))
   }
 
   // The file may have been reordered, so a move's earlier numbers are found by its name.
-  move_names = after.keys()
-  earlier = move_names.map(name => before.get(name))
+  move_names = after.moves.keys()
+  earlier = move_names.map(name => before.moves.get(name))
 
   var new_loops = List<Loop>(), old_loops = List<Loop>()
-  endless = loops.find(after.values())
+  endless = loops.find(after.moves.values())
   for index, found in endless {
     invariant old_loops == endless[..index].filter(each => was_endless(each, move_names, before))
     invariant new_loops

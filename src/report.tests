@@ -63,11 +63,7 @@ test "a combo is listed just when a link that played well no longer does" (
     if [0, 1].any(at => was[at] == (0, 0) and now[at] != (0, 0)) { expected.push(index + 1) }
   }
 
-  report = compare(
-    notes,
-    Map.of(Name.all, name => ("{name.name}", before[Int(name)].move())),
-    Map.of(Name.all, name => ("{name.name}", after[Int(name)].move())),
-  )
+  report = compare(notes, roster_of(before), roster_of(after))
   expect report.broken.map(each => each.line_number) == expected
 }
 
@@ -120,8 +116,14 @@ test "loops are named and told apart as playing them does, though the file is re
   before: [SmallMove; 3],
   after: [SmallMove; 3],
 ) {
-  reordered: Roster =
-    Map.of_pairs([("c", before[2].move()), ("a", before[0].move()), ("b", before[1].move())])
+  reordered = Roster {
+    moves: Map.of_pairs([
+      ("c", before[2].move()),
+      ("a", before[0].move()),
+      ("b", before[1].move()),
+    ]),
+  }
+
   report = compare("", reordered, roster_of(after))
   var new_loops = List<Text>(), old_loops = List<Text>()
   for lap in "a b c ab ac bc aab aac abb abc acb acc bbc bcc".words() {

@@ -12,3 +12,17 @@ pub const move_file = """
 pub fn roster() -> Roster {
   moves.parse(move_file) catch _ { panic("the sample is valid") }
 }
+
+pub const cancel_file = """
+  cross >> palm jab  3
+  jab     4   7  14   1  2
+  palm   10  18  21   2
+  cross   6   9  18   1
+  pull   10   3  12  -3  4
+  jab  >> palm  5
+  palm >> pull  4  once   # costs the whole meter
+  """
+
+pub fn with_cancels() -> Roster {
+  moves.parse(cancel_file) catch _ { panic("the sample is valid") }
+}

@@ -52,5 +52,7 @@ pub fn in_words(miss: (Int, Int)) -> Text {
 
 // Names the moves a, b and c.
 pub fn roster_of(small: [SmallMove; 3]) -> Roster {
-  Map.of_pairs([("a", small[0].move()), ("b", small[1].move()), ("c", small[2].move())])
+  Roster {
+    moves: Map.of_pairs([("a", small[0].move()), ("b", small[1].move()), ("c", small[2].move())]),
+  }
 }

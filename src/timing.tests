@@ -40,14 +40,14 @@ test "a link after an unknown move says why it isn't drawn" {
 }
 
 test "a chart of any length shows an escape just when the hit is late" (last: Move, next: Move) {
-  rows = chart(["a", "b"], 1, Map.of_pairs([("a", last), ("b", next)]))
+  rows = chart(["a", "b"], 1, Roster { moves: Map.of_pairs([("a", last), ("b", next)]) })
   expect rows[3].contains("●") and rows[5].contains("◆")
   expect rows[4].contains("!") == (last.recovery + next.windup >= last.stun)
 }
 
 test "a number that doesn't fit is left out, and never cut short" {
   slow = Move { windup: 1_000_000, recovery: 1_000_000, stun: 12_345, push: 1000, reach: 1000 }
-  rows = chart(["a", "a"], 1, Map.of_pairs([("a", slow)]))
+  rows = chart(["a", "a"], 1, Roster { moves: Map.of_pairs([("a", slow)]) })
   expect rows[3].ends_with("windup 1000000, hits on …")
   expect rows[5].ends_with("1,000 steps away, reach …")
 }
@@ -56,7 +56,7 @@ test "on a narrow screen, the heading is whole or says that there's more" {
   last = Move { windup: 1, recovery: 20, stun: 10, push: 15 }
   whole = "escape: 12 frames late, 12 steps short"
   var frame = Frame.new((each(6..50), height))
-  draw(edit frame, ["a", "a"], 1, Map.of_pairs([("a", last)]))
+  draw(edit frame, ["a", "a"], 1, Roster { moves: Map.of_pairs([("a", last)]) })
   shown = frame.text().lines()[0].cut_text("  ").1?.trim_suffix("─") else ""
   if frame.columns >= whole.size + 5 {
     expect shown.starts_with(whole)
@@ -69,14 +69,15 @@ test "on a narrow screen, the heading is whole or says that there's more" {
 
 test "the ruler's numbers are whole at the screen's edge" {
   var frame = Frame.new((each(14..30), height))
-  draw(edit frame, ["a"], 0, Map.of_pairs([
-    ("a", Move { windup: 1, recovery: 1, stun: 700, push: 0 }),
-  ]))
+  draw(edit frame, ["a"], 0, Roster {
+    moves: Map.of_pairs([("a", Move { windup: 1, recovery: 1, stun: 700, push: 0 })]),
+  })
+
   expect frame.text().lines()[1].words().all(word => word is "frame" | "0" | "640" | "…")
 }
 
 test "a hit that leaves no time says so" {
-  expect chart(["a"], 0, Map.of_pairs([
-    ("a", Move { windup: 1, recovery: 5, stun: 5, push: 0 }),
-  ]))[3].ends_with("none is quick enough")
+  expect chart(["a"], 0, Roster {
+    moves: Map.of_pairs([("a", Move { windup: 1, recovery: 5, stun: 5, push: 0 })]),
+  })[3].ends_with("none is quick enough")
 }

@@ -370,7 +370,7 @@ test "wherever the caret is, Tab leaves a move that hits and changes nothing els
   letters_before_caret: Pick,
   choice: Pick,
 ) {
-  roster = Map.of([0, 1, 2], at => (nested_names[at], small[at].move()))
+  roster = Roster { moves: Map.of([0, 1, 2], at => (nested_names[at], small[at].move())) }
   names = combo.map(at => nested_names[at])
   head = "掌\r\n\{掌} or \{ " + names[..slot].map(name => "{name} > ").join("")
   tail = names[slot + 1..].map(name => ">{name}").join("") + "} é\r\n\{"
@@ -499,7 +499,7 @@ test "at the end of a whole name, Tab offers the family that plays, or else the 
   choice: Pick,
 ) {
   file_order: List<Int> = each([0, 1, 2], [2, 0, 1], [2, 1, 0])
-  roster = Map.of(file_order, pick => (nested_names[pick], small[pick].move()))
+  roster = Roster { moves: Map.of(file_order, pick => (nested_names[pick], small[pick].move())) }
   (combo, slot) = (picks[..length].map(pick => Int(pick)), at % length)
   head = "\{" + combo[..slot].map(pick => "{nested_names[pick]} > ").join("")
   tail = combo[slot + 1..].map(pick => " > {nested_names[pick]}").join("") + "}"
@@ -782,6 +782,23 @@ test "a move file that can't be read leaves the old moves in use" {
   editor.press(ctrl('r'))
   expect editor.screen.contains("Kept the old moves: moves.txt: line 1: expected")
   expect editor.state.roster.value == sample.roster()
+}
+
+test "a bad cancel line leaves the old moves and cancels in use" {
+  line = each("jab >> kick 2", "cross >> palm 6", "jab >> cross", "jab >> cross -1", "jab >> 2")
+  var editor = Editor.new("", sample.with_cancels())
+  Fs.write_file("moves.txt", "{sample.cancel_file}\n{line}")
+  editor.press(ctrl('r'))
+  expect editor.screen.contains("Kept the old moves: moves.txt: line 8: ")
+  expect editor.state.roster.value == sample.with_cancels()
+}
+
+test "a change to the cancels alone counts as a change" {
+  (line, status) = each(("jab >> jab 0", "Reloaded the moves"), ("", "No move has changed"))
+  var editor = Editor.new("", sample.with_cancels())
+  Fs.write_file("moves.txt", "{sample.cancel_file}\n{line}")
+  editor.press(ctrl('r'))
+  expect editor.status() == status
 }
 
 test "a reload closes the menu, so that it can't offer a move that no longer connects" {
