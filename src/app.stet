@@ -31,6 +31,7 @@ pub data App {
   notice: Notice = :nothing,
   popup: Popup = :closed,
   selected: Size = 0,         // the popup's row
+  selected_cancel: Size = 0,  // the row of the table below the moves
   top: Size = 0,              // an offset in the first row on the screen
   goal_column: Size? = none,  // the column that a run of Up and Down keys began in
   cut_lines: Text = "",
@@ -150,7 +151,7 @@ fn App.cut_line(edit self, is_adding: Bool) {
   @last_cut = @notes.caret
 }
 
-pub fn App.open(edit self, popup: Popup) { (@popup, @selected) = (popup, 0) }
+pub fn App.open(edit self, popup: Popup) { (@popup, @selected, @selected_cancel) = (popup, 0, 0) }
 
 // This is worked out afresh each time, so it can't be stale after an edit or a reload.
 fn App.offer(self) -> Offer? {
@@ -281,7 +282,7 @@ pub spec fn App.shows_change(self, before: Roster, after: Roster) -> Bool {
 // The report is made from the notes as they are now, so it leaves out what has been mended.
 pub fn App.open_report(edit self) {
   claim @shows_change(@earlier_roster.value, @roster.value)
-  claim identical(self, App { ..old self, popup: @popup, selected: 0 })
+  claim identical(self, App { ..old self, popup: @popup, selected: 0, selected_cancel: 0 })
 
   @open(:report(Frozen.of(report.compare(@notes.text, @earlier_roster.value, @roster.value))))
 }

@@ -4,6 +4,7 @@ import extra/tui { Run, Style }
 import ./actions
 import ./app { App }
 import ./files { Paths }
+import ./moves { Cancel }
 import ./report { Report }
 
 const move_columns = [
@@ -14,6 +15,39 @@ const move_columns = [
   ui.TableColumn { title: "Push", width: :fixed(11), align: :right },
   ui.TableColumn { title: "Reach", width: :fixed(10), align: :right },
 ]
+
+const cancel_columns = [
+  ui.TableColumn { title: "Cancel" },
+  ui.TableColumn { title: "Delay", width: :fixed(10), align: :right },
+  ui.TableColumn { title: "Limit", width: :fixed(10), align: :right },
+]
+
+// This goes below the moves, and scrolls by itself.
+fn cancel_table(edit state: App) {
+  var pairs = List<(Str, Str, Cancel)>()
+  for from, listed in state.roster.value.cancels {
+    for into, cancel in listed { pairs.push((from, into, cancel)) }
+  }
+
+  if pairs.is_empty() { return }
+  state.selected_cancel = ui.table_list(
+    "cancels",
+    cancel_columns,
+    pairs.size,
+    state.selected_cancel,
+    (row, column) => {
+      (from, into, cancel) = pairs[row]
+      match column {
+        0 => ui.label("{from} >> {into}")
+        1 => ui.label("{cancel.delay}", align: :right)
+        else => ui.label(if cancel.is_once { "once" } else { "" }, align: :right)
+      }
+    },
+  )
+  if ui.is_pressed(:tab, help: "other table") {
+    ui.focus(if ui.has_focus("moves") { "cancels" } else { "moves" })
+  }
+}
 
 pub fn move_table(edit state: App) {
   entries = state.roster.value.moves.entry_list()
@@ -30,6 +64,7 @@ pub fn move_table(edit state: App) {
         ui.label("{numbers[column - 1]}", align: :right)
       },
     )
+    cancel_table(edit state)
     ways_back(edit state)
   })
 }

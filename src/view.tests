@@ -163,6 +163,35 @@ test "F2 shows the moves, and keys don't reach the notes behind them" {
   expect editor.marked() == "|" and not editor.screen.contains("Recovery")
 }
 
+test "F2 shows the cancels below the moves, if there are any" {
+  var editor = Editor.new("", sample.with_cancels())
+  editor.press(f2)
+  expect editor.dialog_text().contains(
+    [
+      "pull 10 3 12 -3 4",
+      "Cancel Delay Limit",
+      "cross >> palm 3",
+      "cross >> jab 3",
+      "jab >> palm 5",
+      "palm >> pull 4 once",
+      "tab other table",
+    ].join(" ")
+  )
+
+  editor = Editor.new("")
+  editor.press(f2)
+  expect editor.dialog_text().ends_with("hook 9 11 15 -2 4 escape back")
+}
+
+test "each of F2's tables scrolls to its last row" {
+  move_file = List.filled_by(40, n => "m{n} 1 1 9 0\nm0 >> m{n} {n}\n").join("")
+  var editor = Editor.new("", moves.parse(move_file))
+  editor.press("{f2}\t{down.repeat(39)}")
+  expect editor.dialog_text().contains("m0 >> m39 39") and editor.dialog_text().contains("m0 1 1 9")
+  editor.press("\t{down.repeat(39)}")
+  expect editor.dialog_text().contains("m39 1 1 9")
+}
+
 test "saving keeps the bytes that weren't edited" {
   Fs.write_file("notes.txt", "\u{feff}a\r\n\tb")
   var editor = Editor.new("\u{feff}a\r\n\tb")
