@@ -4,7 +4,7 @@ import ./checker
 import ./completion { Offer }
 import ./lines
 import ./moves { Roster }
-import ./notation
+import ./notation { Strike }
 import ./report { Report }
 import ./wrap
 
@@ -193,9 +193,9 @@ fn App.extend_combo(edit self) -> Bool {
   slot = combo.slots[at]
   if caret < slot.end() or not @roster.value.moves.has(slot.name) { return true }
 
-  var names = combo.names()
-  names.insert(at + 1, "")
-  if completion.candidates(names, at + 1, @roster.value).is_empty() { return false }
+  var strikes = combo.strikes()
+  strikes.insert(at + 1, Strike { name: "" })
+  if completion.candidates(strikes, at + 1, @roster.value).is_empty() { return false }
   end = @notes.line().start + slot.end()
   @notes.replace(end, end, " > ")
   true
@@ -204,7 +204,7 @@ fn App.extend_combo(edit self) -> Bool {
 fn App.why_no_choice(self) -> Text {
   (line, caret) = @notes.line_and_caret()
   (combo, at) = notation.slot_at(line, caret) else panic("Tab only completes inside a combo")
-  if completion.why_unchecked(combo.names(), at, @roster.value) is some(reason) {
+  if completion.why_unchecked(combo.strikes(), at, @roster.value) is some(reason) {
     "Nothing was checked, as {reason}"
   } else if completion.unknown_start(combo.slots[at], caret, @roster.value) is some(typed) {
     "No move starts with {typed}"

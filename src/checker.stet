@@ -1,65 +1,127 @@
 // Checks a written combo against the move file.
 import ./lines
 import ./links { Link }
-import ./moves { Move, Roster }
-import ./notation { Combo }
+import ./moves { Cancel, Move, Roster }
+import ./notation { Combo, Strike }
+
+pub type Refusal = unlisted | used
 
 pub type Verdict =
-  | opener      // the first move, which always hits
-  | link(Link)  // the link into this move
-  | unknown     // not in the move file
-  | unchecked   // after an unknown move, whose push could have left the opponent anywhere
+  | opener  // the first move, which always hits
+  | link(Link)  // the link or the cancel into this move
+  | refused(Refusal, from: Text)  // a cancel that the move file doesn't allow here
+  | unknown  // not in the move file
+  | unchecked  // after an unknown move, whose push could have left the opponent anywhere
 
 pub fn Verdict.hits(self) -> Bool {
   match self {
     :opener => true
     :link(link) => link.connects()
-    :unknown | :unchecked => false
+    :refused(_, _) | :unknown | :unchecked => false
   }
 }
 
-// Looks up the names, as far as the first that isn't in the roster.
-pub fn known_moves(names: [Text], roster: Roster) -> List<Move> {
-  claim result.size <= names.size
-  claim every at, move in result { roster.moves.get(names[at]) == move }
-  claim result.size == names.size or not roster.moves.has(names[result.size])
+// The move file's cancel into the move at a position, if that's written as one.
+pub fn cancel_into(strikes: [Strike], at: Int, roster: Roster) -> Cancel? {
+  if not (1 <= at < strikes.size and strikes[at].is_cancel) { return none }
+  roster.cancel(strikes[at - 1].name, strikes[at].name)
+}
+
+// Looks up the names, as far as the first that isn't in the roster. A move that's cut short by a
+// listed cancel has the delay for its recovery.
+pub fn known_moves(strikes: [Strike], roster: Roster) -> List<Move> {
+  claim result.size <= strikes.size
+  claim every at, move in result {
+    roster.moves.get(strikes[at].name) is some(listed)
+      and move
+        == if cancel_into(strikes, at + 1, roster) is some(cancel) {
+          Move { ..listed, recovery: cancel.delay }
+        } else {
+          listed
+        }
+  }
+
+  claim result.size == strikes.size or not roster.moves.has(strikes[result.size].name)
 
   var chain = List<Move>()
-  for name in names {
-    move = roster.moves.get(name) else break
-    chain.push(move)
+  for at, strike in strikes {
+    move = roster.moves.get(strike.name) else break
+    chain.push(cancel_into(strikes, at + 1, roster).map(cancel => move.canceled(cancel)) else move)
   }
 
   chain
 }
 
-// Whether the move at a position hits, by the rule in SPEC.md.
-pub spec fn hits_at(chain: [Move], at: Int) -> Bool {
-  if at == 0 { chain.size > 0 } else { links.lands(chain, at) }
+// Whether the same pair of moves is written with >> at both positions.
+pub fn is_same_cancel(strikes: [Strike], first: Int, later: Int) -> Bool {
+  1 <= first < later < strikes.size
+    and strikes[first].is_cancel
+    and strikes[later].is_cancel
+    and strikes[first - 1].name == strikes[later - 1].name
+    and strikes[first].name == strikes[later].name
 }
 
-// Returns a verdict for each name.
-pub fn check(names: [Text], roster: Roster) -> List<Verdict> {
-  claim result.size == names.size
-  claim every at, verdict in result { verdict.hits() == hits_at(known_moves(names, roster), at) }
-  claim every at in 1..known_moves(names, roster).size {
-    result[at] == :link(links.check(known_moves(names, roster))[at - 1])
+// Whether the move file allows the mark at a position. It always allows a plain link.
+pub spec fn is_allowed(strikes: [Strike], at: Int, roster: Roster) -> Bool {
+  1 <= at < strikes.size
+    and if strikes[at].is_cancel {
+      roster.cancel(strikes[at - 1].name, strikes[at].name) is some(cancel)
+        and not (cancel.is_once and any first in 0..at { is_same_cancel(strikes, first, at) })
+    } else {
+      true
+    }
+}
+
+fn refusal(strikes: [Strike], at: Size, roster: Roster) -> Refusal? {
+  require 1 <= at < strikes.size
+  claim (result is none) == is_allowed(strikes, at, roster)
+
+  if not strikes[at].is_cancel { return none }
+  cancel = cancel_into(strikes, at, roster) else return :unlisted
+  if not cancel.is_once { return none }
+
+  // Looking backward stops at the pair's last use, however long the combo is.
+  for first in reverse 0..at {
+    if is_same_cancel(strikes, first, at) { return :used }
   }
 
-  // So every move that doesn't hit has a shortfall, is unknown or follows one that is.
+  none
+}
+
+// Whether the move at a position hits, by rules 1 and 9 in NOTES.md.
+pub spec fn hits_at(strikes: [Strike], at: Int, roster: Roster) -> Bool {
+  chain = known_moves(strikes, roster)
+  if at == 0 { chain.size > 0 } else { links.lands(chain, at) and is_allowed(strikes, at, roster) }
+}
+
+// Returns a verdict for each move.
+pub fn check(strikes: [Strike], roster: Roster) -> List<Verdict> {
+  claim result.size == strikes.size
+  claim every at, verdict in result { verdict.hits() == hits_at(strikes, at, roster) }
+  claim every at in 1..known_moves(strikes, roster).size {
+    if is_allowed(strikes, at, roster) {
+      result[at] == :link(links.check(known_moves(strikes, roster))[at - 1])
+    } else {
+      result[at] is :refused(_, from) and from == strikes[at - 1].name
+    }
+  }
+
+  // So every move that doesn't hit has a shortfall, is refused, is unknown or follows one that is.
   claim every at, verdict in result {
-    (verdict is :opener) == (at == 0 and roster.moves.has(names[0]))
-      and (verdict is :unknown) == not roster.moves.has(names[at])
-      and (verdict is :link(_)) == (1 <= at < known_moves(names, roster).size)
+    (verdict is :opener) == (at == 0 and roster.moves.has(strikes[0].name))
+      and (verdict is :unknown) == not roster.moves.has(strikes[at].name)
+      and (verdict is :link(_) | :refused(_, _)) == (1 <= at < known_moves(strikes, roster).size)
   }
 
-  chain = known_moves(names, roster)
+  chain = known_moves(strikes, roster)
   found = links.check(chain)
-  List.filled_by(names.size, at => {
+  List.filled_by(strikes.size, at => {
     if at >= chain.size {
-      if roster.moves.has(names[at]) { Verdict.unchecked } else { Verdict.unknown }
+      if roster.moves.has(strikes[at].name) { Verdict.unchecked } else { Verdict.unknown }
     } else if at == 0 {
       Verdict.opener
+    } else if refusal(strikes, at, roster) is some(reason) {
+      Verdict.refused(reason, strikes[at - 1].name)
     } else {
       Verdict.link(found[at - 1])
     }
@@ -104,13 +166,15 @@ pub fn Verdict.complaint(self, name: Str) -> Text? {
 
   match self {
     :link(link) => if link.connects() { none } else { "{name} is {shortfall(link)}" }
+    :refused(:unlisted, from) => "{from} can't cancel into {name}"
+    :refused(:used, from) => "{from} >> {name} is already used"
     :unknown => if name.is_empty() { "a move is missing" } else { "no move is named {name}" }
     :opener | :unchecked => none
   }
 }
 
 spec fn connects(combo: Combo, roster: Roster) -> Bool {
-  every at in 0..combo.slots.size { hits_at(known_moves(combo.names(), roster), at) }
+  every at in 0..combo.slots.size { hits_at(combo.strikes(), at, roster) }
 }
 
 // Returns where each of a combo's moves that has a complaint is written in its line.
@@ -118,7 +182,7 @@ fn combo_faults(combo: Combo, roster: Roster) -> List<Size> {
   claim result.is_empty() == connects(combo, roster)
 
   var offsets = List<Size>()
-  verdicts = check(combo.names(), roster)
+  verdicts = check(combo.strikes(), roster)
   for at, slot in combo.slots {
     if verdicts[at].complaint(slot.name) is not none { offsets.push(slot.start) }
   }

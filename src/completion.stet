@@ -2,67 +2,65 @@
 import ./checker { Verdict, hits_at, known_moves }
 import ./links
 import ./moves { Move, Roster }
-import ./notation { Combo, Slot }
+import ./notation { Combo, Slot, Strike }
 import ./rewriting { Rewrite, spans_name }
 
 // Whether everything that the move at `at` has a say in works: it hits, the next move links from
 // it, and its push leaves every later move in reach. Other links may be broken, so that a combo
 // with two faults can be mended one at a time.
-pub spec fn works_at(chain: [Move], at: Int) -> Bool {
-  hits_at(chain, at)
-    and (at + 1 >= chain.size or links.lands(chain, at + 1))
+pub spec fn works_at(strikes: [Strike], at: Int, roster: Roster) -> Bool {
+  chain = known_moves(strikes, roster)
+  hits_at(strikes, at, roster)
+    and (at + 1 >= chain.size or hits_at(strikes, at + 1, roster))
     and every later in at + 1..chain.size {
       links.distance_after(0, chain[..later]) <= chain[later].reach
     }
 }
 
-fn is_out_of_reach(verdict: Verdict) -> Bool { verdict is :link(link) and link.steps_short > 0 }
+fn works(strikes: [Strike], at: Size, roster: Roster) -> Bool {
+  require at < strikes.size
+  claim result == works_at(strikes, at, roster)
 
-fn works(names: [Text], at: Size, roster: Roster) -> Bool {
-  require at < names.size
-  claim result == works_at(known_moves(names, roster), at)
-
-  verdicts = checker.check(names, roster)
-  known = known_moves(names, roster).size
+  verdicts = checker.check(strikes, roster)
   if not verdicts[at].hits() { return false }
-  if at + 1 < known and not verdicts[at + 1].hits() { return false }
-  not verdicts[at + 1..known].any(is_out_of_reach)
+  chain = known_moves(strikes, roster)
+  if at + 1 == chain.size { return true }
+  verdicts[at + 1].hits() and links.check(chain)[at..].all(link => link.steps_short == 0)
 }
 
-fn with_name(names: [Text], at: Size, name: Str) -> List<Text> {
-  require at < names.size
-  claim result.size == names.size and result[at] == name
-  claim every other in 0..names.size { other == at or result[other] == names[other] }
+fn with_name(strikes: [Strike], at: Size, name: Str) -> List<Strike> {
+  require at < strikes.size
+  claim result.size == strikes.size and result[at] == Strike { ..strikes[at], name }
+  claim every other in 0..strikes.size { other == at or result[other] == strikes[other] }
 
-  var changed = copy names
-  changed[at] = name
+  var changed = copy strikes
+  changed[at].name = name
   changed
 }
 
-// Returns the moves that could take the place of `names[at]`, in the order of the move file.
-pub fn candidates(names: [Text], at: Size, roster: Roster) -> List<Text> {
-  require at < names.size
+// Returns the moves that could take the place of `strikes[at]`, in the order of the move file.
+pub fn candidates(strikes: [Strike], at: Size, roster: Roster) -> List<Text> {
+  require at < strikes.size
 
   // The checker accepts each one.
-  claim every name in result { checker.check(with_name(names, at, name), roster)[at].hits() }
+  claim every name in result {
+    checker.check(with_name(strikes, at, name), roster)[at].hits()
+  }
 
   // They're exactly the moves that work there.
-  claim every name in result {
-    works_at(known_moves(with_name(names, at, name), roster), at)
-  }
-
+  claim every name in result { works_at(with_name(strikes, at, name), at, roster) }
   claim every name in roster.moves.keys() {
-    if works_at(known_moves(with_name(names, at, name), roster), at) { result.has(name) }
+    if works_at(with_name(strikes, at, name), at, roster) { result.has(name) }
   }
 
-  roster.moves.keys().filter(name => works(with_name(names, at, name), at, roster))
+  roster.moves.keys().filter(name => works(with_name(strikes, at, name), at, roster))
 }
 
 // Returns the moves that could come next, if the combo ended with these.
-pub fn followers(names: [Text], roster: Roster) -> List<Text> {
-  var longer = copy names
-  longer.push("")
-  candidates(longer, names.size, roster)
+pub fn followers(strikes: [Strike], roster: Roster) -> List<Text> {
+  var longer = copy strikes
+  longer.push(Strike { name: "" })
+  candidates(longer, strikes.size, roster)
 }
 
 // Several words are prose after an unclosed brace, and completion mustn't swallow them.
@@ -70,19 +68,19 @@ fn is_prose(name: Str) -> Bool { name.words().count() > 1 }
 
 // Says why no move can be tried in a slot, if none can. Having no moves to list there doesn't mean
 // that none connects.
-pub fn why_unchecked(names: [Text], at: Size, roster: Roster) -> Text? {
-  require at < names.size
-  spec follows_known = every name in names[..at] { roster.moves.has(name) }
-  claim (result is none) == (follows_known and not is_prose(names[at]))
+pub fn why_unchecked(strikes: [Strike], at: Size, roster: Roster) -> Text? {
+  require at < strikes.size
+  spec follows_known = every strike in strikes[..at] { roster.moves.has(strike.name) }
+  claim (result is none) == (follows_known and not is_prose(strikes[at].name))
 
   // It's the combo's first unknown move that's named.
-  claim if names[..at].first_where(name => not roster.moves.has(name)) is some(first) {
-    result == Verdict.unknown.complaint(first)
+  claim if strikes[..at].first_where(strike => not roster.moves.has(strike.name)) is some(first) {
+    result == Verdict.unknown.complaint(first.name)
   }
 
-  known = known_moves(names, roster).size
-  if known < at { return Verdict.unknown.complaint(names[known]) }
-  if is_prose(names[at]) { "a move's name is one word" } else { none }
+  known = known_moves(strikes, roster).size
+  if known < at { return Verdict.unknown.complaint(strikes[known].name) }
+  if is_prose(strikes[at].name) { "a move's name is one word" } else { none }
 }
 
 // Returns the letters before the caret, if no move's name starts with them.
@@ -104,8 +102,7 @@ pub fn offer(line: Str, caret: Size, roster: Roster) -> Offer? {
   claim (result is none) == (notation.slot_at(line, caret) is none)
   claim if result is some(found) and notation.slot_at(line, caret) is some((combo, at)) {
     spans_name(combo.slots[at], found.start, found.end) and every name in found.names {
-      roster.moves.has(name)
-        and works_at(known_moves(with_name(combo.names(), at, name), roster), at)
+      roster.moves.has(name) and works_at(with_name(combo.strikes(), at, name), at, roster)
     }
   }
 
@@ -116,7 +113,7 @@ pub fn offer(line: Str, caret: Size, roster: Roster) -> Offer? {
     typed = line.bytes[found.start..caret.clamp(found.start, found.end)]
     every name in roster.moves.keys() {
       if name.bytes.starts_with(typed)
-          and works_at(known_moves(with_name(combo.names(), at, name), roster), at) {
+          and works_at(with_name(combo.strikes(), at, name), at, roster) {
         found.names.has(name)
       }
     }
@@ -128,7 +125,7 @@ pub fn offer(line: Str, caret: Size, roster: Roster) -> Offer? {
   if is_prose(slot.name) { return Offer { start, end, names: [] } }
 
   typed = slot.before(caret)
-  names = candidates(combo.names(), at, roster).filter(name => name.starts_with(typed))
+  names = candidates(combo.strikes(), at, roster).filter(name => name.starts_with(typed))
   Offer { start, end, names }
 }
 
@@ -170,18 +167,20 @@ pub proof fn offers_are_accepted(
   require moves.has_usable_names(roster)
   claim if offer(line, caret, roster) returns some(found)
       and notation.slot_at(line, caret) returns some((was, at))
-      and with_name(was.names(), at, name) returns wanted
+      and with_name(was.strikes(), at, name) returns wanted
       and found.names.has(name)
       and completed.bytes == line.bytes[..found.start] + name.bytes + line.bytes[found.end..]
       and notation.find(completed) returns combos {
     any now in combos {
-      now.start == was.start and now.names() == wanted and checker.check(wanted, roster)[at].hits()
+      now.start == was.start
+        and now.strikes() == wanted
+        and checker.check(wanted, roster)[at].hits()
     }
   }
 
   if offer(line, caret, roster) returns some(found)
       and notation.slot_at(line, caret) returns some((was, at))
-      and with_name(was.names(), at, name) returns wanted
+      and with_name(was.strikes(), at, name) returns wanted
       and found.names.has(name)
       and completed.bytes == line.bytes[..found.start] + name.bytes + line.bytes[found.end..]
       and notation.find(completed) returns combos {
@@ -197,10 +196,10 @@ pub proof fn offers_are_accepted(
     rewriting.keeps_brace(change, was, at)
     prove any now in combos { now.start == was.start }
     prove every now in combos {
-      if now.start == was.start { now.names() == wanted }
+      if now.start == was.start { now.strikes() == wanted }
     } by {
       rewriting.reads_back(change, was, now, at)
-      prove every index in 0..wanted.size { now.names()[index] == wanted[index] }
+      prove every index in 0..wanted.size { now.strikes()[index] == wanted[index] }
     }
 
     prove checker.check(wanted, roster)[at].hits()

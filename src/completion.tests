@@ -16,7 +16,7 @@ test "moves that are too slow or too short aren't offered" {
   expect offered(`{jab > jab > |}`) == ["jab", "cross"]
   expect offered(`{jab > jab > jab > |`) == ["cross"]
   expect offered(`{sweep > |}`) == []
-  expect followers(["jab", "jab"], sample.roster()) == ["jab", "cross"]
+  expect followers(sample.linked(["jab", "jab"]), sample.roster()) == ["jab", "cross"]
 }
 
 test "only what's before the caret narrows the offer" {
@@ -63,6 +63,6 @@ test "a slot's offers are the moves that make a true combo, if any does" (
   if not winners.is_empty() { expect found.names == winners }
   for name in found.names {
     completed = "{line[..found.start]}{name}{line[found.end..]}"
-    expect checker.check(notation.find(completed)[0].names(), roster)[head.size].hits()
+    expect checker.check(notation.find(completed)[0].strikes(), roster)[head.size].hits()
   }
 }

@@ -5,6 +5,7 @@ import ./actions
 import ./app { App }
 import ./files { Paths }
 import ./moves { Cancel }
+import ./notation
 import ./report { Report }
 
 const move_columns = [
@@ -78,7 +79,7 @@ fn report_row(found: Report, row: Size) {
   new_row = row - found.broken.size
   old_row = new_row - found.new_loops.size
   if found.broken.get(row) is some(combo) {
-    report_entry("broke", :red, "line {combo.line_number}: {combo.names.join(" > ")}")
+    report_entry("broke", :red, "line {combo.line_number}: {notation.spell(combo.strikes)}")
     ui.row(() => {
       ui.text("", width: :fixed(10))
       ui.text(combo.complaints.join("\n"), width: :fill)

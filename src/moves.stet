@@ -21,6 +21,9 @@ pub data Cancel {
   is_once: Bool,  // whether a combo may only use it once
 }
 
+// A cancel is judged as a link from this move, which has the delay in place of its recovery.
+pub fn Move.canceled(self, cancel: Cancel) -> Move { Move { ..self, recovery: cancel.delay } }
+
 pub data Roster {
   moves: Map<Text, Move>,                         // by name, in the order of the file
   cancels: Map<Text, Map<Text, Cancel>> = Map(),  // by the first move's name, and then the second's

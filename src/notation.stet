@@ -1,14 +1,19 @@
-// Finds the combos that are written in a line of notes, as in "Try {jab > jab > cross} here".
+// Finds the combos that are written in a line of notes, as in "Try {jab > cross >> palm} here".
 
 // The place for one move. Its numbers are byte offsets in the line.
 pub data Slot {
-  name: Text,   // empty if nothing is written there yet
-  start: Size,  // where the name starts
-  mark: Size,   // the { or > before the name
-  stop: Size,   // the >, the brace or the line's end after it
+  name: Text,       // empty if nothing is written there yet
+  is_cancel: Bool,  // whether its mark is >>
+  start: Size,      // where the name starts
+  mark: Size,       // where the {, > or >> before the name starts
+  stop: Size,       // the mark, the brace or the line's end after it
 }
 
 pub fn Slot.end(self) -> Int { @start + @name.size }
+
+pub fn Slot.mark_end(self) -> Int {
+  @mark + if @is_cancel { 2 } else { 1 }
+}
 
 // The part of the name that's before the caret.
 pub fn Slot.before(self, caret: Size) -> Str { @name[..caret.clamp(@start, @end()) - @start] }
@@ -16,10 +21,29 @@ pub fn Slot.before(self, caret: Size) -> Str { @name[..caret.clamp(@start, @end(
 // It takes up the bytes `start..end` of its line, including its braces.
 pub data Combo { start: Size, end: Size, slots: List<Slot> } where slots.size > 0
 
-pub fn Combo.names(self) -> List<Text> {
-  claim result.size == @slots.size and every at, slot in @slots { result[at] == slot.name }
+// A move as a combo has it: its name, and whether it's written as a cancel of the move before.
+pub data Strike { name: Text, is_cancel: Bool = false }
 
-  @slots.map(slot => slot.name)
+pub fn Combo.strikes(self) -> List<Strike> {
+  claim result.size == @slots.size and every at, slot in @slots {
+    result[at].name == slot.name and result[at].is_cancel == slot.is_cancel
+  }
+
+  @slots.map(slot => Strike { name: slot.name, is_cancel: slot.is_cancel })
+}
+
+// Such as "jab > cross >> palm". The first one's mark is left out.
+pub fn spell(strikes: [Strike]) -> Text {
+  var text = ""
+  for at, strike in strikes {
+    if at > 0 {
+      text.add(if strike.is_cancel { " >> " } else { " > " })
+    }
+
+    text.add(strike.name)
+  }
+
+  text
 }
 
 pub spec fn is_mark(byte: u8) -> Bool { byte is '{' | '}' | '>' }
@@ -29,17 +53,18 @@ pub spec fn is_blank(byte: u8) -> Bool { byte is ' ' | '\t' | '\n' | '\r' | 12 }
 // Whether a slot runs from its mark to the next one, and its name is all that's there but blanks.
 pub spec fn is_slot(line: [u8], slot: Slot) -> Bool {
   end = slot.start + slot.name.size
-  slot.mark < slot.start
+  slot.mark_end() <= slot.start
+    and slot.is_cancel == (line.get(slot.mark) == '>' and line.get(slot.mark + 1) == '>')
     and end <= slot.stop <= line.size
-    and (every at in slot.mark + 1..slot.stop { not is_mark(line[at]) })
+    and (every at in slot.mark_end()..slot.stop { not is_mark(line[at]) })
     and (slot.stop == line.size or is_mark(line[slot.stop]))
     and slot.name.bytes == line[slot.start..end]
-    and (every at in slot.mark + 1..slot.start { is_blank(line[at]) })
+    and (every at in slot.mark_end()..slot.start { is_blank(line[at]) })
     and (every at in end..slot.stop { is_blank(line[at]) })
     and (slot.start == end or not (is_blank(line[slot.start]) or is_blank(line[end - 1])))
 }
 
-// Whether the slots follow one another from the offset `start`, with a > between each two.
+// Whether the slots follow one another from the offset `start`, with > or >> between each two.
 pub spec fn are_slots(line: [u8], start: Int, slots: [Slot]) -> Bool {
   every at, slot in slots {
     is_slot(line, slot)
@@ -65,9 +90,11 @@ const slot_ends = ascii_set("\{}>")
 fn read_slot(line: Str, mark: Size) -> Slot {
   claim result.mark == mark and is_slot(line, result)
 
-  (written, _) = line[mark + 1..].cut_in(slot_ends)
-  stop = mark + 1 + written.size
-  Slot { name: written.trim(), start: stop - written.trim_start().size, mark, stop }
+  is_cancel = line[mark] == '>' and line.get(mark + 1) == '>'
+  mark_end = mark + if is_cancel { 2 } else { 1 }
+  (written, _) = line[mark_end..].cut_in(slot_ends)
+  stop = mark_end + written.size
+  Slot { name: written.trim(), is_cancel, start: stop - written.trim_start().size, mark, stop }
 }
 
 // A combo that's never closed runs up to the next one, or to the end of the line.

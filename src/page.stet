@@ -28,6 +28,7 @@ fn inks_for(verdict: Verdict) -> (Ink, Ink) {
   match verdict {
     :opener => (:faint, :hit)
     :link(link) => if link.connects() { (:link, :hit) } else { (:escape, :miss) }
+    :refused(_, _) => (:escape, :miss)
     :unknown => (:faint, :unknown)
     :unchecked => (:faint, :faint)
   }
@@ -35,11 +36,15 @@ fn inks_for(verdict: Verdict) -> (Ink, Ink) {
 
 fn Marked.mark_slot(edit self, slot: Slot, verdict: Verdict, caret: Size?, columns: Size) {
   (mark_ink, name_ink) = inks_for(verdict)
-  @inks[slot.mark] = mark_ink
+  for at in slot.mark..slot.mark_end() { @inks[at] = mark_ink }
   for at in slot.start..slot.end() { @inks[at] = name_ink }
 
   if verdict is :link(link) and not link.connects() {
     text = "escape: {checker.shortfall(link)}"
+    @remarks.push(Remark { offset: @line.start + slot.mark, text, color: :red })
+  }
+
+  if verdict is :refused(_, _) and verdict.complaint(slot.name) is some(text) {
     @remarks.push(Remark { offset: @line.start + slot.mark, text, color: :red })
   }
 
@@ -64,7 +69,7 @@ fn mark(text: Str, line: Span, roster: Roster, columns: Size, caret: Size?) -> M
 
   for combo in notation.find(text[line.start..line.end]) {
     marked.inks[combo.end - 1] = :faint
-    for at, verdict in checker.check(combo.names(), roster) {
+    for at, verdict in checker.check(combo.strikes(), roster) {
       marked.mark_slot(combo.slots[at], verdict, caret, columns)
     }
   }

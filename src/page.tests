@@ -139,6 +139,13 @@ test "a link is green just if it counts, and one that wasn't checked is dim" {
     == [Ink.hit, :hit, :hit, :miss, :faint].map(ink => ink.style)
 }
 
+test "a refused cancel has its reason below it, and both of its arrows are marked" {
+  frame = drawn(`{jab >> cross >> palm}`, 0, 0, (60, 9), sample.with_cancels())
+  expect rows_of(frame)[1..] == ["          ╰ jab can't cancel into cross"]
+  expect frame.runs()[0].filter(run => run.text.contains(">")).map(run => (run.text, run.style))
+    == [(">>", Ink.escape.style), (">>", Ink.link.style)]
+}
+
 test "an unknown name is remarked on once the caret has left it" {
   expect rows_of(drawn(`{jab > cro}`, 10, 0, (60, 9))).size == 1
   expect rows_of(drawn(`{jab > cro}`, 11, 0, (60, 9)))[1] == "          ╰ no move is named cro"

@@ -35,16 +35,19 @@ pub fn show(state: App) {
     else return ui.canvas(height: :fixed(timing.height + 1), draw_hint)
 
   roster = state.roster.value
-  var names = combo.names()
-  var shown = if roster.moves.has(names[at]) { link_under(combo, at, caret) } else { at }
+  var strikes = combo.strikes()
+  var shown = if roster.moves.has(strikes[at].name) { link_under(combo, at, caret) } else { at }
 
   // The menu's choice is shown as if it had been accepted.
-  if state.popup.is_menu() { (names[at], shown) = (state.menu()[state.selected], at) }
+  if state.popup.is_menu() {
+    (strikes[at].name, shown) = (state.menu()[state.selected], at)
+  }
+
   ui.canvas(
     height: :fixed(timing.height),
-    (edit frame) => timing.draw(edit frame, names, shown, roster),
+    (edit frame) => timing.draw(edit frame, strikes, shown, roster),
   )
-  if_empty = if completion.why_unchecked(names, at, roster) is some(reason) {
+  if_empty = if completion.why_unchecked(strikes, at, roster) is some(reason) {
     "nothing was checked, as {reason}"
   } else if completion.unknown_start(combo.slots[at], caret, roster) is some(typed) {
     "no move starts with {typed}"
@@ -52,8 +55,12 @@ pub fn show(state: App) {
     "no move connects"
   }
 
-  if roster.moves.has(names[at]) {
-    move_list("After {names[at]}:", completion.followers(names[..at + 1], roster), if_empty)
+  if roster.moves.has(strikes[at].name) {
+    move_list(
+      "After {strikes[at].name}:",
+      completion.followers(strikes[..at + 1], roster),
+      if_empty,
+    )
   } else {
     move_list("Tab completes:", state.offered(), if_empty)
   }

@@ -1,13 +1,13 @@
 // What a change to the move file did to the notes' combos, and which loops it allows.
-import ./checker { hits_at, known_moves }
+import ./checker { hits_at }
 import ./forever
 import ./lines { Span }
 import ./loops { Loop }
 import ./moves { Move, Roster }
-import ./notation { Combo }
+import ./notation { Combo, Strike }
 
 // `offset` is where the first move that stopped hitting is written in the notes.
-pub data Breakage { line_number: Int, offset: Size, names: List<Text>, complaints: List<Text> }
+pub data Breakage { line_number: Int, offset: Size, strikes: List<Strike>, complaints: List<Text> }
 
 // `new_loops` didn't repeat forever before the change, and `old_loops` already did. Both hold
 // positions in `move_names`.
@@ -21,44 +21,43 @@ pub data Report {
 // The moves before a reload, and after it.
 pub data Change { before: read Roster, after: read Roster }
 
-pub spec fn stopped_hitting(names: [Text], at: Int, change: Change) -> Bool {
-  hits_at(known_moves(names, change.before), at)
-    and not hits_at(known_moves(names, change.after), at)
+pub spec fn stopped_hitting(strikes: [Strike], at: Int, change: Change) -> Bool {
+  hits_at(strikes, at, change.before) and not hits_at(strikes, at, change.after)
 }
 
 // A combo broke if one of its moves used to hit and no longer does, even if it had another fault.
 // Returns the first such move.
-fn first_break(names: [Text], change: Change) -> Size? {
-  claim if result is some(at) { stopped_hitting(names, at, change) }
-  claim every at in 0..(result else names.size) { not stopped_hitting(names, at, change) }
+fn first_break(strikes: [Strike], change: Change) -> Size? {
+  claim if result is some(at) { stopped_hitting(strikes, at, change) }
+  claim every at in 0..(result else strikes.size) { not stopped_hitting(strikes, at, change) }
 
-  (was, now) = (checker.check(names, change.before), checker.check(names, change.after))
-  for at in 0..names.size {
+  (was, now) = (checker.check(strikes, change.before), checker.check(strikes, change.after))
+  for at in 0..strikes.size {
     if was[at].hits() and not now[at].hits() { return at }
   }
 
   none
 }
 
-fn complaints(names: [Text], roster: Roster) -> List<Text> {
+fn complaints(strikes: [Strike], roster: Roster) -> List<Text> {
   var found = List<Text>()
-  for at, verdict in checker.check(names, roster) {
-    if verdict.complaint(names[at]) is some(complaint) { found.push(complaint) }
+  for at, verdict in checker.check(strikes, roster) {
+    if verdict.complaint(strikes[at].name) is some(complaint) { found.push(complaint) }
   }
 
   found
 }
 
 pub spec fn broke(combo: Combo, change: Change) -> Bool {
-  any at in 0..combo.slots.size { stopped_hitting(combo.names(), at, change) }
+  any at in 0..combo.slots.size { stopped_hitting(combo.strikes(), at, change) }
 }
 
 // Whether an entry is about this combo, and points at the first of its moves that stopped hitting.
 spec fn is_entry_for(entry: Breakage, line: Span, combo: Combo, change: Change) -> Bool {
-  entry.names == combo.names() and any at, slot in combo.slots {
+  entry.strikes == combo.strikes() and any at, slot in combo.slots {
     entry.offset == line.start + slot.start
-      and stopped_hitting(entry.names, at, change)
-      and every earlier in 0..at { not stopped_hitting(entry.names, earlier, change) }
+      and stopped_hitting(entry.strikes, at, change)
+      and every earlier in 0..at { not stopped_hitting(entry.strikes, earlier, change) }
   }
 }
 
@@ -92,13 +91,13 @@ fn broken_in_line(notes: Str, line: Span, line_number: Int, change: Change) -> L
   for index, combo in combos {
     invariant lists_combos(broken, line, combos[..index], change)
 
-    names = combo.names()
-    at = first_break(names, change) else continue
+    strikes = combo.strikes()
+    at = first_break(strikes, change) else continue
     broken.push(Breakage {
       line_number,
       offset: line.start + combo.slots[at].start,
-      complaints: complaints(names, change.after),
-      names,
+      complaints: complaints(strikes, change.after),
+      strikes,
     })
   }
 

@@ -12,7 +12,7 @@ test "it lists the combos that broke, and not those that work or never did" {
     Breakage {
       line_number: 2,
       offset: 39,
-      names: ["jab", "cross", "sweep"],
+      strikes: sample.linked(["jab", "cross", "sweep"]),
       complaints: ["cross is 3 frames late"],
     },
   ]
@@ -101,7 +101,7 @@ test "however the notes are laid out, each entry points at its move and has its 
       complaints: [0, 1]
         .filter(at => now[at] != (0, 0))
         .map(at => "{names[at + 1]} is {in_words(now[at])}"),
-      names,
+      strikes: sample.linked(names),
     })
   }
 

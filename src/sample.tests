@@ -1,5 +1,6 @@
 // The moves that the example tests use.
 import ./moves { Roster }
+import ./notation { Strike }
 
 pub const move_file = """
   jab    4  7 14  1 2
@@ -26,3 +27,6 @@ pub const cancel_file = """
 pub fn with_cancels() -> Roster {
   moves.parse(cancel_file) catch _ { panic("the sample is valid") }
 }
+
+// The moves of these names, with a plain link between each two.
+pub fn linked(names: [Text]) -> List<Strike> { names.map(name => Strike { name }) }

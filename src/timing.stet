@@ -4,6 +4,7 @@ import extra/tui { Frame, Style }
 import ./checker
 import ./links { Link }
 import ./moves { Amount, Move, Roster }
+import ./notation { Strike }
 
 pub const height = 6
 
@@ -88,8 +89,8 @@ fn spacing(edit frame: Frame, distance: Int, reach: Amount?) {
   caption(edit frame, 5, "distance", if reach is none { away } else { "{away}, reach {arm}" })
 }
 
-fn draw_link(edit frame: Frame, names: [Text], last: Move, next: Move, link: Link) {
-  title = names.join(" > ")
+fn draw_link(edit frame: Frame, strikes: [Strike], last: Move, next: Move, link: Link) {
+  title = notation.spell(strikes)
   if link.connects() {
     spare = links.spare_frames(last, next).with_noun("frame", "frames")
     heading(edit frame, title, "links, with {spare} to spare", good)
@@ -98,10 +99,10 @@ fn draw_link(edit frame: Frame, names: [Text], last: Move, next: Move, link: Lin
   }
 
   arrival = links.hit_frame(last, next)
-  scale = aftermath(edit frame, names[0], last, arrival + 1)
+  scale = aftermath(edit frame, strikes[0].name, last, arrival + 1)
   scale.fill(edit frame, 3, last.recovery, arrival, "░", Style { color: :cyan })
   frame.put(scale.x(arrival), 3, "●", if link.frames_late == 0 { good } else { bad })
-  caption(edit frame, 3, names[1], "windup {next.windup}, hits on {arrival}")
+  caption(edit frame, 3, strikes[1].name, "windup {next.windup}, hits on {arrival}")
   scale.fill(edit frame, 4, last.stun, arrival + 1, "!", Style { ..bad, reverse: true })
   spacing(edit frame, link.distance, next.reach)
 }
@@ -118,23 +119,29 @@ fn draw_opening(edit frame: Frame, name: Str, hit: Move, distance: Int) {
 }
 
 // Draws the link into the move at `at`. The first move has none, so it shows the link out of it.
-pub fn draw(edit frame: Frame, names: [Text], at: Size, roster: Roster) {
-  chain = checker.known_moves(names, roster)
+pub fn draw(edit frame: Frame, strikes: [Strike], at: Size, roster: Roster) {
+  chain = checker.known_moves(strikes, roster)
   (found, next) = (links.check(chain), max(at, 1))
   if next < chain.size {
-    draw_link(edit frame, names[next - 1..next + 1], chain[next - 1], chain[next], found[next - 1])
+    draw_link(
+      edit frame,
+      strikes[next - 1..next + 1],
+      chain[next - 1],
+      chain[next],
+      found[next - 1],
+    )
   } else if next == chain.size {
     before = if found.last() is some(link) { link.distance } else { 0 }
     draw_opening(
       edit frame,
-      names[next - 1],
+      strikes[next - 1].name,
       chain[next - 1],
       links.pushed(before, chain[next - 1]),
     )
   } else if at == 0 {
     heading(edit frame, "Any move can open a combo")
   } else {
-    reason = checker.Verdict.unknown.complaint(names[chain.size]) else panic("it's a fault")
+    reason = checker.Verdict.unknown.complaint(strikes[chain.size].name) else panic("it's a fault")
     heading(edit frame, "Not checked", reason, Style { color: :yellow })
   }
 }

@@ -1,8 +1,8 @@
-import ./sample
+import ./sample { linked }
 
 fn chart(names: [Text], at: Size, roster: Roster = sample.roster()) -> List<Text> {
   var frame = Frame.new((64, height))
-  draw(edit frame, names, at, roster)
+  draw(edit frame, linked(names), at, roster)
   frame.text().lines().map(row => "{row.trim_end()}")
 }
 
@@ -56,7 +56,7 @@ test "on a narrow screen, the heading is whole or says that there's more" {
   last = Move { windup: 1, recovery: 20, stun: 10, push: 15 }
   whole = "escape: 12 frames late, 12 steps short"
   var frame = Frame.new((each(6..50), height))
-  draw(edit frame, ["a", "a"], 1, Roster { moves: Map.of_pairs([("a", last)]) })
+  draw(edit frame, linked(["a", "a"]), 1, Roster { moves: Map.of_pairs([("a", last)]) })
   shown = frame.text().lines()[0].cut_text("  ").1?.trim_suffix("─") else ""
   if frame.columns >= whole.size + 5 {
     expect shown.starts_with(whole)
@@ -69,7 +69,7 @@ test "on a narrow screen, the heading is whole or says that there's more" {
 
 test "the ruler's numbers are whole at the screen's edge" {
   var frame = Frame.new((each(14..30), height))
-  draw(edit frame, ["a"], 0, Roster {
+  draw(edit frame, linked(["a"]), 0, Roster {
     moves: Map.of_pairs([("a", Move { windup: 1, recovery: 1, stun: 700, push: 0 })]),
   })
 

@@ -707,8 +707,8 @@ test "a combo that's built only by completion never has a fault" (choices: List<
   for choice in choices.first_items(6) {
     editor.press("\t")
     while editor.state.popup.is_menu() { editor.press("{down.repeat(choice)}\r") }
-    names = notation.find(editor.state.notes.text)[0].names()
-    expect checker.check(names, roster).all(verdict => verdict.hits())
+    strikes = notation.find(editor.state.notes.text)[0].strikes()
+    expect checker.check(strikes, roster).all(verdict => verdict.hits())
   }
 }
 
@@ -822,6 +822,21 @@ test "a bad cancel line leaves the old moves and cancels in use" {
   expect editor.state.roster.value == sample.with_cancels()
 }
 
+test "a combo whose cancel was slowed, removed or made once is listed with its marks" {
+  (from, to, entry) = each(
+    ("palm jab  3", "palm jab  8", "line 1: cross >> palm palm is 1 frame late"),
+    ("palm jab  3", "palm 3", "line 2: cross >> jab cross can't cancel into jab"),
+    ("jab 0", "jab 0 once", "line 4: jab >> jab >> jab jab >> jab is already used"),
+  )
+  notes = [`{cross >> palm}`, `{cross >> jab}`, `{cross > palm}`, `{jab>>jab>>jab}`].join("\n")
+  move_file = "{sample.cancel_file}\njab >> jab 0"
+  var editor = Editor.new(notes, moves.parse(move_file))
+  Fs.write_file("moves.txt", move_file.replace(from, to))
+  editor.press(ctrl('r'))
+  expect editor.dialog_text()
+    .starts_with("1 combo broke. 0 short loops repeat forever (0 new). broke {entry} enter")
+}
+
 test "a change to the cancels alone counts as a change" {
   (line, status) = each(("jab >> jab 0", "Reloaded the moves"), ("", "No move has changed"))
   var editor = Editor.new("", sample.with_cancels())
@@ -848,6 +863,17 @@ test "Ctrl-N visits each fault in turn" {
   var editor = Editor.new(`{jab > jab}`)
   editor.press(ctrl('n'))
   expect editor.screen.contains("Every combo connects")
+}
+
+test "Ctrl-N goes to a refused cancel" {
+  notes = `{jab >> cross > palm} {cross >> palm >> pull > cross >> palm >> pull}`
+  var editor = Editor.new(notes, sample.with_cancels())
+  for index, place in [">> |cross", "cross > |palm", ">> |pull}"] {
+    editor.press(ctrl('n'))
+    expect editor.marked().contains(place) and editor.status() == "Fault {index + 1} of 3"
+  }
+
+  expect editor.screen.contains("palm >> pull is already used ╯")
 }
 
 test "Ctrl-N says what's wrong with an unknown name, even with no room for the panel" {
