@@ -72,7 +72,7 @@ pub spec fn is_allowed(strikes: [Strike], at: Int, roster: Roster) -> Bool {
     }
 }
 
-fn refusal(strikes: [Strike], at: Size, roster: Roster) -> Refusal? {
+pub fn refusal(strikes: [Strike], at: Size, roster: Roster) -> Refusal? {
   require 1 <= at < strikes.size
   claim (result is none) == is_allowed(strikes, at, roster)
 

@@ -3,7 +3,7 @@ import unicode
 import extra/tui { Frame, Style }
 import ./checker
 import ./links { Link }
-import ./moves { Amount, Move, Roster }
+import ./moves { Amount, Cancel, Move, Roster }
 import ./notation { Strike }
 
 pub const height = 6
@@ -66,12 +66,12 @@ fn ruler(edit frame: Frame, scale: Scale, frames: Int) {
 }
 
 // Draws what follows a hit, on a chart that's at least `frames` long.
-fn aftermath(edit frame: Frame, name: Str, hit: Move, frames: Int) -> Scale {
+fn aftermath(edit frame: Frame, name: Str, hit: Move, is_cancel: Bool, frames: Int) -> Scale {
   total = max(frames, max(hit.stun, hit.recovery))
   scale = Scale.fitting(total, 2, frame)
   ruler(edit frame, scale, total)
   scale.fill(edit frame, 2, 0, hit.recovery, "▒", Style { color: :blue })
-  caption(edit frame, 2, name, "recovery {hit.recovery}")
+  caption(edit frame, 2, name, "{if is_cancel { "cancel" } else { "recovery" }} {hit.recovery}")
   scale.fill(edit frame, 4, 0, hit.stun, "█", Style { color: :yellow })
   caption(edit frame, 4, "opponent", "free on frame {hit.stun}")
   scale
@@ -99,7 +99,7 @@ fn draw_link(edit frame: Frame, strikes: [Strike], last: Move, next: Move, link:
   }
 
   arrival = links.hit_frame(last, next)
-  scale = aftermath(edit frame, strikes[0].name, last, arrival + 1)
+  scale = aftermath(edit frame, strikes[0].name, last, strikes[1].is_cancel, arrival + 1)
   scale.fill(edit frame, 3, last.recovery, arrival, "░", Style { color: :cyan })
   frame.put(scale.x(arrival), 3, "●", if link.frames_late == 0 { good } else { bad })
   caption(edit frame, 3, strikes[1].name, "windup {next.windup}, hits on {arrival}")
@@ -107,37 +107,54 @@ fn draw_link(edit frame: Frame, strikes: [Strike], last: Move, next: Move, link:
   spacing(edit frame, link.distance, next.reach)
 }
 
-// Draws a hit that nothing follows yet, with the time that it leaves for another.
-fn draw_opening(edit frame: Frame, name: Str, hit: Move, distance: Int) {
-  heading(edit frame, "{name} > …")
-  scale = aftermath(edit frame, name, hit, 1)
-  scale.fill(edit frame, 3, hit.recovery, hit.stun, "·", Style { color: :green })
-  longest = links.spare_frames(hit, Move { ..hit, windup: 0 })
-  note = if longest < 0 { "none is quick enough" } else { "windup {longest} at most" }
-  caption(edit frame, 3, "next move", note)
-  spacing(edit frame, distance, none)
+// Of the cancels that would be allowed after these moves, the one with the shortest delay.
+fn quickest_cancel(strikes: [Strike], roster: Roster) -> Cancel? {
+  listed = try roster.cancels.get(strikes[strikes.size - 1].name)
+  var allowed = List<Cancel>()
+  for name, cancel in listed {
+    longer = strikes + [Strike { name, is_cancel: true }]
+    if checker.refusal(longer, strikes.size, roster) is none { allowed.push(cancel) }
+  }
+
+  allowed.min_by(cancel => cancel.delay)
+}
+
+// Draws the last of these moves, which nothing follows yet, with the time that it leaves for
+// another. `is_cancel` is whether >> comes next.
+fn draw_opening(edit frame: Frame, strikes: [Strike], is_cancel: Bool, roster: Roster) {
+  chain = checker.known_moves(strikes, roster)
+  (name, move) = (strikes[chain.size - 1].name, chain[chain.size - 1])
+  quickest = if is_cancel { quickest_cancel(strikes, roster) } else { none }
+  hit = quickest.map(cancel => move.canceled(cancel)) else move
+
+  heading(edit frame, notation.spell([Strike { name }, Strike { name: "…", is_cancel }]))
+  scale = aftermath(edit frame, name, hit, quickest is not none, 1)
+  if is_cancel and quickest is none {
+    caption(edit frame, 3, "next move", "no cancel is allowed here")
+  } else {
+    scale.fill(edit frame, 3, hit.recovery, hit.stun, "·", Style { color: :green })
+    longest = links.spare_frames(hit, Move { ..hit, windup: 0 })
+    note = if longest < 0 { "none is quick enough" } else { "windup {longest} at most" }
+    caption(edit frame, 3, "next move", note)
+  }
+
+  before = if links.check(chain).last() is some(link) { link.distance } else { 0 }
+  spacing(edit frame, links.pushed(before, hit), none)
 }
 
 // Draws the link into the move at `at`. The first move has none, so it shows the link out of it.
 pub fn draw(edit frame: Frame, strikes: [Strike], at: Size, roster: Roster) {
-  chain = checker.known_moves(strikes, roster)
-  (found, next) = (links.check(chain), max(at, 1))
+  (chain, next) = (checker.known_moves(strikes, roster), max(at, 1))
   if next < chain.size {
-    draw_link(
-      edit frame,
-      strikes[next - 1..next + 1],
-      chain[next - 1],
-      chain[next],
-      found[next - 1],
-    )
+    (pair, verdicts) = (strikes[next - 1..next + 1], checker.check(strikes, roster))
+    if verdicts[next] is :link(link) {
+      draw_link(edit frame, pair, chain[next - 1], chain[next], link)
+    } else {
+      reason = verdicts[next].complaint(strikes[next].name) else panic("it's a refused cancel")
+      heading(edit frame, notation.spell(pair), reason, bad)
+    }
   } else if next == chain.size {
-    before = if found.last() is some(link) { link.distance } else { 0 }
-    draw_opening(
-      edit frame,
-      strikes[next - 1].name,
-      chain[next - 1],
-      links.pushed(before, chain[next - 1]),
-    )
+    draw_opening(edit frame, strikes[..next], strikes.get(next)?.is_cancel == true, roster)
   } else if at == 0 {
     heading(edit frame, "Any move can open a combo")
   } else {

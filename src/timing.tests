@@ -1,8 +1,12 @@
 import ./sample { linked }
 
 fn chart(names: [Text], at: Size, roster: Roster = sample.roster()) -> List<Text> {
+  drawn(linked(names), at, roster)
+}
+
+fn drawn(strikes: [Strike], at: Size, roster: Roster) -> List<Text> {
   var frame = Frame.new((64, height))
-  draw(edit frame, linked(names), at, roster)
+  draw(edit frame, strikes, at, roster)
   frame.text().lines().map(row => "{row.trim_end()}")
 }
 
@@ -80,4 +84,40 @@ test "a hit that leaves no time says so" {
   expect chart(["a"], 0, Roster {
     moves: Map.of_pairs([("a", Move { windup: 1, recovery: 5, stun: 5, push: 0 })]),
   })[3].ends_with("none is quick enough")
+}
+
+// The chart for a combo's last slot.
+fn last_chart(combo: Str, roster: Roster = sample.with_cancels()) -> List<Text> {
+  strikes = notation.find(combo)[0].strikes()
+  drawn(strikes, strikes.size - 1, roster)
+}
+
+test "a cancel is drawn with its delay in place of the recovery" {
+  expect last_chart(`{cross >> palm}`) == [
+    "─ cross >> palm  links, with 4 frames to spare ─────────────────",
+    " frame        0    5    10   15",
+    " cross        ▒▒▒                    cancel 3",
+    " palm            ░░░░░░░░░░●         windup 10, hits on 13",
+    " opponent     ██████████████████     free on frame 18",
+    " distance     ━━━◆━━━━━┫             1 step away, reach 3",
+  ]
+  expect last_chart(`{cross > palm}`)[2].ends_with("recovery 9")
+}
+
+test "a refused cancel has its reason, and no shortfall" {
+  (combo, reason) = each(
+    (`{palm >> jab}`, "palm can't cancel into jab"),
+    (`{palm >> pull > cross >> palm >> pull}`, "palm >> pull is already used"),
+  )
+  rows = last_chart(combo)
+  expect rows[0].contains("  {reason} ─") and rows[1..].all(row => row.is_empty())
+}
+
+test "an empty slot after a cancel's mark shows the shortest delay that's allowed there" {
+  roster = moves.parse("{sample.cancel_file}\npalm >> jab 9")
+  rows = last_chart(`{palm >> }`, roster)
+  expect rows[0].contains("palm >> …") and rows[2].ends_with("cancel 4")
+  expect rows[3].ends_with("windup 16 at most")
+  expect last_chart(`{palm >> pull > palm >> }`, roster)[2].ends_with("cancel 9")
+  expect last_chart(`{pull >> }`)[3].ends_with("  no cancel is allowed here")
 }
