@@ -1,17 +1,34 @@
 // Which moves could go in a slot of a combo.
-import ./checker { Verdict, hits_at, known_moves }
+import ./checker { Verdict, hits_at, is_same_cancel, known_moves }
 import ./links
 import ./moves { Move, Roster }
 import ./notation { Combo, Slot, Strike }
 import ./rewriting { Rewrite, spans_name }
 
-// Whether everything that the move at `at` has a say in works: it hits, the next move links from
-// it, and its push leaves every later move in reach. Other links may be broken, so that a combo
-// with two faults can be mended one at a time.
+// Whether the mark at a position is a once cancel that's written again later in the combo.
+pub fn uses_up(strikes: [Strike], at: Int, roster: Roster) -> Bool {
+  claim result
+    == (checker.cancel_into(strikes, at, roster) is some(cancel)
+      and cancel.is_once
+      and any later in at..strikes.size { is_same_cancel(strikes, at, later) })
+
+  if checker.cancel_into(strikes, at, roster)?.is_once != true { return false }
+  for later in at + 1..strikes.size {
+    if is_same_cancel(strikes, at, later) { return true }
+  }
+
+  false
+}
+
+// Whether everything that the move at `at` has a say in works: it hits, the next move follows by
+// its own mark, its push leaves every later move in reach, and it takes no once cancel from a later
+// one. Other links may be broken, so that a combo with two faults can be mended one at a time.
 pub spec fn works_at(strikes: [Strike], at: Int, roster: Roster) -> Bool {
   chain = known_moves(strikes, roster)
   hits_at(strikes, at, roster)
     and (at + 1 >= chain.size or hits_at(strikes, at + 1, roster))
+    and not uses_up(strikes, at, roster)
+    and not uses_up(strikes, at + 1, roster)
     and every later in at + 1..chain.size {
       links.distance_after(0, chain[..later]) <= chain[later].reach
     }
@@ -23,6 +40,7 @@ fn works(strikes: [Strike], at: Size, roster: Roster) -> Bool {
 
   verdicts = checker.check(strikes, roster)
   if not verdicts[at].hits() { return false }
+  if uses_up(strikes, at, roster) or uses_up(strikes, at + 1, roster) { return false }
   chain = known_moves(strikes, roster)
   if at + 1 == chain.size { return true }
   verdicts[at + 1].hits() and links.check(chain)[at..].all(link => link.steps_short == 0)
@@ -121,7 +139,10 @@ pub fn offer(line: Str, caret: Size, roster: Roster) -> Offer? {
 
   (combo, at) = try notation.slot_at(line, caret)
   slot = combo.slots[at]
-  (start, end) = if slot.name.is_empty() { (caret, caret) } else { (slot.start, slot.end()) }
+
+  // A name mustn't go between a cancel's two arrows.
+  place = max(caret, slot.mark_end())
+  (start, end) = if slot.name.is_empty() { (place, place) } else { (slot.start, slot.end()) }
   if is_prose(slot.name) { return Offer { start, end, names: [] } }
 
   typed = slot.before(caret)

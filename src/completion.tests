@@ -2,9 +2,9 @@ import ./sample
 import ./small_moves { SmallMove, play, roster_of }
 
 // The caret is at the | in the line.
-fn offered(marked: Str) -> List<Text>? {
+fn offered(marked: Str, roster: Roster = sample.roster()) -> List<Text>? {
   (before, _) = marked.cut('|')
-  offer(marked.replace("|", ""), before.size, sample.roster()).map(found => found.names)
+  offer(marked.replace("|", ""), before.size, roster).map(found => found.names)
 }
 
 test "any move can open a combo" {
@@ -39,6 +39,26 @@ test "a fault elsewhere doesn't stop completion, but an unknown move before it d
 test "prose is never completed" {
   expect offered(`jab > | {jab}`) is none
   expect offered(`{jab > |and then some prose`) == []
+}
+
+test "after a cancel's mark, only the cancels that connect are offered" {
+  roster = sample.with_cancels()
+  expect offered(`{cross >> |}`, roster) == ["jab", "palm"]
+  expect offered(`{jab >> |}`, roster) == []
+  expect offered(`{palm >> pull > cross >> palm >> |}`, roster) == []
+}
+
+test "the next move has to follow by its own mark" {
+  expect offered(`{| >> jab}`, sample.with_cancels()) == ["cross"]
+  expect offered(`{| > palm}`, sample.with_cancels()) == []
+}
+
+test "nothing is offered that would use up a once cancel that's written later" {
+  (roster, between) = (sample.with_cancels(), each("cross", "typo"))
+  expect offered("\{palm >> | > {between} >> palm > pull}", roster) == ["pull"]
+  expect offered("\{palm >> | > {between} >> palm >> pull}", roster) == []
+  expect offered("\{| >> pull > {between} >> palm}", roster) == ["palm"]
+  expect offered("\{| >> pull > {between} >> palm >> pull}", roster) == []
 }
 
 type Name = a | b | c

@@ -5,7 +5,7 @@ import ./notation { Combo, Slot, is_combo, is_slot }
 // Whether `start..end` is all of a slot's name, or a place in a slot that has none.
 pub spec fn spans_name(slot: Slot, start: Int, end: Int) -> Bool {
   if slot.name.size == 0 {
-    slot.mark < start <= slot.stop and end == start
+    slot.mark_end() <= start <= slot.stop and end == start
   } else {
     start == slot.start and end == slot.start + slot.name.size
   }

@@ -387,6 +387,12 @@ test "Tab inside a name replaces all of it" {
   expect after_keys(`{jab >  sweep }`, "{right.repeat(7)}\t{down}\r") == `{jab >  cross| }`
 }
 
+test "Tab between a cancel's arrows puts the name after them" {
+  var editor = Editor.new("", sample.with_cancels())
+  editor.press("\{palm >>{left}\t")
+  expect editor.marked() == `{palm >>pull|}`
+}
+
 type Pick = Int where 0 <= it <= 2
 
 // Each name starts with the one before it, so that a part of one can be taken for another.
