@@ -1,7 +1,7 @@
 // The editor's state, and what the designer can do to it. There are no ports here.
 import ./buffer { Buffer }
 import ./checker
-import ./completion { Offer }
+import ./completion { Choice, Offer }
 import ./lines
 import ./moves { Roster }
 import ./notation { Strike }
@@ -159,7 +159,7 @@ fn App.offer(self) -> Offer? {
   completion.offer(line, caret, @roster.value)
 }
 
-pub fn App.offered(self) -> List<Text> {
+pub fn App.offered(self) -> List<Choice> {
   // The menu and the panel list just the offer for the caret's place, with the moves in use.
   claim if lines.at(@notes.text, @notes.caret) returns line
       and completion.offer(
@@ -167,38 +167,47 @@ pub fn App.offered(self) -> List<Text> {
         @notes.caret - line.start,
         @roster.value,
       ) returns found {
-    if found is some(offer) { result == offer.names } else { result.is_empty() }
+    if found is some(offer) { result == offer.choices } else { result.is_empty() }
   }
 
-  if @offer() is some(offer) { offer.names } else { [] }
+  if @offer() is some(offer) { offer.choices } else { [] }
 }
 
-fn App.family(self) -> List<Text> {
+fn App.family(self) -> List<Choice> {
   (line, caret) = @notes.line_and_caret()
   completion.family(line, caret, @roster.value)
 }
 
 // The rows of the menu that's open.
-pub fn App.menu(self) -> List<Text> {
+pub fn App.menu(self) -> List<Choice> {
   claim if @popup is :completions { result == @offered() }
-  claim every name in result { @offered().has(name) }
+  claim every choice in result { @offered().has(choice) }
 
   if @popup is :family { @family() } else { @offered() }
 }
 
-// After a finished name, starts another link. Returns false if no move could take that link.
-fn App.extend_combo(edit self) -> Bool {
+// Replaces the bytes `start..end` of the caret's line. If it's given the offset of a > before them,
+// it makes that a >> in the same edit, so that they're undone together.
+fn App.rewrite(edit self, doubled: Size?, start: Size, end: Size, text: Str) {
+  line = @notes.line().start
+  mark = doubled else return @notes.replace(line + start, line + end, text)
+  @notes.replace(line + mark, line + end, ">{@notes.text[line + mark..line + start]}{text}")
+}
+
+// After a finished name, starts another link. Returns false if no move could take that link. If
+// `adds_cancel` is set, the name's own > becomes >> either way.
+fn App.extend_combo(edit self, adds_cancel: Bool) -> Bool {
   (line, caret) = @notes.line_and_caret()
   (combo, at) = notation.slot_at(line, caret) else return true
   slot = combo.slots[at]
   if caret < slot.end() or not @roster.value.moves.has(slot.name) { return true }
 
-  var strikes = combo.strikes()
+  var strikes = completion.with_choice(combo.strikes(), at, Choice { name: slot.name, adds_cancel })
   strikes.insert(at + 1, Strike { name: "" })
-  if completion.candidates(strikes, at + 1, @roster.value).is_empty() { return false }
-  end = @notes.line().start + slot.end()
-  @notes.replace(end, end, " > ")
-  true
+  goes_on = not completion.candidates(strikes, at + 1, @roster.value).is_empty()
+  link = if goes_on { " > " } else { "" }
+  @rewrite(if adds_cancel { slot.mark } else { none }, slot.end(), slot.end(), link)
+  goes_on
 }
 
 fn App.why_no_choice(self) -> Text {
@@ -222,8 +231,8 @@ fn App.complete(edit self) {
   }
 }
 
-fn App.complete_or_extend(edit self) {
-  choices: List<Text> = if @extend_combo() { @offered() } else { [] }
+fn App.complete_or_extend(edit self, adds_cancel: Bool = false) {
+  choices: List<Choice> = if @extend_combo(adds_cancel) { @offered() } else { [] }
   match choices {
     [] => @notice = :failure(@why_no_choice())
     [only] => @accept(only)
@@ -235,25 +244,25 @@ fn App.complete_or_extend(edit self) {
 pub fn App.choose(edit self) {
   // It's put in, unless it's the name that was typed in the menu of that name's family.
   spec was = old self
-  claim if was.menu() returns names
+  claim if was.menu() returns choices
       and was.notes.line_and_caret() returns (line, caret)
       and notation.slot_at(line, caret) returns some((combo, at))
-      and (was.popup is not :family or names[was.selected] != combo.slots[at].name) {
-    App.accept(name: names[was.selected]) called and App.complete_or_extend never called
+      and (was.popup is not :family or choices[was.selected].name != combo.slots[at].name) {
+    App.accept(choice: choices[was.selected]) called and App.complete_or_extend never called
   }
 
-  name = @menu()[@selected]
+  choice = @menu()[@selected]
   (line, caret) = @notes.line_and_caret()
   (combo, at) = notation.slot_at(line, caret) else panic("the menu is only open inside a combo")
-  goes_on = @popup is :family and name == combo.slots[at].name
+  goes_on = @popup is :family and choice.name == combo.slots[at].name
   @popup = :closed
-  if goes_on { @complete_or_extend() } else { @accept(name) }
+  if goes_on { @complete_or_extend(choice.adds_cancel) } else { @accept(choice) }
 }
 
-fn App.accept(edit self, name: Str) {
-  proved require @offered().has(name)
+fn App.accept(edit self, choice: Choice) {
+  proved require @offered().has(choice)
 
-  // The chosen name takes the place of the offer's span, and the rest of the notes stay.
+  // The choice is put into the caret's line, and the rest of the notes stay.
   spec text = old @notes.text
   spec caret = old @notes.caret
   claim if lines.at(text, caret) returns line
@@ -262,13 +271,12 @@ fn App.accept(edit self, name: Str) {
         caret - line.start,
         @roster.value,
       ) returns some(found) {
-    @notes.text.bytes
-      == text.bytes[..line.start + found.start] + name.bytes + text.bytes[line.start + found.end..]
+    found.applied(text.bytes[line.start..line.end], choice) is some(completed)
+      and @notes.text.bytes == text.bytes[..line.start] + completed + text.bytes[line.end..]
   }
 
   offer = @offer() else panic("a name is only offered inside a combo")
-  start = @notes.line().start
-  @notes.replace(start + offer.start, start + offer.end, name)
+  @rewrite(if choice.adds_cancel { offer.mark } else { none }, offer.start, offer.end, choice.name)
 }
 
 pub fn App.move_in_menu(edit self, down: Int) {

@@ -46,39 +46,79 @@ fn works(strikes: [Strike], at: Size, roster: Roster) -> Bool {
   verdicts[at + 1].hits() and links.check(chain)[at..].all(link => link.steps_short == 0)
 }
 
-fn with_name(strikes: [Strike], at: Size, name: Str) -> List<Strike> {
+// A move for a slot. If `adds_cancel` is set, it turns the slot's > into >>.
+pub data Choice { name: Text, adds_cancel: Bool = false }
+
+pub fn Choice.label(self) -> Text {
+  if @adds_cancel { ">> {@name}" } else { @name }
+}
+
+pub fn with_choice(strikes: [Strike], at: Size, choice: Choice) -> List<Strike> {
   require at < strikes.size
-  claim result.size == strikes.size and result[at] == Strike { ..strikes[at], name }
+  claim result.size == strikes.size and result[at].name == choice.name
+  claim result[at].is_cancel == (strikes[at].is_cancel or choice.adds_cancel)
   claim every other in 0..strikes.size { other == at or result[other] == strikes[other] }
 
   var changed = copy strikes
-  changed[at].name = name
+  changed[at].name = choice.name
+  if choice.adds_cancel { changed[at].is_cancel = true }
   changed
 }
 
-// Returns the moves that could take the place of `strikes[at]`, in the order of the move file.
-pub fn candidates(strikes: [Strike], at: Size, roster: Roster) -> List<Text> {
+// Whether a choice works in a slot, and only changes a > where the move wouldn't work without that.
+pub spec fn fits(strikes: [Strike], at: Size, choice: Choice, roster: Roster) -> Bool {
+  at < strikes.size
+    and works_at(with_choice(strikes, at, choice), at, roster)
+    and (not choice.adds_cancel
+      or (at > 0
+        and not strikes[at].is_cancel
+        and not works_at(with_choice(strikes, at, Choice { name: choice.name }), at, roster)))
+}
+
+// Returns the moves that could take the place of `strikes[at]`, and then those that could only as a
+// cancel. Each group is in the order of the move file.
+pub fn candidates(strikes: [Strike], at: Size, roster: Roster) -> List<Choice> {
   require at < strikes.size
 
   // The checker accepts each one.
-  claim every name in result {
-    checker.check(with_name(strikes, at, name), roster)[at].hits()
+  claim every choice in result {
+    checker.check(with_choice(strikes, at, choice), roster)[at].hits()
   }
 
-  // They're exactly the moves that work there.
-  claim every name in result { works_at(with_name(strikes, at, name), at, roster) }
-  claim every name in roster.moves.keys() {
-    if works_at(with_name(strikes, at, name), at, roster) { result.has(name) }
+  // They're exactly the choices that fit there.
+  claim every choice in result { fits(strikes, at, choice, roster) }
+  claim every choice: Choice {
+    if fits(strikes, at, choice, roster) { result.has(choice) }
   }
 
-  roster.moves.keys().filter(name => works(with_name(strikes, at, name), at, roster))
+  // Only the cancels that are listed need to be tried.
+  is_link = at > 0 and not strikes[at].is_cancel
+  listed = if is_link { roster.cancels.get(strikes[at - 1].name) } else { none }
+  var found = List<Choice>(), cancels = List<Choice>()
+  for name, _ in roster.moves {
+    plain = Choice { name }
+    if works(with_choice(strikes, at, plain), at, roster) {
+      found.push(plain)
+    } else if listed?.has(name) == true {
+      cancel = Choice { name, adds_cancel: true }
+      if works(with_choice(strikes, at, cancel), at, roster) { cancels.push(cancel) }
+    }
+  }
+
+  found + cancels
 }
 
-// Returns the moves that could come next, if the combo ended with these.
-pub fn followers(strikes: [Strike], roster: Roster) -> List<Text> {
-  var longer = copy strikes
-  longer.push(Strike { name: "" })
-  candidates(longer, strikes.size, roster)
+// Returns the moves that could come next, if the combo ended at `at`. All that counts of the rest
+// is its once cancels, from the link after the next one on.
+pub fn followers(strikes: [Strike], at: Size, roster: Roster) -> List<Choice> {
+  // The second empty slot parts the new move from the rest.
+  (next, empty) = (at + 1, Strike { name: "" })
+  parted = strikes[..next] + [empty, empty] + strikes[next..]
+  var found = candidates(parted[..next + 1], next, roster)
+  found.retain(
+    choice => not (choice.adds_cancel and uses_up(with_choice(parted, next, choice), next, roster))
+  )
+  found
 }
 
 // Several words are prose after an unclosed brace, and completion mustn't swallow them.
@@ -111,28 +151,40 @@ pub fn unknown_start(slot: Slot, caret: Size, roster: Roster) -> Text? {
   }
 }
 
-// Any of `names` can replace the bytes `start..end` of a line.
-pub data Offer { start: Size, end: Size, names: List<Text> }
+// The name of any of `choices` can replace the bytes `start..end` of a line. The slot's mark is at
+// `mark`.
+pub data Offer { mark: Size, start: Size, end: Size, choices: List<Choice> }
+
+// The line with a choice put in.
+pub spec fn Offer.applied(self, line: [u8], choice: Choice) -> [u8]? {
+  if not (@mark <= @start <= @end <= line.size) { return none }
+  line[..@mark]
+    + rewriting.arrow(choice.adds_cancel)
+    + line[@mark..@start]
+    + choice.name.bytes
+    + line[@end..]
+}
 
 // Completes the name that the caret is in, from the part of it that's before the caret. Returns
 // none outside a combo.
 pub fn offer(line: Str, caret: Size, roster: Roster) -> Offer? {
   claim (result is none) == (notation.slot_at(line, caret) is none)
   claim if result is some(found) and notation.slot_at(line, caret) is some((combo, at)) {
-    spans_name(combo.slots[at], found.start, found.end) and every name in found.names {
-      roster.moves.has(name) and works_at(with_name(combo.strikes(), at, name), at, roster)
-    }
+    found.mark == combo.slots[at].mark
+      and spans_name(combo.slots[at], found.start, found.end)
+      and every choice in found.choices {
+        roster.moves.has(choice.name) and fits(combo.strikes(), at, choice, roster)
+      }
   }
 
-  // No move that works there is left out, if it starts with the letters before the caret.
+  // No choice that fits there is left out, if it starts with the letters before the caret.
   claim if result is some(found)
       and notation.slot_at(line, caret) is some((combo, at))
       and (every byte in combo.slots[at].name.bytes { not notation.is_blank(byte) }) {
     typed = line.bytes[found.start..caret.clamp(found.start, found.end)]
-    every name in roster.moves.keys() {
-      if name.bytes.starts_with(typed)
-          and works_at(with_name(combo.strikes(), at, name), at, roster) {
-        found.names.has(name)
+    every choice: Choice {
+      if choice.name.bytes.starts_with(typed) and fits(combo.strikes(), at, choice, roster) {
+        found.choices.has(choice)
       }
     }
   }
@@ -143,25 +195,26 @@ pub fn offer(line: Str, caret: Size, roster: Roster) -> Offer? {
   // A name mustn't go between a cancel's two arrows.
   place = max(caret, slot.mark_end())
   (start, end) = if slot.name.is_empty() { (place, place) } else { (slot.start, slot.end()) }
-  if is_prose(slot.name) { return Offer { start, end, names: [] } }
+  if is_prose(slot.name) { return Offer { mark: slot.mark, start, end, choices: [] } }
 
   typed = slot.before(caret)
-  names = candidates(combo.strikes(), at, roster).filter(name => name.starts_with(typed))
-  Offer { start, end, names }
+  choices = candidates(combo.strikes(), at, roster).filter(choice => choice.name.starts_with(typed))
+  Offer { mark: slot.mark, start, end, choices }
 }
 
-// At the end of a whole name that starts longer ones which work there, returns the offer's names
+// At the end of a whole name that starts longer ones which work there, returns the offer's choices
 // with the typed one first. It's empty anywhere else.
-pub fn family(line: Str, caret: Size, roster: Roster) -> List<Text> {
+pub fn family(line: Str, caret: Size, roster: Roster) -> List<Choice> {
   claim if offer(line, caret, roster) returns some(found)
       and notation.slot_at(line, caret) returns some((combo, at)) {
     slot = combo.slots[at]
     if caret == slot.end()
         and roster.moves.has(slot.name)
-        and any name in found.names { name != slot.name } {
-      (every name in result { found.names.has(name) })
-        and (every name in found.names { result.has(name) })
-        and (result[0] == slot.name) == found.names.has(slot.name)
+        and any choice in found.choices { choice.name != slot.name } {
+      (every choice in result { found.choices.has(choice) })
+        and (every choice in found.choices { result.has(choice) })
+        and (result[0].name == slot.name)
+          == any choice in found.choices { choice.name == slot.name }
     } else {
       result.is_empty()
     }
@@ -172,25 +225,29 @@ pub fn family(line: Str, caret: Size, roster: Roster) -> List<Text> {
   if caret != combo.slots[at].end() or not roster.moves.has(typed) { return [] }
 
   found = offer(line, caret, roster) else panic("the caret is in a combo")
-  longer = found.names.filter(name => name != typed)
-  if longer.is_empty() or not found.names.has(typed) { longer } else { [typed] + longer }
+  longer = found.choices.filter(choice => choice.name != typed)
+  if longer.is_empty() {
+    []
+  } else {
+    found.choices.filter(choice => choice.name == typed) + longer
+  }
 }
 
-// Put any offered name into the line, and read the line again. The combo then has that move in that
-// slot, its other moves are as they were, and the checker accepts it.
+// Put any offered choice into the line, and read the line again. The combo then has that move in
+// that slot, its other moves and marks are as they were, and the checker accepts it.
 pub proof fn offers_are_accepted(
   line: Str,
   caret: Size,
   roster: Roster,
-  name: Str,
+  choice: Choice,
   completed: Str,
 ) {
   require moves.has_usable_names(roster)
   claim if offer(line, caret, roster) returns some(found)
       and notation.slot_at(line, caret) returns some((was, at))
-      and with_name(was.strikes(), at, name) returns wanted
-      and found.names.has(name)
-      and completed.bytes == line.bytes[..found.start] + name.bytes + line.bytes[found.end..]
+      and with_choice(was.strikes(), at, choice) returns wanted
+      and found.choices.has(choice)
+      and completed.bytes == found.applied(line, choice)
       and notation.find(completed) returns combos {
     any now in combos {
       now.start == was.start
@@ -201,15 +258,16 @@ pub proof fn offers_are_accepted(
 
   if offer(line, caret, roster) returns some(found)
       and notation.slot_at(line, caret) returns some((was, at))
-      and with_name(was.strikes(), at, name) returns wanted
-      and found.names.has(name)
-      and completed.bytes == line.bytes[..found.start] + name.bytes + line.bytes[found.end..]
+      and with_choice(was.strikes(), at, choice) returns wanted
+      and found.choices.has(choice)
+      and completed.bytes == found.applied(line, choice)
       and notation.find(completed) returns combos {
     spec change = Rewrite {
       before: line.bytes,
       start: found.start,
       end: found.end,
-      name: name.bytes,
+      name: choice.name.bytes,
+      adds_cancel: choice.adds_cancel,
       after: completed.bytes,
     }
 

@@ -1,10 +1,12 @@
 import ./sample
 import ./small_moves { SmallMove, play, roster_of }
 
+fn labels(choices: [Choice]) -> List<Text> { choices.map(choice => choice.label()) }
+
 // The caret is at the | in the line.
 fn offered(marked: Str, roster: Roster = sample.roster()) -> List<Text>? {
   (before, _) = marked.cut('|')
-  offer(marked.replace("|", ""), before.size, roster).map(found => found.names)
+  offer(marked.replace("|", ""), before.size, roster).map(found => labels(found.choices))
 }
 
 test "any move can open a combo" {
@@ -16,7 +18,7 @@ test "moves that are too slow or too short aren't offered" {
   expect offered(`{jab > jab > |}`) == ["jab", "cross"]
   expect offered(`{jab > jab > jab > |`) == ["cross"]
   expect offered(`{sweep > |}`) == []
-  expect followers(sample.linked(["jab", "jab"]), sample.roster()) == ["jab", "cross"]
+  expect labels(followers(sample.linked(["jab", "jab"]), 1, sample.roster())) == ["jab", "cross"]
 }
 
 test "only what's before the caret narrows the offer" {
@@ -80,8 +82,8 @@ test "a slot's offers are the moves that make a true combo, if any does" (
     if play(chain).all(miss => miss == (0, 0)) { winners.push(name.name) }
   }
 
-  if not winners.is_empty() { expect found.names == winners }
-  for name in found.names {
+  if not winners.is_empty() { expect labels(found.choices) == winners }
+  for name in labels(found.choices) {
     completed = "{line[..found.start]}{name}{line[found.end..]}"
     expect checker.check(notation.find(completed)[0].strikes(), roster)[head.size].hits()
   }

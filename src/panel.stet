@@ -2,7 +2,7 @@
 import extra/term_ui as ui
 import extra/tui { Frame, Run, Style }
 import ./app { App }
-import ./completion
+import ./completion { Choice }
 import ./notation { Combo }
 import ./timing
 
@@ -23,7 +23,8 @@ fn draw_hint(edit frame: Frame) {
   for row, text in hint { frame.put(2, row + 2, text, Style { dim: true }) }
 }
 
-fn move_list(title: Str, names: [Text], if_empty: Str) {
+fn move_list(title: Str, choices: [Choice], if_empty: Str) {
+  names = choices.map(choice => choice.label())
   listed: Text = if names.is_empty() { if_empty } else { names.join("  ") }
   style = Style { color: if names.is_empty() { :yellow } else { :green } }
   ui.styled_text([Run { text: " {title} " }, Run { text: listed, style }], wraps: false)
@@ -40,7 +41,7 @@ pub fn show(state: App) {
 
   // The menu's choice is shown as if it had been accepted.
   if state.popup.is_menu() {
-    (strikes[at].name, shown) = (state.menu()[state.selected], at)
+    (strikes, shown) = (completion.with_choice(strikes, at, state.menu()[state.selected]), at)
   }
 
   ui.canvas(
@@ -56,11 +57,7 @@ pub fn show(state: App) {
   }
 
   if roster.moves.has(strikes[at].name) {
-    move_list(
-      "After {strikes[at].name}:",
-      completion.followers(strikes[..at + 1], roster),
-      if_empty,
-    )
+    move_list("After {strikes[at].name}:", completion.followers(strikes, at, roster), if_empty)
   } else {
     move_list("Tab completes:", state.offered(), if_empty)
   }

@@ -12,21 +12,40 @@ pub spec fn spans_name(slot: Slot, start: Int, end: Int) -> Bool {
 }
 
 // The bytes `start..end` of the line `before` give way to `name`, which makes the line `after`.
-pub spec data Rewrite { before: [u8], start: Int, end: Int, name: [u8], after: [u8] }
+// If `adds_cancel` is set, the slot's > becomes >> as well.
+pub spec data Rewrite {
+  before: [u8],
+  start: Int,
+  end: Int,
+  name: [u8],
+  adds_cancel: Bool,
+  after: [u8],
+}
+
+pub spec fn arrow(adds_cancel: Bool) -> [u8] {
+  if adds_cancel { ['>'] } else { [] }
+}
 
 pub spec fn Rewrite.replaces(self, slot: Slot) -> Bool {
-  0 <= @start <= @end <= @before.size
-    and @after == @before[..@start] + @name + @before[@end..]
+  slot.mark < @start <= @end <= @before.size
+    and @after
+      == @before[..slot.mark]
+        + arrow(@adds_cancel)
+        + @before[slot.mark..@start]
+        + @name
+        + @before[@end..]
+    and (not @adds_cancel or (@before[slot.mark] == '>' and not slot.is_cancel))
     and spans_name(slot, @start, @end)
     and is_name(@name)
 }
 
-spec fn Rewrite.growth(self) -> Int { @name.size - (@end - @start) }
+spec fn Rewrite.growth(self) -> Int { arrow(@adds_cancel).size + @name.size - (@end - @start) }
 
 proof fn replaced_slot(change: Rewrite, was: Slot, now: Slot) {
   require change.replaces(was), is_slot(change.before, was), is_slot(change.after, now)
   require now.mark == was.mark
   claim now.stop == was.stop + change.growth() and now.name.bytes == change.name
+  claim now.is_cancel == (was.is_cancel or change.adds_cancel)
 }
 
 // Slots before the changed one stay where they were, and those after it move along together.
@@ -39,6 +58,8 @@ proof fn slots_match(change: Rewrite, was: Combo, now: Combo, at: Int, index: In
   claim change.after.get(now.slots[index].stop) == change.before.get(was.slots[index].stop)
   claim now.slots[index].name.bytes
     == if index == at { change.name } else { was.slots[index].name.bytes }
+  claim now.slots[index].is_cancel
+    == (was.slots[index].is_cancel or (index == at and change.adds_cancel))
 
   if index > 0 { slots_match(change, was, now, at, index - 1) }
   if index < at {
@@ -64,13 +85,14 @@ pub proof fn keeps_brace(change: Rewrite, was: Combo, at: Int) {
   if at > 0 { in_order(change.before, was, 0, at) }
 }
 
-// The combo has the new name in that slot, and is otherwise the same.
+// The combo has the new name and mark in that slot, and is otherwise the same.
 pub proof fn reads_back(change: Rewrite, was: Combo, now: Combo, at: Int) {
   require is_combo(change.before, was), is_combo(change.after, now), now.start == was.start
   require 0 <= at < was.slots.size, change.replaces(was.slots[at])
   claim now.slots.size == was.slots.size
   claim every index, slot in was.slots {
     now.slots[index].name.bytes == if index == at { change.name } else { slot.name.bytes }
+      and now.slots[index].is_cancel == (slot.is_cancel or (index == at and change.adds_cancel))
   } by {
     slots_match(change, was, now, at, index)
   }

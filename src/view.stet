@@ -75,7 +75,9 @@ fn notes_page(edit state: App, width: Size, height: Size) {
       frame.rows,
     )
     page.draw(edit frame, state.notes, state.roster.value, state.top)
-    if state.popup.is_menu() { menu.draw(edit frame, state.menu(), state.selected) }
+    if state.popup.is_menu() {
+      menu.draw(edit frame, state.menu().map(choice => choice.label()), state.selected)
+    }
   })
 }
 

@@ -4,7 +4,7 @@ import ./checker
 import ./moves { Roster }
 import ./notation
 import ./sample
-import ./small_moves { SmallMove, play, roster_of }
+import ./small_moves { Game, Pick, Press, SmallMove, letters, play, roster_of }
 
 with Fs, Disk, FileInfo, FileControl = FakeDisk.new()
 
@@ -55,6 +55,8 @@ fn Editor.dialog_text(self) -> Text {
 fn Editor.move_list(self) -> Str { @screen.lines()[21].trim() }
 
 fn Editor.status(self) -> Str { @screen.lines()[22].trim() }
+
+fn Editor.choices(self) -> List<Text> { @state.menu().map(choice => choice.label()) }
 
 fn after_keys(notes: Str, keys: Str) -> Text {
   var editor = Editor.new(notes)
@@ -393,8 +395,6 @@ test "Tab between a cancel's arrows puts the name after them" {
   expect editor.marked() == `{palm >>pull|}`
 }
 
-type Pick = Int where 0 <= it <= 2
-
 // Each name starts with the one before it, so that a part of one can be taken for another.
 const nested_names: List<Text> = ["掌", "掌k", "掌ké"]
 
@@ -454,7 +454,7 @@ fn with_kicks(keys: Str, move_file: Str = kicks) -> Editor {
 fn Editor.menu(self) -> List<Text> {
   rows = @screen.lines()[1..9].map(row => row.replace("▸", ""))
   if @screen.contains("▸") {
-    rows.filter_map(row => row.words().first().map(name => "{name}"))
+    rows.filter(row => not row.is_blank()).map(row => "{row.trim()}")
   } else {
     []
   }
@@ -547,7 +547,7 @@ test "at the end of a whole name, Tab offers the family that plays, or else the 
   if not longer.is_empty() {
     names = (playable(small, combo, slot, [combo[slot]]) + longer).map(pick => nested_names[pick])
     if names.size > 1 {
-      expect editor.marked() == "{head}{typed}|{tail}" and editor.state.menu() == names
+      expect editor.marked() == "{head}{typed}|{tail}" and editor.choices() == names
       editor.press("{down.repeat(choice)}\r")
     }
 
@@ -565,7 +565,117 @@ test "at the end of a whole name, Tab offers the family that plays, or else the 
     [] => expect editor.marked() == "{head}{typed}|{tail}"
       and editor.status() == "No move connects here"
     [only] => expect editor.marked() == "{head}{typed} > {only}|{tail}"
-    else => expect editor.marked() == "{head}{typed} > |{tail}" and editor.state.menu() == next
+    else => expect editor.marked() == "{head}{typed} > |{tail}" and editor.choices() == next
+  }
+}
+
+fn with_cancels(keys: Str) -> Editor { with_kicks(keys, sample.cancel_file) }
+
+// The caret is at the | in the notes.
+fn at_caret(marked: Str, roster: Roster = sample.with_cancels()) -> Editor {
+  var editor = Editor.new(marked.replace("|", ""), roster)
+  editor.state.go_to(marked.cut('|').0.size)
+  editor.press("")
+  editor
+}
+
+test "Tab offers the cancels after the links, and one Ctrl-Z undoes a cancel's mark and name" {
+  var editor = with_cancels(`{cross`)
+  expect editor.move_list() == "After cross: jab  cross  >> palm"
+  editor.press("\t")
+  expect editor.marked() == `{cross > |}` and editor.menu() == ["jab", "cross", ">> palm"]
+  editor.press("{down}{down}")
+  expect editor.screen.contains("cross >> palm  links, with 4 frames to spare")
+  editor.press("\r")
+  expect editor.marked() == `{cross >> palm|}`
+  editor.press(ctrl('z'))
+  expect editor.marked() == `{cross > |}`
+  expect with_cancels("\{cross >> \t").menu() == ["jab", "palm"]
+}
+
+test "Tab adds a link that only a cancel can take, unless that cancel is used" {
+  expect with_cancels("\{palm\t").marked() == `{palm >> pull|}`
+  editor = with_cancels("\{palm >> pull > cross >> palm\t")
+  expect editor.marked() == `{palm >> pull > cross >> palm|}`
+  expect editor.status() == "No move connects here"
+}
+
+test "the panel's lists leave out a once cancel that's written later" {
+  (notes, listed) = each(
+    (`{palm > | > cross >> palm}`, "Tab completes: >> pull"),
+    (`{palm > | > cross >> palm >> pull}`, "Tab completes: no move connects"),
+    (`{pal|m > cross >> palm >> pull}`, "After palm: no move connects"),
+    (`{pal|m >> pull}`, "After palm: >> pull"),
+    (`{jab > pu|}`, "Tab completes: no move connects"),
+  )
+  expect at_caret(notes).move_list() == listed
+}
+
+test "a move that Tab adds before a cancel leaves that cancel's mark alone" {
+  var editor = at_caret(`{jab|>>palm}`)
+  editor.press("\t")
+  expect editor.marked() == `{jab > cross|>>palm}`
+}
+
+const palms = "{sample.cancel_file}\npalm_far 12 9 9 1\npalm_low 5 9 9 1\ncross >> palm_far 2"
+
+test "a typed name that only connects as a cancel is first in its family, and goes on as one" {
+  var editor = with_kicks("\{cross > palm\t", "{palms}\npalm >> cross 1")
+  expect editor.choices() == [">> palm", "palm_low", ">> palm_far"]
+  editor.press("\r")
+  expect editor.marked() == `{cross >> palm > |}` and editor.menu() == [">> cross", ">> pull"]
+  editor.press(ctrl('z'))
+  expect editor.marked() == `{cross > palm|}`
+  editor.press("\t{up}\r")
+  expect editor.marked() == `{cross >> palm_far|}`
+}
+
+test "the typed name becomes a cancel even if no move can follow it" {
+  editor = with_kicks("\{cross > palm\t\r", palms.replace("pull  4", "pull  40"))
+  expect editor.marked() == `{cross >> palm|}` and editor.status() == "No move connects here"
+}
+
+// Whether the move at `slot` could be offered there, by playing the combo with and without its
+// cancels.
+fn plays(game: Game, combo: [Press], slot: Size) -> Bool {
+  var plain = copy combo
+  for at in slot..min(slot + 2, combo.size) { plain[at].is_cancel = false }
+  (faults, others) = (game.faults(combo), game.faults(plain))
+  faults[slot..].first_items(2).all(fault => fault.is_empty())
+    and faults[min(slot + 2, combo.size)..] == others[min(slot + 2, combo.size)..]
+    and play(combo.map(press => game.moves[press.pick].move()))[slot..].all(miss => miss.1 == 0)
+}
+
+test "among any links and cancels, Tab offers what plays, and changes no other mark" (
+  game: Game,
+  presses: [Press; 5],
+  choice: Pick,
+) {
+  for slot in 0..presses.size {
+    var labels = List<Text>(), results = List<Text>(), combo = presses
+    for adds_cancel in [false, true] {
+      for pick in 0..3 {
+        combo[slot] = Press { pick, is_cancel: presses[slot].is_cancel or adds_cancel }
+        if labels.has(letters[pick]) or not plays(game, combo, slot) { continue }
+        labels.push("{if adds_cancel { ">> " } else { "" }}{letters[pick]}")
+        results.push("掌\n\{{small_moves.written(combo)}}")
+      }
+    }
+
+    notes = "掌\n\{{small_moves.written(presses)}}"
+    var editor = Editor.new(notes, game.roster())
+    editor.state.go_to("掌\n".size + small_moves.written(presses[..slot + 1]).size)
+    editor.press("\t")
+    if labels.size > 1 {
+      expect editor.choices() == labels
+      editor.press("{down.repeat(choice)}\r")
+    }
+
+    expect editor.state.popup is :closed
+    expect editor.state.notes.text
+      == if results.is_empty() { notes } else { results[choice % results.size] }
+    editor.press(ctrl('z'))
+    expect editor.state.notes.text == notes
   }
 }
 
@@ -707,7 +817,7 @@ test "the panel's next moves are those that hit when the combo is played up to t
 type Choice = Int where 0 <= it <= 4
 
 test "a combo that's built only by completion never has a fault" (choices: List<Choice>) {
-  roster = moves.parse(each(sample.move_file, kicks))
+  roster = moves.parse(each(sample.move_file, kicks, sample.cancel_file, palms))
   var editor = Editor.new("", roster)
   editor.press("\{")
   for choice in choices.first_items(6) {
@@ -933,6 +1043,7 @@ table Stroke  | keys: Str {
   open_combo  | "\{"
   close_combo | "}"
   arrow       | ">"
+  cancel      | ">>"
   space       | " "
   letter      | "j"
   move        | "cross"
@@ -966,7 +1077,10 @@ test "no keys can crash it on any screen, or change the notes beyond undoing" (
   set_time_limit(120s)
   notes = `a {jab > sweep > } b` + "\r\n" + `{jab`
   Fs.write_file("moves.txt", sample.move_file.replace("cross  6", "cross  8"))
-  var editor = Editor.new(notes, moves.parse("{sample.move_file}\ncross_up 5 9 18 1"))
+  var editor = Editor.new(
+    notes,
+    moves.parse("{sample.move_file}\ncross_up 5 9 18 1\njab >> sweep cross 2 once"),
+  )
   editor.session.resize((size.0, size.1))
   pressed = strokes.first_items(30)
   for stroke in pressed { editor.press(stroke.keys) }
