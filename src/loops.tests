@@ -4,14 +4,16 @@ import ./small_moves { SmallMove, play }
 test "the sample has no loop, until the elbow stuns for longer" {
   var roster = sample.roster()
   roster.moves["elbow"] = Move { windup: 5, recovery: 10, stun: 15, push: 0, reach: 1 }
-  expect find(roster.moves.values()).is_empty()
+  expect find(nodes(roster)).is_empty()
   roster.moves["elbow"] = Move { windup: 5, recovery: 10, stun: 16, push: 0, reach: 1 }
-  expect find(roster.moves.values()) == [:one(2)]
+  expect find(nodes(roster)) == [:one(2)]
 }
+
+fn plain(moves: [Move]) -> List<Node> { moves.map(move => Node { name: "", move, cancels: Map() }) }
 
 test "each loop is listed once, the shortest first" {
   poke = Move { windup: 1, recovery: 1, stun: 9, push: 0 }
-  expect find([poke, poke, poke]) == [
+  expect find(plain([poke, poke, poke])) == [
     :one(0),
     :one(1),
     :one(2),
@@ -35,7 +37,7 @@ fn survives(moves: [Move], positions: [Size]) -> Bool {
 
 test "a loop is listed if it survives ten laps, wherever it's entered" (small: [SmallMove; 4]) {
   moves = small.map(each => each.move())
-  listed = find(moves).map(each => each.positions())
+  listed = find(plain(moves)).map(each => each.positions())
   for a in 0..4 {
     expect listed.has([a]) == survives(moves, [a])
     for b in 0..4 {
@@ -62,7 +64,7 @@ test "an endless loop of up to five hits a lap always holds one that's listed" (
   for size in 2..=5 {
     used = lap[..size].map(at => Size(at))
     if survives(moves, used) {
-      expect find(moves).any(each => each.positions().all(at => used.has(at)))
+      expect find(plain(moves)).any(each => each.positions().all(at => used.has(at)))
     }
   }
 }

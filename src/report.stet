@@ -2,7 +2,8 @@
 import ./checker { hits_at }
 import ./forever
 import ./lines { Span }
-import ./loops { Loop }
+import ./links
+import ./loops { Loop, Node }
 import ./moves { Move, Roster }
 import ./notation { Combo, Strike }
 
@@ -10,12 +11,13 @@ import ./notation { Combo, Strike }
 pub data Breakage { line_number: Int, offset: Size, strikes: List<Strike>, complaints: List<Text> }
 
 // `new_loops` didn't repeat forever before the change, and `old_loops` already did. Both hold
-// positions in `move_names`.
+// positions in `move_names` and `moves`.
 pub data Report {
   broken: List<Breakage>,
   new_loops: List<Loop>,
   old_loops: List<Loop>,
   move_names: List<Text>,
+  moves: List<Move>,
 }
 
 // The moves before a reload, and after it.
@@ -121,32 +123,40 @@ fn broken_combos(notes: Str, change: Change) -> List<Breakage> {
 // Whether the moves of these names were all there before, and already repeated forever.
 pub spec fn was_endless(found: Loop, names: [Text], before: Roster) -> Bool {
   match found {
-    :one(a) =>
-      a < names.size and before.moves.get(names[a]) is some(first) and forever.is_endless([first])
+    :one(a) => a < names.size
+      and loops.node(names[a], before) is some(first)
+      and forever.is_endless(loops.solo(first))
     :two(a, b) => max(a, b) < names.size
-      and before.moves.get(names[a]) is some(first)
-      and before.moves.get(names[b]) is some(second)
-      and forever.is_endless([first, second])
+      and loops.node(names[a], before) is some(first)
+      and loops.node(names[b], before) is some(second)
+      and forever.is_endless(loops.pair(first, second))
     :three(a, b, c) => max(a, max(b, c)) < names.size
-      and before.moves.get(names[a]) is some(first)
-      and before.moves.get(names[b]) is some(second)
-      and before.moves.get(names[c]) is some(third)
-      and forever.is_endless([first, second, third])
+      and loops.node(names[a], before) is some(first)
+      and loops.node(names[b], before) is some(second)
+      and loops.node(names[c], before) is some(third)
+      and forever.is_endless(loops.trio(first, second, third))
   }
 }
 
-// `earlier` has each move's numbers from before the change, if it was there.
-fn is_old(found: Loop, earlier: [Move?]) -> Bool {
+// `earlier` has each move's numbers and cancels from before the change, if it was there.
+fn is_old(found: Loop, earlier: [Node?]) -> Bool {
   claim every names: List<Text>, before: Roster {
     if earlier.size == names.size
-        and (every at, name in names { earlier[at] == before.moves.get(name) }) {
+        and (every at, name in names { earlier[at] == loops.node(name, before) }) {
       result == was_endless(found, names, before)
     }
   }
 
-  positions = found.positions()
-  cycle = positions.filter_map(at => earlier[at])
-  cycle.size == positions.size and forever.repeats_forever(cycle)
+  match found {
+    :one(a) => earlier[a] is some(first) and forever.repeats_forever(loops.solo(first))
+    :two(a, b) => earlier[a] is some(first)
+      and earlier[b] is some(second)
+      and forever.repeats_forever(loops.pair(first, second))
+    :three(a, b, c) => earlier[a] is some(first)
+      and earlier[b] is some(second)
+      and earlier[c] is some(third)
+      and forever.repeats_forever(loops.trio(first, second, third))
+  }
 }
 
 pub fn compare(notes: Str, before: Roster, after: Roster) -> Report {
@@ -156,19 +166,19 @@ pub fn compare(notes: Str, before: Roster, after: Roster) -> Report {
   claim result.move_names == after.moves.keys()
   claim every found: Loop {
     result.old_loops.has(found)
-        == (loops.is_listed(after.moves.values(), found)
+        == (loops.is_listed(loops.nodes(after), found)
           and was_endless(found, after.moves.keys(), before))
       and result.new_loops.has(found)
-        == (loops.is_listed(after.moves.values(), found)
+        == (loops.is_listed(loops.nodes(after), found)
           and not was_endless(found, after.moves.keys(), before))
   }
 
   // The file may have been reordered, so a move's earlier numbers are found by its name.
   move_names = after.moves.keys()
-  earlier = move_names.map(name => before.moves.get(name))
+  earlier = move_names.map(name => loops.node(name, before))
 
   var new_loops = List<Loop>(), old_loops = List<Loop>()
-  endless = loops.find(after.moves.values())
+  endless = loops.find(loops.nodes(after))
   for index, found in endless {
     invariant old_loops == endless[..index].filter(each => was_endless(each, move_names, before))
     invariant new_loops
@@ -178,11 +188,18 @@ pub fn compare(notes: Str, before: Roster, after: Roster) -> Report {
   }
 
   broken = broken_combos(notes, Change { before, after })
-  Report { broken, new_loops, old_loops, move_names }
+  Report { broken, new_loops, old_loops, move_names, moves: after.moves.values() }
 }
 
-// Such as "jab > hook > jab …".
+// Such as "jab >> hook > jab …". It has a cancel only where a plain link would be late.
 pub fn Report.describe(self, found: Loop) -> Text {
-  names = found.positions().map(at => @move_names[at])
-  "{names.join(" > ")} > {names[0]} …"
+  lap = found.positions()
+  var strikes: List<Strike> = [Strike { name: @move_names[lap[0]] }]
+  for at, last in lap {
+    next = lap[(at + 1) % lap.size]
+    is_cancel = links.spare_frames(@moves[last], @moves[next]) < 0
+    strikes.push(Strike { name: @move_names[next], is_cancel })
+  }
+
+  "{notation.spell(strikes)} …"
 }

@@ -1,5 +1,5 @@
 import ./sample
-import ./small_moves { SmallMove, in_words, play, roster_of }
+import ./small_moves { Game, Pick, Press, SmallMove, in_words, play, roster_of }
 
 fn after_change(notes: Str, from: Str, to: Str) -> Report {
   compare(notes, sample.roster(), moves.parse(sample.move_file.replace(from, to)))
@@ -140,4 +140,57 @@ test "loops are named and told apart as playing them does, though the file is re
 
   expect report.new_loops.map(each => report.describe(each)) == new_loops
   expect report.old_loops.map(each => report.describe(each)) == old_loops
+}
+
+// Tries a lap with each choice of marks, the fewest cancels first. Returns the first that can be
+// played ten times, as the report should word it.
+fn endless_wording(game: Game, lap: [Pick]) -> Text? {
+  for marks in [0, 1, 2, 4, 3, 5, 6, 7] {
+    combo = List.filled_by(10 * lap.size, at => {
+      Press { pick: lap[at % lap.size], is_cancel: ((marks >> (at % lap.size)) & 1) == 1 }
+    })
+
+    if game.faults(combo).all(fault => fault.is_empty()) {
+      return "{small_moves.written(combo[..lap.size + 1])} …"
+    }
+  }
+
+  none
+}
+
+test "a lap is listed once if any links and cancels make it endless, and is old if any did" (
+  before: Game,
+  changed: Game,
+  has_same_moves: Bool,
+) {
+  after = if has_same_moves { Game { ..changed, moves: before.moves } } else { changed }
+  var new_loops = List<Text>(), old_loops = List<Text>()
+  for names in "a b c ab ac bc aab aac abb abc acb acc bbc bcc".words() {
+    lap = names.bytes.map(name => Pick(name - 'a'))
+    wording = endless_wording(after, lap) else continue
+    if endless_wording(before, lap) is none {
+      new_loops.push(wording)
+    } else {
+      old_loops.push(wording)
+    }
+  }
+
+  report = compare("", before.roster(), after.roster())
+  expect report.new_loops.map(each => report.describe(each)) == new_loops
+  expect report.old_loops.map(each => report.describe(each)) == old_loops
+}
+
+test "a change to the cancels lists a combo just when a move that played well no longer does" (
+  before: Game,
+  changed: Game,
+  combo: [Press; 6],
+) {
+  after = Game { ..before, cancels: changed.cancels }
+  (was, now) = (before.faults(combo), after.faults(combo))
+  report = compare("\{{small_moves.written(combo)}}", before.roster(), after.roster())
+  if [1, 2, 3, 4, 5].any(at => was[at].is_empty() and not now[at].is_empty()) {
+    expect report.broken.map(each => each.complaints) == [now.filter(fault => not fault.is_empty())]
+  } else {
+    expect report.broken.is_empty()
+  }
 }

@@ -953,6 +953,21 @@ test "a combo whose cancel was slowed, removed or made once is listed with its m
     .starts_with("1 combo broke. 0 short loops repeat forever (0 new). broke {entry} enter")
 }
 
+test "a cancel opens a loop unless it's once" {
+  var editor = Editor.new("", sample.with_cancels())
+  (unlimited, lap) = (sample.cancel_file.replace("once", ""), "palm >> pull > cross >> palm …")
+  for (move_file, shown) in [
+    (unlimited, "1 short loop repeats forever (1 new). new loop {lap}"),
+    (unlimited, "1 short loop repeats forever (0 new). old loop {lap}"),
+    (sample.cancel_file, "0 short loops repeat forever (0 new)."),
+  ] {
+    Fs.write_file("moves.txt", move_file)
+    editor.press(ctrl('r'))
+    expect editor.dialog_text() == "0 combos broke. {shown} escape back"
+    editor.press(escape)
+  }
+}
+
 test "a change to the cancels alone counts as a change" {
   (line, status) = each(("jab >> jab 0", "Reloaded the moves"), ("", "No move has changed"))
   var editor = Editor.new("", sample.with_cancels())
