@@ -128,6 +128,32 @@ pub fn check(strikes: [Strike], roster: Roster) -> List<Verdict> {
   })
 }
 
+// Rule 9, from the numbers as the move file gives them.
+pub proof fn cancel_counts(strikes: [Strike], at: Size, roster: Roster) {
+  require 1 <= at < strikes.size, strikes[at].is_cancel
+  require every strike in strikes[..at] { roster.moves.has(strike.name) }
+  claim if check(strikes, roster) returns verdicts
+      and roster.moves.get(strikes[at - 1].name) is some(last)
+      and roster.moves.get(strikes[at].name) is some(next) {
+    verdicts[at].hits()
+      == (roster.cancels.get(strikes[at - 1].name) is some(listed)
+        and listed.get(strikes[at].name) is some(cancel)
+        and is_allowed(strikes, at, roster)
+        and cancel.delay + next.windup < last.stun
+        and links.distance_after(0, known_moves(strikes, roster)[..at]) <= next.reach)
+  }
+}
+
+// No combo gets two hits out of one once cancel.
+pub proof fn once_hits_once(strikes: [Strike], first: Size, later: Size, roster: Roster) {
+  require 1 <= first < later < strikes.size, strikes[first].is_cancel
+  require strikes[first - 1].name == strikes[later - 1].name, strikes[first] == strikes[later]
+  claim if roster.cancel(strikes[first - 1].name, strikes[first].name) is some(cancel)
+      and cancel.is_once {
+    not check(strikes, roster)[later].hits()
+  }
+}
+
 spec fn frames_in_words(frames: Int) -> [u8] {
   decimal_with_commas(frames) + if frames == 1 { " frame late" } else { " frames late" }
 }

@@ -82,7 +82,9 @@ pub fn candidates(strikes: [Strike], at: Size, roster: Roster) -> List<Choice> {
 
   // The checker accepts each one.
   claim every choice in result {
-    checker.check(with_choice(strikes, at, choice), roster)[at].hits()
+    if checker.check(with_choice(strikes, at, choice), roster) returns verdicts {
+      verdicts[at].hits()
+    }
   }
 
   // They're exactly the choices that fit there.
@@ -96,6 +98,13 @@ pub fn candidates(strikes: [Strike], at: Size, roster: Roster) -> List<Choice> {
   listed = if is_link { roster.cancels.get(strikes[at - 1].name) } else { none }
   var found = List<Choice>(), cancels = List<Choice>()
   for name, _ in roster.moves {
+    invariant every choice in found + cancels { fits(strikes, at, choice, roster) }
+    invariant every choice: Choice {
+      if fits(strikes, at, choice, roster) and not _rest.has(choice.name) {
+        found.has(choice) or cancels.has(choice)
+      }
+    }
+
     plain = Choice { name }
     if works(with_choice(strikes, at, plain), at, roster) {
       found.push(plain)
@@ -248,11 +257,10 @@ pub proof fn offers_are_accepted(
       and with_choice(was.strikes(), at, choice) returns wanted
       and found.choices.has(choice)
       and completed.bytes == found.applied(line, choice)
+      and checker.check(wanted, roster) returns verdicts
       and notation.find(completed) returns combos {
     any now in combos {
-      now.start == was.start
-        and now.strikes() == wanted
-        and checker.check(wanted, roster)[at].hits()
+      now.start == was.start and now.strikes() == wanted and verdicts[at].hits()
     }
   }
 
@@ -261,6 +269,7 @@ pub proof fn offers_are_accepted(
       and with_choice(was.strikes(), at, choice) returns wanted
       and found.choices.has(choice)
       and completed.bytes == found.applied(line, choice)
+      and checker.check(wanted, roster) returns verdicts
       and notation.find(completed) returns combos {
     spec change = Rewrite {
       before: line.bytes,
@@ -281,6 +290,6 @@ pub proof fn offers_are_accepted(
       prove every index in 0..wanted.size { now.strikes()[index] == wanted[index] }
     }
 
-    prove checker.check(wanted, roster)[at].hits()
+    prove verdicts[at].hits()
   }
 }
