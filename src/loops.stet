@@ -92,6 +92,10 @@ spec fn holds_all_before(found: [Loop], moves: [Node], a: Int, b: Int, c: Int) -
 proof fn late_link_ends_loop(first: Node, second: Node, third: Node) {
   require links.spare_frames(first.toward(second), second.move) < 0
   claim not is_endless(trio(first, second, third))
+  claim not is_endless(pair(first, second))
+  claim if identical(first, second) { not is_endless(solo(first)) }
+  prove if identical(first, second) { not forever.lasts(solo(first), 1) }
+  prove not forever.lasts(pair(first, second), 1)
   prove not forever.lasts(trio(first, second, third), 1)
 }
 
@@ -103,17 +107,17 @@ pub fn find(moves: [Node]) -> List<Loop> {
   for a in 0..moves.size {
     invariant holds_all_before(found, moves, a, a, a)
 
-    // Each move from a on, as it leads back to a.
-    closers = moves[a..].map(last => last.toward(moves[a]))
+    // Each move from a on, as it leads back to a. It's filled in when it's first needed.
+    var closers = List<Move>()
     for b in a..moves.size {
       invariant holds_all_before(found, moves, a, b, a)
-
-      opener = moves[a].toward(moves[b])
-      if b == a and repeats_forever([opener]) { found.push(:one(a)) }
-      if b > a and repeats_forever([opener, closers[b - a]]) { found.push(:two(a, b)) }
+      invariant closers.is_empty() or closers.size == moves.size - a
+      invariant every at, closer in closers { closer == moves[a + at].toward(moves[a]) }
 
       // Most pairs don't link, which saves trying every third move.
+      opener = moves[a].toward(moves[b])
       if links.spare_frames(opener, moves[b].move) < 0 {
+        proof late_link_ends_loop(moves[a], moves[b], moves[b])
         prove every c in 0..moves.size { not is_endless(trio(moves[a], moves[b], moves[c])) } by {
           late_link_ends_loop(moves[a], moves[b], moves[c])
         }
@@ -121,13 +125,25 @@ pub fn find(moves: [Node]) -> List<Loop> {
         continue
       }
 
-      // Most moves have no cancels, and then nothing is looked up for each third move.
-      (plain, is_plain) = (copy moves[b].move, moves[b].cancels.is_empty())
-      for c in a + 1..moves.size {
-        invariant holds_all_before(found, moves, a, b, c)
+      if b == a and repeats_forever(solo(moves[a])) { found.push(:one(a)) }
+      if b > a and repeats_forever(pair(moves[a], moves[b])) { found.push(:two(a, b)) }
+      if closers.is_empty() { closers = moves[a..].map(last => last.toward(moves[a])) }
 
-        middle = if is_plain { plain } else { moves[b].toward(moves[c]) }
-        if repeats_forever([opener, middle, closers[c - a]]) { found.push(:three(a, b, c)) }
+      // Most moves have no cancels, and then nothing is looked up for each third move.
+      if moves[b].cancels.is_empty() {
+        middle = copy moves[b].move
+        for c in a + 1..moves.size {
+          invariant holds_all_before(found, moves, a, b, c)
+
+          if repeats_forever([opener, middle, closers[c - a]]) { found.push(:three(a, b, c)) }
+        }
+      } else {
+        for c in a + 1..moves.size {
+          invariant holds_all_before(found, moves, a, b, c)
+
+          middle = moves[b].toward(moves[c])
+          if repeats_forever([opener, middle, closers[c - a]]) { found.push(:three(a, b, c)) }
+        }
       }
     }
   }
