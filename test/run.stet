@@ -22,6 +22,24 @@ fn mistypes_and_discards() {
   if io.read_text("notes.txt") != saved { panic("the discarded changes were saved") }
 }
 
+// A hundred moves that link into nothing each cancel into all of the thousand.
+fn cancels_and_reloads() {
+  every_move = List.filled_by(1000, n => "m{n}").join(" ")
+  cancels = List.filled_by(100, n => "m{900 + n} >> {every_move} 1\n").join("")
+  io.save("moves.txt", cancels + move_file("4 7 14 1 2"))
+  io.save("notes.txt", "Notes about \{m900 >> m900 >> m900}.\n".repeat(100_000))
+  var app = Editor.new("notes.txt", "moves.txt")
+  app.press("\x0e", "Every combo connects")
+  app.press("\x1b[1;5F\{m999\t", "▸>> m0")
+  app.press("\x1b[B\r", `{m999 >> m1}`)
+  app.press("\x1bOQ", "m900 >> m0")
+
+  io.save("moves.txt", cancels.replace("\n", " once\n") + move_file("4 7 14 1 2"))
+  app.press("\x03\x12", "100,000 combos broke. 0 short loops repeat forever")
+  app.press("\r\x11\x04")
+  if not app.wait_for_end() is :exited(0) { panic("it didn't end cleanly") }
+}
+
 fn main() {
   notes = "Notes about \{jab > jab} and \{m1 > m2 > m3}, among other things.\n".repeat(100_000)
   io.save("notes.txt", notes)
@@ -40,4 +58,5 @@ fn main() {
   if not app.wait_for_end() is :exited(0) { panic("it didn't end cleanly") }
 
   mistypes_and_discards()
+  cancels_and_reloads()
 }
