@@ -27,13 +27,20 @@ The move file has a line for each attack. Reach is 3 if it's left out, and a neg
 
 A combo is written in braces, on one line of the notes: `{jab > jab > cross}`. It starts at 0 steps, and each hit adds its push. A link counts if the first move's recovery plus the second's windup is less than the first's stun, and the opponent is no further away than the second's reach.
 
+A cancel cuts a move's recovery short. Its line can go anywhere in the move file, and gives a move, `>>`, the moves that it cancels into, and the delay in frames from the first one's hit until the second starts. With `once`, each of those pairs may be used once in a combo.
+
+    cross >> palm sweep  3
+    palm  >> crane_kick  4  once
+
+In a combo it's written `{jab > cross >> palm}`, and is judged as a link is, with its delay in place of the recovery. One that isn't listed, or is already used, is refused.
+
 ## Keys
 | Key | What it does |
 |-|-|
-| Tab | In a combo, completes a move, or after a whole name adds the next one. If longer names that start with that one would connect, as kick_low after kick, it offers those, after the typed name if that connects too. In its menu, Up and Down choose, Enter accepts and Esc closes |
-| Ctrl-N | Goes to the next broken link or unknown move |
-| Ctrl-R | Reloads the move file, and lists the combos that broke and the loops of up to three hits that repeat forever. Enter goes to a combo |
-| F2, F3 | Shows the moves, or the last reload's report |
+| Tab | In a combo, completes a move, or after a whole name adds the next one. Moves that connect only as a cancel come last, as `>> palm`, and choosing one turns the `>` into `>>`. If longer names that start with that one would connect, as kick_low after kick, it offers those, after the typed name if that connects too. In its menu, Up and Down choose, Enter accepts and Esc closes |
+| Ctrl-N | Goes to the next broken link, refused cancel or unknown move |
+| Ctrl-R | Reloads the move file, and lists the combos that broke and the loops of up to three hits that repeat forever, by links or by cancels that aren't `once`. Enter goes to a combo |
+| F2, F3 | Shows the moves and the cancels, with Tab to go between them, or the last reload's report |
 | Ctrl-S | Saves |
 | Ctrl-Q or Ctrl-C | Quits. If there are unsaved changes it asks: Ctrl-S saves and quits, Ctrl-D discards and quits, and Esc or Ctrl-C goes back |
 | Ctrl-Z, Ctrl-Y | Undoes, redoes |
@@ -47,29 +54,30 @@ To see a report, change cross's windup to 8 and elbow's stun to 17 in sample/mov
 ## What's proved
 The numbers are those of the rules in NOTES.md. The proofs hold for any moves and any notes, and are about calls that return: they don't rule out a panic.
 
-**Links (1, 2)**
-- The notes are split into lines with nothing left out. Each opening brace starts one combo, whose names are what's written between its marks.
-- Up to a combo's first unknown move, a link counts exactly when its hit arrives within reach before the stun ends. No link after that counts.
-- Each of those links' shortfalls is exact: that many frames and steps would mend it, and one fewer wouldn't. The words for it, such as "2 frames late, 1 step short", have those numbers.
+**Links and cancels (1, 2, 9)**
+- The notes are split into lines with nothing left out. Each opening brace starts one combo, whose names are what's written between its marks. A mark is a cancel exactly when it's two arrows in a row, read from the left.
+- Up to a combo's first unknown move, a link counts exactly when its hit arrives within reach before the stun ends. No link or cancel after that counts.
+- Up to there, a cancel counts exactly when it's listed, isn't a `once` pair that the combo has already written with `>>`, and its hit arrives after its delay, within reach, before the stun ends. One that isn't allowed has no shortfall.
+- The shortfall of each of those links and allowed cancels is exact: that many frames and steps would mend it, and one fewer wouldn't. The words for it, such as "2 frames late, 1 step short", have those numbers.
 - Ctrl-N's search finds no fault exactly when every move of every combo hits.
 
-Reading a move's numbers from its file, where Ctrl-N lands and what it says there, and all that's drawn are only tested.
+Reading a move's numbers and the cancels from their file, which reason a refused cancel is given, where Ctrl-N lands and what it says there, and all that's drawn are only tested.
 
 **Completion (3, 8)**
-- The candidates for a slot are exactly the moves that hit there, link into the next move and leave the later ones in reach. Every menu is given only those. The usual one has all that start with the letters before the caret, unless the slot holds several words.
+- The candidates for a slot are exactly the moves that hit there, let the next move hit by its own mark, leave the later ones in reach and use no `once` cancel that's written again later. One changes a `>` to `>>` only if it wouldn't be a candidate otherwise. Every menu is given only those. The usual one has all that start with the letters before the caret, unless the slot holds several words.
 - At the end of a whole name that starts a longer candidate, its family is just the names of the usual menu, with the typed one first if it's among them. Anywhere else it has no family.
-- If an offered move is put into the line and the line is read again, that combo has the move in that slot, its other moves are as they were, and the checker accepts the move. That holds for any name that a move file can give.
-- Accepting a choice puts it there, and changes nothing else in the notes. The exception is the typed name in its family's menu, which goes on to the next link.
+- If an offered move is put into the line and the line is read again, that combo has the move in that slot, its other moves and marks are as they were, and the checker accepts the move. That holds for any name that a move file can give.
+- Accepting a choice puts it there, with its second `>` if it has one, and changes nothing else in the notes. The exception is the typed name in its family's menu, which goes on to the next link.
 - Every slot after an unknown move is given a reason why nothing was checked, which is about the combo's first unknown move.
 
-That the typed letters narrow the menu, that Tab offers the family and in what order the longer names come, the " > " that Tab adds after a whole name, the menu's keys and the panel's "After" list are only tested. So are which other slots count as unchecked, and that the panel and Tab give the reason in place of "no move connects".
+That the typed letters narrow the menu, the order of its rows, that Tab offers the family, the " > " that Tab adds after a whole name and the `>>` that a family's typed name gets, that one Ctrl-Z undoes a choice, the menu's keys and the panel's "After" list are only tested. So are which other slots count as unchecked, and that the panel and Tab give the reason, or "no move starts with", in place of "no move connects".
 
 **Reloads (4, 5)**
 - A reload makes its report from the notes on the screen, the moves that were in use just before and those that it read. A move file that's refused changes nothing but the status line. Saving and the editing commands change neither set of moves.
-- The report has one entry for each combo in which a move hit with the old data and doesn't with the new, and no others. Each has the combo's line and names, and points at the first such move.
-- It has exactly the loops of one, two or three hits a lap that are a true combo for any number of laps, whichever move they're started from. A lap of one move two or three times is listed as that move's own loop. A loop is called old exactly when it was endless with the old data too.
+- The report has one entry for each combo in which a move hit with the old data and doesn't with the new, and no others. Each has the combo's line, names and marks, and points at the first such move.
+- It has exactly the loops of one, two or three hits a lap that are a true combo for any number of laps, whichever move they're started from. Each move goes into the next by the quicker of its plain link and a cancel that isn't `once`. A lap of one move two or three times is listed as that move's own loop. A loop is called old exactly when it was endless with the old data too.
 
-An entry's complaints, the order of the lines and loops, that no loop is listed twice, a loop's wording and the dialog are only tested.
+An entry's complaints, the order of the lines and loops, that no loop is listed twice, a loop's wording and marks, and the dialog are only tested.
 
 **Your notes (6, 7)**
 - Undoing every edit gives the notes as they were opened. Moving the caret, Ctrl-N, reloading and saving don't change them.
@@ -82,10 +90,10 @@ An entry's complaints, the order of the lines and loops, that no loop is listed 
 Which key runs which action, what each editing key does, that a byte order mark stays in front, that typing and pastes at a prompt do nothing, what its answers do, which signals interrupt the screen, that the rescue is given the screen's notes and has time to run, and that the save's check is applied to the real file are only tested.
 
 ## How the rest is tested
-- The checker, completion, loops and reports are compared with a model that plays fights frame by frame. So are the shortfalls on the page, the text that Tab leaves and the panel's next moves.
+- The checker, completion, loops and reports are compared with a model that plays fights frame by frame, with and without cancels. Without cancels, so are the shortfalls on the page, the text that Tab leaves and the panel's next moves.
 - Shortfalls are checked to be drawn whole at each column of pages from 7 to 81 columns wide.
 - The editing keys are compared with a plain list of characters, and random keys are pressed on screens as small as one cell. Paging through generated notes has to show every word.
 - The real `main` runs on a simulated machine, with signals, two editors saving at once, and a failing disk, a kill or a power cut during a save.
-- test/run.stet drives the built program on 100,000 lines of notes and 1,000 moves. test/places.stet gives it files in other folders and behind links, and test/busy.stet stops it during a long reload.
+- test/run.stet drives the built program on 100,000 lines of notes and 1,000 moves, with and without 100,000 cancels. test/places.stet gives it files in other folders and behind links, and test/busy.stet stops it during a long reload.
 
 Indexes, arithmetic and `require` lines that the compiler can't prove safe are checked at run time. If one fails during a key, the editor goes back to its state before that key. The runtime also keeps the program to the files that package.stet lists.

@@ -10,3 +10,7 @@ sweep         8       16      20     2     4
 hook_pull     9       11      15    -2     4
 palm         10       18      21     4
 crane_kick   14       22      30     3     5
+
+# A move, the moves that it cancels into, the delay, and perhaps once.
+cross >> palm sweep  3
+palm  >> crane_kick  4  once
