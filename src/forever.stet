@@ -144,7 +144,7 @@ proof fn second_lap_decides(cycle: [Move]) {
   } else {
     // The second lap is the one that starts from the settled distance.
     one_more_lap(cycle, 1)
-    prove not lasts(cycle, 2)
+    prove not lasts(cycle, 2)  // So that's the lap that fails.
   }
 }
 

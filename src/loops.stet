@@ -94,9 +94,11 @@ proof fn late_link_ends_loop(first: Node, second: Node, third: Node) {
   claim not is_endless(trio(first, second, third))
   claim not is_endless(pair(first, second))
   claim if identical(first, second) { not is_endless(solo(first)) }
+
+  // None of them gets through its first lap.
+  prove not forever.lasts(trio(first, second, third), 1)
   prove if identical(first, second) { not forever.lasts(solo(first), 1) }
   prove not forever.lasts(pair(first, second), 1)
-  prove not forever.lasts(trio(first, second, third), 1)
 }
 
 // Returns the loops of up to three hits a lap that repeat forever, the shortest first.
@@ -105,6 +107,7 @@ pub fn find(moves: [Node]) -> List<Loop> {
 
   var found = List<Loop>()
   for a in 0..moves.size {
+    // Every loop that has an earlier move has been found.
     invariant holds_all_before(found, moves, a, a, a)
 
     // Each move from a on, as it leads back to a. It's filled in when it's first needed.

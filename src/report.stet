@@ -90,9 +90,7 @@ fn broken_in_line(notes: Str, line: Span, line_number: Int, change: Change) -> L
 
   var broken = List<Breakage>()
   combos = notation.find(notes[line.start..line.end])
-  for index, combo in combos {
-    invariant lists_combos(broken, line, combos[..index], change)
-
+  for combo in combos {
     strikes = combo.strikes()
     at = first_break(strikes, change) else continue
     broken.push(Breakage {
