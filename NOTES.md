@@ -40,6 +40,7 @@
 - A short loop has up to three hits a lap, and may use a move twice, as jab > jab > hook does. It may use any cancel that isn't `once`, and is listed with `>>` only where a plain link would be late. It's old if those moves, in that order, repeated forever before by either kind of link.
 - A report is never capped, and the editor takes no keys while it's made.
 - F3 compares the same two sets of moves again, on the notes as they are now. So it may list a combo that was written after the reload, and a half-mended combo stays listed.
+- F2 lists the cancels a pair to a row, grouped by their first move.
 - Ctrl-J is ignored.
 - Notes in a missing folder open, and saving them fails with a message.
 - Notes have to be UTF-8. Bytes that weren't edited are saved as they were, a byte order mark stays at the start, and new lines end as the first line does.
