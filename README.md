@@ -8,7 +8,7 @@ A terminal editor for design notes. It checks the combos written among them, mar
 The first file is the notes, which is created when it's first saved. The second is the moves.
 
 ```
-   7 Playtesters keep trying {jab > sweep}, and they mash
+   9 Playtesters keep trying {jab > sweep}, and they mash
                                   ╰ escape: 2 frames late
 ─ jab > sweep  escape: 2 frames late ───────────────────────────────────────────
  frame        0         5         10        15
