@@ -55,6 +55,17 @@ pub fn Buffer.new(text: Str) -> Buffer {
   Buffer { text, start, caret: start, first: proof_only(text) }
 }
 
+// Opens another text, with the caret at the start of the line with the same number, or of the last.
+pub fn Buffer.reopened(self, text: Str) -> Buffer {
+  claim result.text == text and result.past.is_empty() and result.future.is_empty()
+
+  index = @text.bytes[..@caret].count(byte => byte == '\n')
+  spans = lines.all(text)
+  var opened = Buffer.new(text)
+  opened.move_to(spans[min(index, spans.size - 1)].start)
+  opened
+}
+
 pub fn Buffer.line(self) -> Span { lines.at(@text, @caret) }
 
 // The caret's line, and the caret's offset in it.

@@ -38,6 +38,29 @@ test "new lines end as the first line does" {
   expect windows.marked() == "1\r\n2\r\n|a\r\n" and unix.marked() == "1\n2\n|a"
 }
 
+test "another text opens at the start of the caret's line, or of its last one" {
+  (text, shown) = each(
+    ("掌\r\n掌\r\n掌", "掌\r\n|掌\r\n掌"),
+    ("a\rb\nc", "a\rb\n|c"),
+    ("a\n", "a\n|"),
+    ("a", "|a"),
+    ("\u{feff}a", "\u{feff}|a"),
+    ("", "|"),
+  )
+  var buffer = Buffer.new("one\ntwo\nthree")
+  buffer.move_to(each(4..=7))
+  expect buffer.reopened(text).marked() == shown
+}
+
+test "another text opens with nothing to undo or redo" {
+  var buffer = Buffer.new("")
+  for char in "low kick".chars { buffer.type_char(char) }
+  buffer.undo()
+  buffer = buffer.reopened("new")
+  if each(true, false) { buffer.undo() } else { buffer.redo() }
+  expect buffer.marked() == "|new"
+}
+
 table Letter | char: Char {
   plain      | 'a'
   space      | ' '
