@@ -49,13 +49,15 @@ pub fn save(edit state: App, paths: Paths, then_quit: Bool = false, overwrites: 
 }
 
 pub fn reload(edit state: App, paths: Paths) {
-  claim identical(state.notes, old state.notes) and state.saved == old state.saved
   claim files.read_moves(path: paths.moves) called
   claim every files.read_moves(_) returned roster {
     identical(state.roster.value, roster) and state.shows_change((old state.roster).value, roster)
   }
 
-  // A file that's refused changes nothing but the status line.
+  // Unsaved notes are never replaced.
+  claim if (old state).is_modified() { state.notes.text == old state.notes.text }
+
+  // A move file that's refused changes nothing but the status line.
   claim if not files.read_moves returned _ {
     identical(state, App { ..old state, notice: state.notice })
   }
@@ -65,7 +67,15 @@ pub fn reload(edit state: App, paths: Paths) {
     return
   }
 
-  state.change_roster(roster)
+  found = files.read_notes(paths.notes) catch e { return state.keep_notes(e.message, roster) }
+  text = found else return state.change_roster(roster)
+  if text == state.saved.value {
+    state.change_roster(roster)
+  } else if state.is_modified() and text != state.notes.text {
+    state.keep_notes("the file has changed, and you have unsaved changes", roster)
+  } else {
+    state.change_notes_and_roster(text, roster)
+  }
 }
 
 pub fn quit(edit state: App) {

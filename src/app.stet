@@ -307,6 +307,28 @@ pub fn App.change_roster(edit self, roster: Roster) {
   @open_report()
 }
 
+// Shows `text` as if it had just been opened, which can't be undone.
+pub fn App.change_notes_and_roster(edit self, text: Str, roster: Roster) {
+  proved require not @is_modified() or text == @notes.text
+
+  news = if roster == @roster.value {
+    "Reloaded the notes. No move has changed"
+  } else {
+    "Reloaded the notes and the moves"
+  }
+
+  (@notes, @saved) = (@notes.reopened(text), Frozen.of(text))
+  (@top, @goal_column, @last_cut) = (0, none, none)
+  @change_roster(roster)
+  @notice = :news(news)
+}
+
+// Reloads the moves alone, and says why.
+pub fn App.keep_notes(edit self, reason: Str, roster: Roster) {
+  @change_roster(roster)
+  @notice = :failure("Kept the old notes: {reason}")
+}
+
 // What's wrong with the name at the caret, if it isn't a move's. The page doesn't remark on that
 // name, as it may be half typed.
 fn App.unknown_at_caret(self) -> Text? {
