@@ -1163,6 +1163,80 @@ test "F3 reads neither file" {
   expect editor.marked() == "|{two_combos}" and editor.dialog_text().starts_with("0 combos broke.")
 }
 
+table Line | written: Str {
+  prose    | "掌 and prose"
+  blank    | ""
+  opener   | `掌 {jab > cross}`
+  closer   | `{cross > jab}`
+}
+
+data Update { lines: [Line; 4], size: Choice, has_mark: Bool, has_returns: Bool }
+
+fn Update.text(self) -> Text {
+  line_break = if @has_returns { "\r\n" } else { "\n" }
+  (if @has_mark { "\u{feff}" } else { "" })
+    + @lines[..@size].map(line => line.written).join(line_break)
+}
+
+type Turn = type_text | add_line | go_down | undo | save | update(Update) | delete | spoil
+
+test "whoever changes the notes, a reload loses no work, writes nothing and reports on them" (
+  rounds: [[Turn; 3]; 3],
+) {
+  var editor = opened(), known: Text = two_combos
+  for turns in rounds {
+    for turn in turns {
+      match turn {
+        :type_text => editor.press("{end}!")
+        :add_line => editor.press("{end}\r")
+        :go_down => editor.press(down)
+        :undo => editor.press(ctrl('z'))
+        :save => {
+          editor.press("{ctrl('s')}{ctrl('o')}")
+          known = editor.state.notes.text
+        }
+        :update(update) => Fs.write_file("notes.txt", update.text())
+        :delete => io.remove("notes.txt")
+        :spoil => Fs.write_file("notes.txt", [0xff])
+      }
+    }
+
+    // The cross is slowed for this reload alone, so just the openers break.
+    (marked, shown) = (editor.marked(), copy editor.state.notes.text)
+    Fs.write_file("moves.txt", slower_cross)
+    changes = Fs.changes_tried
+    editor.press(ctrl('r'))
+    expect Fs.changes_tried == changes
+
+    if Fs.files.get("notes.txt")?.utf8() is some(text)
+        and text != known
+        and (shown == known or shown == text) {
+      var rows = text.trim_prefix("\u{feff}").split('\n').map(row => "{row}")
+      rows[min(marked.cut('|').0.count("\n"), rows.size - 1)].insert(0, "|")
+      expect editor.state.notes.text == text
+      expect editor.marked().trim_prefix("\u{feff}") == rows.join("\n")
+      known = text
+    } else {
+      expect editor.marked() == marked
+    }
+
+    expect editor.state.is_modified() == (editor.state.notes.text != known)
+    notes = editor.state.notes.text.lines()
+    broken = List.filled_by(notes.size, at => at).filter(at => notes[at].contains("> cross"))
+    expect editor.dialog_text().starts_with("{broken.size.with_noun("combo", "combos")} broke.")
+    for row, at in broken {
+      editor.press(down.repeat(row))
+      expect editor.dialog_text().contains("broke line {at + 1}: jab > cross")
+      editor.press("\r")
+      expect editor.marked().lines()[at].contains(`{jab > |cross}`)
+      editor.press(f3)
+    }
+
+    editor.press(escape)
+    editor.state.roster = Frozen.of(moves.parse(two_moves))
+  }
+}
+
 test "Ctrl-N visits each fault in turn" {
   notes = `{jab > sweep} {jab > jab}` + "\n" + `{typo > jab}`
   expect after_keys(notes, ctrl('n')).contains("> |sweep")

@@ -29,13 +29,16 @@ fn reloads_saves_and_rescues(notes: Place, moves: Place) {
   app.press("a\x13", "Saved")
   if io.read_text(notes_file) != `a{jab > jab}` { panic("the save is wrong") }
 
-  app.press("b", "(modified)")
+  io.save(notes_file, `b{jab > jab}`)
+  app.press("\x12", "Reloaded the notes. No move has changed")
+
+  app.press("\x03c", "(modified)")
   io.save(moves_file, "jab 4 7 9 1")
   app.press("\x12", "1 combo broke")
 
   _ = Exec.signal(app.child, :term, false)
   _ = app.wait_for_end()
-  if io.read_text("{top}/desk/rescued-notes-1.txt") != `ab{jab > jab}` { panic("no rescue") }
+  if io.read_text("{top}/desk/rescued-notes-1.txt") != `cb{jab > jab}` { panic("no rescue") }
 }
 
 fn main() {

@@ -40,6 +40,24 @@ fn cancels_and_reloads() {
   if not app.wait_for_end() is :exited(0) { panic("it didn't end cleanly") }
 }
 
+// An update rewrites every line of the notes, and shortens the jab's stun.
+fn reloads_the_notes() {
+  io.save("moves.txt", move_file("4 7 14 1 2"))
+  io.save("notes.txt", "Notes about \{m1 > jab}.\n".repeat(100_000) + "The end")
+  var app = Editor.new("notes.txt", "moves.txt")
+  app.press("\x1b[1;5F", "The end")
+
+  notes = "Other notes about \{jab > jab}.\n".repeat(100_000)
+  io.save("notes.txt", "{notes}Last\nMore")
+  io.save("moves.txt", move_file("4 7 11 1 2"))
+  app.press("\x12", "100,000 combos broke. 0 short loops repeat forever")
+  app.press("\x03!\x13", "Saved")
+  if io.read_text("notes.txt") != "{notes}!Last\nMore" { panic("the reloaded notes are wrong") }
+
+  app.press("\x11")
+  if not app.wait_for_end() is :exited(0) { panic("it didn't end cleanly") }
+}
+
 fn main() {
   notes = "Notes about \{jab > jab} and \{m1 > m2 > m3}, among other things.\n".repeat(100_000)
   io.save("notes.txt", notes)
@@ -59,4 +77,5 @@ fn main() {
 
   mistypes_and_discards()
   cancels_and_reloads()
+  reloads_the_notes()
 }
