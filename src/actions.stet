@@ -49,13 +49,32 @@ pub fn save(edit state: App, paths: Paths, then_quit: Bool = false, overwrites: 
 }
 
 pub fn reload(edit state: App, paths: Paths) {
+  claim never uses files except [files.read_moves, files.read_notes]
   claim files.read_moves(path: paths.moves) called
+  claim after files.read_moves(_) returned _ { files.read_notes(path: paths.notes) called }
+  claim state.cut_lines == old state.cut_lines
+
+  // The report is about the notes that it leaves on the screen.
   claim every files.read_moves(_) returned roster {
     identical(state.roster.value, roster) and state.shows_change((old state.roster).value, roster)
   }
 
+  // A changed file is shown as if it had just been opened, and otherwise the notes are left alone.
+  spec was = old state
+  claim every files.read_notes(_) returned found {
+    if found is some(text)
+        and text != was.saved.value
+        and (was.notes.text == was.saved.value or was.notes.text == text) {
+      state.notes.text == text and state.saved.value == text and state.notes.is_just_opened()
+    } else {
+      state.has_notes_of(was)
+    }
+  }
+
+  claim files.read_notes returned _ or state.has_notes_of(was)
+
   // Unsaved notes are never replaced.
-  claim if (old state).is_modified() { state.notes.text == old state.notes.text }
+  claim if was.notes.text != was.saved.value { state.notes.text == was.notes.text }
 
   // A move file that's refused changes nothing but the status line.
   claim if not files.read_moves returned _ {

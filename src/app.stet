@@ -54,6 +54,11 @@ pub spec fn App.has_moves_of(self, other: App) -> Bool {
   identical(@roster, other.roster) and identical(@earlier_roster, other.earlier_roster)
 }
 
+// Whether the notes, with their caret, their history and what was saved, are the same in both.
+pub spec fn App.has_notes_of(self, other: App) -> Bool {
+  identical(@notes, other.notes) and @saved == other.saved
+}
+
 pub type Command =
   | write(Char)
   | paste(Text)
@@ -86,6 +91,9 @@ pub fn App.run(edit self, command: Command, columns: Size) {
   }
 
   claim @saved == old @saved and @has_moves_of(old self)
+
+  // No report outlasts an edit, so none can be about earlier notes.
+  claim @popup is not :report(_)
 
   (goal_column, last_cut) = (@goal_column.take(), @last_cut.take())
   had_menu = @popup.is_menu()

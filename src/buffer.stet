@@ -55,9 +55,11 @@ pub fn Buffer.new(text: Str) -> Buffer {
   Buffer { text, start, caret: start, first: proof_only(text) }
 }
 
+pub spec fn Buffer.is_just_opened(self) -> Bool { @past.is_empty() and @future.is_empty() }
+
 // Opens another text, with the caret at the start of the line with the same number, or of the last.
 pub fn Buffer.reopened(self, text: Str) -> Buffer {
-  claim result.text == text and result.past.is_empty() and result.future.is_empty()
+  claim result.text == text and result.is_just_opened()
 
   index = @text.bytes[..@caret].count(byte => byte == '\n')
   spans = lines.all(text)
