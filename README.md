@@ -56,6 +56,11 @@ To see a report, change cross's windup to 8 and elbow's stun to 17 in sample/mov
 ## What's proved
 The numbers are those of the rules in NOTES.md. The proofs hold for any moves and any notes, and are about calls that return: they don't rule out a panic.
 
+The proofs take three things about cancels on trust, and those are only tested:
+- A link that's written with `>` never gets a cancel's delay.
+- A `once` cancel is used up only by the same pair, written with `>>`. That it never hits twice is proved.
+- A loop of one move can use that move's cancel into itself.
+
 **Links and cancels (1, 2, 9)**
 - The notes are split into lines with nothing left out. Each opening brace starts one combo, whose names are what's written between its marks. A mark is a cancel exactly when it's two arrows in a row, read from the left.
 - Up to a combo's first unknown move, a link counts exactly when its hit arrives within reach before the stun ends. No link or cancel after that counts.
@@ -66,8 +71,9 @@ The numbers are those of the rules in NOTES.md. The proofs hold for any moves an
 Reading a move's numbers and the cancels from their file, which reason a refused cancel is given, where Ctrl-N lands and what it says there, and all that's drawn are only tested.
 
 **Completion (3, 8)**
-- The candidates for a slot are exactly the moves that hit there, let the next move hit by its own mark, leave the later ones in reach and use no `once` cancel that's written again later. One changes a `>` to `>>` only if it wouldn't be a candidate otherwise. Every menu is given only those. The usual one has all that start with the letters before the caret, unless the slot holds several words.
-- At the end of a whole name that starts a longer candidate, its family is just the names of the usual menu, with the typed one first if it's among them. Anywhere else it has no family.
+- A *slot* is the place for one move in a combo. Its candidates are exactly the moves that hit there, let the next move hit by its own mark, leave the later ones in reach and use no `once` cancel that's written again later. A move changes a `>` to `>>` only if it wouldn't be a candidate otherwise.
+- Every menu is given only candidates. The usual menu has all those that start with the letters before the caret, unless the slot holds several words.
+- At the end of a whole name that starts a longer candidate, as kick starts kick_low, the name has a *family*: the usual menu's names, with the typed one first if it's among them. Anywhere else it has none.
 - If an offered move is put into the line and the line is read again, that combo has the move in that slot, its other moves and marks are as they were, and the checker accepts the move. That holds for any name that a move file can give.
 - Accepting a choice puts it there, with its second `>` if it has one, and changes nothing else in the notes. The exception is the typed name in its family's menu, which goes on to the next link.
 - Every slot after an unknown move is given a reason why nothing was checked, which is about the combo's first unknown move.
@@ -78,20 +84,25 @@ That the typed letters narrow the menu, the order of its rows, that Tab offers t
 - A reload writes no file. A move file that's refused changes nothing but the status line, and otherwise the notes' file is read too.
 - If that file's text isn't what was last read or saved, and showing it loses no unsaved changes, it becomes the notes, counts as saved and has nothing to undo or redo. Otherwise the notes, the caret, the undo history and what counts as saved all stay. The cut lines stay either way.
 - A reload makes its report from the notes that it leaves on the screen, the moves that were in use just before and those that it read. Saving and the editing commands change neither set of moves, and no editing command leaves a report open.
-- The report has one entry for each combo in which a move hit with the old data and doesn't with the new, and no others. Each has the combo's line, names and marks, and points at the first such move.
-- It has exactly the loops of one, two or three hits a lap that are a true combo for any number of laps, whichever move they're started from. Each move goes into the next by the quicker of its plain link and a cancel that isn't `once`. A lap of one move two or three times is listed as that move's own loop. A loop is called old exactly when it was endless with the old data too.
+- The report has one entry for each combo in which a move hit with the old data and doesn't with the new, and no others. Each has the combo's line, names and marks, and points at the first such move. So "0 combos broke" doesn't mean that every combo connects: nothing is listed from a new or renamed move onward, since the old data doesn't have it. Ctrl-N finds those faults.
+- The report has exactly the loops of one, two or three hits a lap that are a true combo for any number of laps, whichever move they're started from. Each move goes into the next by the quicker of its plain link and a cancel that isn't `once`. A lap of one move two or three times is listed as that move's own loop. A loop is called old exactly when it was endless with the old data too.
 
-An entry's complaints, the order of the lines and loops, that no loop is listed twice, a loop's wording and marks, the dialog and where its Enter goes are only tested. So are the caret's place in reloaded notes, the status line's words, and telling a missing file from one that can't be read.
+An entry's complaints, the order of the lines and loops, that no loop is listed twice, a loop's wording and marks, the dialog and where its Enter goes are only tested. So are the caret's place in reloaded notes, the status line's words, and reading the notes' file: that its text comes through unchanged, and that a missing file is told from one that can't be read.
 
 **Your notes (6, 7)**
 - Undoing every edit gives the notes as they were opened, or as a reload last replaced them. Moving the caret, Ctrl-N and saving don't change them, and a reload never changes notes that have unsaved changes.
 - Only a save and a rescue write to files, and a rescue only makes a new file.
-- A save is given the text on the screen, and the notes count as saved only if it succeeded. If it didn't, the status line is given a failure. Its check refuses a file that holds anything but that text or what was last read or saved, unless it's told to overwrite.
-- Ctrl-Q's action quits by itself only if nothing is unsaved, and saving at the quit prompt only quits if the save succeeded.
+- A save is given the text on the screen, and the notes count as saved only if it succeeded. If it didn't, the status line is given a failure.
+- The check for other programs' changes refuses a file that holds anything but the text being saved or what was last read or saved, unless you chose to overwrite.
+- Ctrl-Q quits without asking only if the notes are as they were last read or saved. It doesn't look at the file, which may have been deleted since. Saving at the quit prompt only quits if the save succeeded.
 - Neither the quit prompt nor the question about overwriting has a shortcut that types text.
-- If the screen is interrupted or fails, and you didn't quit, the rescue runs. It writes the unsaved notes that it's given to a rescue file, or prints them.
+- If the screen is interrupted or fails, and you didn't quit, the rescue runs. It writes the unsaved notes that it's given to a rescue file, or prints them. Only SIGTERM, SIGINT, SIGHUP, SIGQUIT and a closed terminal interrupt the screen, so any other signal that stops the editor loses unsaved notes.
 
-Which key runs which action, what each editing key does, that a byte order mark stays in front, that typing and pastes at a prompt do nothing, what its answers do, which signals interrupt the screen, that the rescue is given the screen's notes and has time to run, and that the save's check is applied to the real file are only tested.
+These are only tested:
+- that a save applies that check to the real file, and writes the text that it's given
+- which key runs which action, what each editing key does, and that a byte order mark stays in front
+- that typing and pastes at a prompt do nothing, and what its answers do
+- which signals interrupt the screen, and that the rescue is given the screen's notes and has time to run
 
 ## How the rest is tested
 - The checker, completion, loops and reports are compared with a model that plays fights frame by frame, with and without cancels. Without cancels, so are the shortfalls on the page, the text that Tab leaves and the panel's next moves.
