@@ -43,3 +43,32 @@ These follow the ticket or NOTES.md, or are gaps that they name, but each could 
 3. **The last copy of the notes can go without a word.** Delete the notes' file. Ctrl-R says only "No move has changed", and Ctrl-Q quits without asking. Or empty the file, as a failed write might: Ctrl-R shows nothing, with no undo. Version control only has what was committed. Should quitting ask when the file is gone?
 4. **Some stops rescue nothing.** NOTES.md excepts only SIGKILL and a power cut. SIGUSR1, SIGUSR2, SIGALRM, SIGXCPU and SIGABRT lose unsaved notes too. So does closing the terminal once the working folder has been removed, even if the notes' own folder is fine, since they're then printed to nowhere.
 5. **A rescue can show private notes to others.** Notes with mode 600 were rescued to a file with mode 644.
+
+## 2027-01-09, a second look at the same code
+I looked where the review above didn't, by driving the built program on a terminal. I found one small bug, and no lost notes, no wrong shortfall and no panic. The code hasn't changed, so the bugs and questions above are still open.
+
+**Tried**
+- 400 sessions of 400 random keys, pastes and menu choices, resized as they went, with names made of combining marks, flags, emoji and invisible letters. None panicked, and undoing everything gave back the file's bytes each time.
+- The keys of the Linux console and rxvt, mouse reports, keys in one burst, a letter split between two reads, and pastes that stall or hold control keys or bad UTF-8.
+- Odd file names, `--`, pipes as either file, hard links, a file size limit, and move files that are empty or have a byte order mark or lone CRs.
+- Two signals from 0 to 50 ms apart, 150 times, and a terminal closed under bash and dash, 60 times. The notes were rescued every time.
+- Dialogs on short screens, a report of 23,575 loops, and up to 6,000 moves that link into one another.
+- I ran as root, so I couldn't try files that the user may not read or write.
+
+### Bugs
+**1. On a small screen the report covers "Kept the old notes", and Enter then clears it unseen.**
+- Input: the moves and notes of the review above, on a screen 70 columns by 20 rows, or 80 by 10. Type `x`. Outside, make the notes `New`, and change cross's windup to 8. Press Ctrl-R, and then Enter.
+- Right: the status line can be read, as the ticket and NOTES.md have it say "Kept the old notes: " and why. Nothing else tells the designer that the report is about notes that are out of date.
+- Seen: the report's border is drawn over it, leaving `Ke` and `changes` at 70 by 20, and `Kep` at 80 by 10. After Enter it reads `notes.txt (modified)`. Leaving by Esc does show the message, and saving still asks before it overwrites.
+
+### For the owner to decide
+These follow README.md or NOTES.md, or aren't covered by them, but each could hurt a designer. I saw them all.
+
+1. **A combo that's split over two lines is half checked, without a word.** Write `{jab > jab` on one line and `> cross}` on the next, as Enter or another editor's wrapping would leave it. Change cross's windup to 8. Ctrl-R says "0 combos broke", and Ctrl-N says "Every combo connects", though on one line cross would be 2 frames late. Should a brace that's never closed count as a fault?
+2. **A reload can freeze the editor for minutes, even if it finds no loop.** Give 4,000 moves as `m7 1 1 9 1`, each with a cancel such as `m7 >> m0 1`. They all push, so none can loop. Ctrl-R takes 67 s with nothing changed and no sign on the screen, and F3 takes as long again. 1,000 take 1 s, and 6,000 varied moves with five cancels each took 157 s. README.md warns only of memory. Will a move file ever hold a whole cast?
+3. **"No move connects here" is said where moves do connect.** With the sample's moves, press Tab after `cr` in `{jab > cr > cross >> palm > jab}`. Typed by hand, cross hits, and so do the next two moves. Tab refuses it since the last jab is out of reach, which it is whatever goes there. Should the message name the later link?
+4. **An empty move file is accepted, and hides what the update broke.** Empty it, as a failed export might, and press Ctrl-R: every move is unknown. Restore it with cross's windup at 8, and press Ctrl-R: "0 combos broke", though `{jab > cross}` worked before. Moves that come through a pipe, as `<(cat moves.txt)`, are all gone at the first Ctrl-R too. Should a file with no moves be refused at a reload?
+5. **Moving the last line joins it to another.** In the two lines of notes above, press Down, Ctrl-K, Up and Ctrl-U. They become the one line `{cross > jab}{jab > cross}`, as the cut line had no line break.
+6. **A frozen terminal holds up the rescue.** Type something, stop reading the terminal's output, and press Page Down until its buffer is full. 100 s after SIGTERM the editor was still running, with no rescue file, so a SIGKILL would have lost the notes. Closing the terminal did rescue them.
+7. **A no-break or full-width space is part of a name.** With one after the `>`, as pasted text or a Japanese keyboard may give, `{jab > cross}` looks right but gets "no move is named  cross".
+8. **Saving parts the notes from their hard links.** The file's other name keeps the old text, and nothing says so.
