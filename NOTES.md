@@ -1,7 +1,7 @@
 # Notes
 
 ## Open questions about the spec
-- What should Ctrl-R do if the notes' file has changed and the editor has unsaved changes too? The ticket on reloading the notes says to show the file's text and to forget the undo history, which would lose those changes for good, against rule 6. So it keeps them, reloads the moves and says "Kept the old notes". It could ask instead, as quitting does.
+None.
 
 ## Rules that must always hold
 1. A link counts only if the next hit arrives within reach before the stun ends, and then it always counts.
@@ -43,6 +43,7 @@
 - If the notes' file holds something other than what was last read or saved, a reload shows that text as if it had just been opened, and reports on it. The status line says "Reloaded the notes and the moves", or "Reloaded the notes. No move has changed".
 - The caret then goes to the start of the line with the same number, or of the last line, which is the empty one after a final line break. Cut lines can still be put back, with the line breaks that they had, and the next Ctrl-K doesn't add to them.
 - If the notes' file is unchanged or missing, a reload leaves the notes, the caret and the undo history alone. So it does if the file can't be read, isn't UTF-8 or would replace unsaved changes, and then the status line says "Kept the old notes: " and why. A file that holds just what's on the screen replaces no changes.
+- Ctrl-R never asks about unsaved changes. If the notes' file has changed too, it keeps them, and still reloads the moves.
 - A short loop has up to three hits a lap, and may use a move twice, as jab > jab > hook does. It may use any cancel that isn't `once`, and is listed with `>>` only where a plain link would be late. It's old if those moves, in that order, repeated forever before by either kind of link.
 - A report is never capped, and the editor takes no keys while it's made.
 - F3 compares the same two sets of moves again, on the notes as they are now, and reads no file. So it may list a combo that was written after the reload, and a half-mended combo stays listed.
