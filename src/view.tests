@@ -14,6 +14,7 @@ const down = "\x1b[B"
 const right = "\x1b[C"
 const left = "\x1b[D"
 const end = "\x1b[F"
+const text_end = "\x1b[1;5F"
 const page_up = "\x1b[5~"
 const page_down = "\x1b[6~"
 const f2 = "\x1bOQ"
@@ -1265,6 +1266,29 @@ test "Ctrl-N says what's wrong with an unknown name, even with no room for the p
   editor.press(ctrl('n'))
   expect editor.marked() == `Try {jab > |crss > sweep} here`
   expect editor.screen.contains("no move is named crss") and editor.screen.contains("Fault 1 of 1")
+}
+
+test "a combo that's split over two lines is a fault until it's closed" {
+  var editor = opened("\{jab > jab\n> cross}")
+  expect editor.screen.lines()[..4].map(row => row.trim())
+    == [`1 {jab > jab`, "╰ not closed on this line", "2 > cross}", ""]
+  editor.press("{text_end}{ctrl('n')}")
+  expect editor.marked() == "|\{jab > jab\n> cross}"
+  expect editor.status() == "Fault 1 of 1: not closed on this line"
+  editor.press("{end}}")
+  expect not editor.screen.contains("not closed")
+  editor.press(ctrl('n'))
+  expect editor.status() == "Every combo connects"
+}
+
+test "a brace that isn't closed before the next one is a fault, and its links are still checked" {
+  var editor = Editor.new(`{jab > cross {cross > jab} done}`, moves.parse(slower_cross))
+  editor.press("{text_end}{ctrl('n')}")
+  expect editor.marked() == `|{jab > cross {cross > jab} done}`
+  expect editor.status() == "Fault 1 of 2: not closed on this line"
+  editor.press(ctrl('n'))
+  expect editor.marked() == `{jab > |cross {cross > jab} done}`
+  expect editor.status() == "Fault 2 of 2" and editor.screen.contains("escape: 2 frames late")
 }
 
 type WideEnough = Int where 40 <= it <= 90
