@@ -199,6 +199,8 @@ pub fn Verdict.complaint(self, name: Str) -> Text? {
   }
 }
 
+spec fn is_closed(line: [u8], combo: Combo) -> Bool { line.get(combo.end - 1) == '}' }
+
 spec fn connects(combo: Combo, roster: Roster) -> Bool {
   every at in 0..combo.slots.size { hits_at(combo.strikes(), at, roster) }
 }
@@ -218,9 +220,11 @@ fn combo_faults(combo: Combo, roster: Roster) -> List<Size> {
 
 // Returns where each move that has a complaint is written in the notes, in order.
 pub fn faults(notes: Str, roster: Roster) -> List<Size> {
-  // The editor says that every combo connects just when that's so.
+  // The editor says that every combo connects just when each is closed, and all its moves hit.
   claim result.is_empty() == every line in lines.all(notes) {
-    every combo in notation.find(notes[line.start..line.end]) { connects(combo, roster) }
+    every combo in notation.find(notes[line.start..line.end]) {
+      is_closed(notes[line.start..line.end], combo) and connects(combo, roster)
+    }
   }
 
   var offsets = List<Size>()

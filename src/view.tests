@@ -1291,6 +1291,42 @@ test "a brace that isn't closed before the next one is a fault, and its links ar
   expect editor.status() == "Fault 2 of 2" and editor.screen.contains("escape: 2 frames late")
 }
 
+table Scrap | written: Str {
+  open      | "\{"
+  close     | "}"
+  name      | "jab"
+  arrow     | " > "
+  wide      | "掌"
+  unix      | "\n"
+  windows   | "\r\n"
+}
+
+// The offset of each { whose next brace or line break isn't a }.
+fn unclosed_braces(notes: Str) -> List<Int> {
+  List.filled_by(notes.size, at => Int(at)).filter(at => {
+    notes[at] == '{' and notes.bytes[at + 1..].first_where(byte => byte is '{' | '}' | '\n') != '}'
+  })
+}
+
+test "each unclosed brace has a remark, and Ctrl-N gets to it and to every other fault" (
+  scraps: [Scrap; 7],
+) {
+  notes = scraps.map(scrap => scrap.written).join("")
+  var editor = opened(notes), visited = List<Int>()
+  editor.session.resize((80, 40))
+  editor.press("{text_end}{ctrl('n')}")
+  count = checker.faults(notes, editor.state.roster.value).size
+  for number in 1..=count {
+    (page, status) = (editor.screen.lines()[..38].join("\n"), copy editor.screen.lines()[38].trim())
+    expect page.count("not closed on this line") == unclosed_braces(notes).size
+    expect status.starts_with("Fault {number} of {count}")
+    if status.ends_with(": not closed on this line") { visited.push(editor.state.notes.caret) }
+    editor.press(ctrl('n'))
+  }
+
+  expect visited == unclosed_braces(notes)
+}
+
 type WideEnough = Int where 40 <= it <= 90
 type AnyRows = Int where 1 <= it <= 24
 
