@@ -15,6 +15,7 @@ None.
 9. A cancel counts only if the move file allows it there and its hit arrives within reach before the stun ends, and then it always counts.
 10. The report is always about the notes that I see, and Enter takes me to the combo that it names.
 11. A reload writes no file.
+12. The editor says "Every combo connects" only while every combo in the notes that I see is closed, and all its moves hit.
 
 ## Other rules
 - Reach is a move's optional fifth number, and is 3 steps by default.
@@ -23,7 +24,8 @@ None.
 - A move's name is case-sensitive, and has no spaces, braces, `>` or `#`. Its numbers are within a billion of 0, and only its push may be negative.
 - A line of the move file that has `>>` outside its comment is a cancel line. It's read from its end, so a move may be named `once` or `2`. Its delay is from 0 to a billion, and may exceed the recovery.
 - One bad line, a name or a cancel's pair that's given twice, or a cancel with a move that the file doesn't have refuses the whole move file. The last is only reported if nothing else is wrong. At the start the program then exits with 1, and at a reload it keeps the old moves and the old notes.
-- A combo's first move always hits. A brace that's never closed runs to the next opening brace or the end of the line. Typing `{` adds its `}`.
+- A combo's first move always hits. Typing `{` adds its `}`, and a lone `}` is prose.
+- A combo that isn't closed runs to the next `{` or the line's end, and is checked, completed and reported as any other. Its remark is shown wherever the caret is, and isn't among a report's complaints. If a move is missing just before an unclosed `{`, Ctrl-N stops there twice.
 - A move that misses still pushes, so each later link is judged as if it had hit.
 - Marks are read from the left, so `>>>` is a cancel into a missing move, and then a link. `> >` is a missing move. A caret inside a `>>` is in the slot after it.
 - A cancel that isn't listed is refused, even if a plain link would count. Writing a `once` pair with `>>` uses it, whether or not it hits, and its later uses in that combo are refused.

@@ -27,6 +27,8 @@ The move file has a line for each attack. Reach is 3 if it's left out, and a neg
 
 A combo is written in braces, on one line of the notes: `{jab > jab > cross}`. It starts at 0 steps, and each hit adds its push. A link counts if the first move's recovery plus the second's windup is less than the first's stun, and the opponent is no further away than the second's reach.
 
+A `{` that isn't closed before the next `{` or the line's end is a fault, with the remark "not closed on this line". If a combo is split over two lines, what's past the line break isn't checked.
+
 A cancel cuts a move's recovery short. Its line can go anywhere in the move file, and gives a move, `>>`, the moves that it cancels into, and the delay in frames from the first one's hit until the second starts. With `once`, each of those pairs may be used once in a combo.
 
     cross >> palm sweep  3
@@ -38,7 +40,7 @@ In a combo it's written `{jab > cross >> palm}`, and is judged as a link is, wit
 | Key | What it does |
 |-|-|
 | Tab | In a combo, completes a move, or after a whole name adds the next one. Moves that connect only as a cancel come last, as `>> palm`, and choosing one turns the `>` into `>>`. If longer names that start with that one would connect, as kick_low after kick, it offers those, after the typed name if that connects too. In its menu, Up and Down choose, Enter accepts and Esc closes |
-| Ctrl-N | Goes to the next broken link, refused cancel or unknown move |
+| Ctrl-N | Goes to the next broken link, refused cancel, unknown move or unclosed `{` |
 | Ctrl-R | Reloads the move file and the notes, and lists the combos that broke and the loops of up to three hits that repeat forever, by links or by cancels that aren't `once`. Enter goes to a combo |
 | F2, F3 | Shows the moves and the cancels, with Tab to go between them, or the last reload's report. Neither reads a file |
 | Ctrl-S | Saves |
@@ -66,7 +68,7 @@ The proofs take three things about cancels on trust, and those are only tested:
 - Up to a combo's first unknown move, a link counts exactly when its hit arrives within reach before the stun ends. No link or cancel after that counts.
 - Up to there, a cancel counts exactly when it's listed, isn't a `once` pair that the combo has already written with `>>`, and its hit arrives after its delay, within reach, before the stun ends. One that isn't allowed has no shortfall.
 - The shortfall of each of those links and allowed cancels is exact: that many frames and steps would mend it, and one fewer wouldn't. The words for it, such as "2 frames late, 1 step short", have those numbers.
-- Ctrl-N's search finds no fault exactly when every move of every combo hits.
+- Ctrl-N's search finds no fault exactly when every combo is closed and all its moves hit.
 
 Reading a move's numbers and the cancels from their file, which reason a refused cancel is given, where Ctrl-N lands and what it says there, and all that's drawn are only tested.
 

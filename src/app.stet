@@ -21,7 +21,11 @@ pub type Popup =
 pub fn Popup.is_menu(self) -> Bool { self is :completions | :family }
 
 // A message for the status line, which lasts until the next edit or movement.
-pub type Notice = nothing | news(Text) | failure(Text)
+pub type Notice =
+  | nothing
+  | news(Text)
+  | failure(Text)
+  | at_fault(index: Size, message: Text)  // Ctrl-N put the caret at this one of the faults
 
 pub data App {
   notes: Buffer,
@@ -362,8 +366,15 @@ pub fn App.go_to_next_fault(edit self) {
     return
   }
 
-  next = faults.find_where(offset => offset > @notes.caret) else 0
-  @go_to(faults[next])
+  // Two faults can be in one place, so the caret alone doesn't say which is next.
+  next = if @notice is :at_fault(last, _) {
+    (last + 1) % faults.size
+  } else {
+    faults.find_where(fault => fault.offset > @notes.caret) else 0
+  }
+
+  @go_to(faults[next].offset)
+  complaint: Text? = if faults[next].is_brace { checker.not_closed } else { @unknown_at_caret() }
   place = "Fault {next + 1} of {faults.size}"
-  @notice = :news(@unknown_at_caret().map(complaint => "{place}: {complaint}") else place)
+  @notice = :at_fault(next, complaint.map(words => "{place}: {words}") else place)
 }

@@ -199,50 +199,65 @@ pub fn Verdict.complaint(self, name: Str) -> Text? {
   }
 }
 
-spec fn is_closed(line: [u8], combo: Combo) -> Bool { line.get(combo.end - 1) == '}' }
+pub const not_closed = "not closed on this line"
 
-spec fn connects(combo: Combo, roster: Roster) -> Bool {
-  every at in 0..combo.slots.size { hits_at(combo.strikes(), at, roster) }
+// An opening brace that isn't closed, or else a move that has a complaint.
+pub data Fault { offset: Size, is_brace: Bool }
+
+// Whether a combo ends with its closing brace, and all its moves hit.
+spec fn connects(line: [u8], combo: Combo, roster: Roster) -> Bool {
+  line.get(combo.end - 1) == '}'
+    and every at in 0..combo.slots.size { hits_at(combo.strikes(), at, roster) }
 }
 
-// Returns where each of a combo's moves that has a complaint is written in its line.
-fn combo_faults(combo: Combo, roster: Roster) -> List<Size> {
-  claim result.is_empty() == connects(combo, roster)
+// The offsets are in the combo's line.
+fn combo_faults(combo: Combo, roster: Roster) -> List<Fault> {
+  claim result.is_empty()
+    == (combo.is_closed()
+      and every at in 0..combo.slots.size { hits_at(combo.strikes(), at, roster) })
 
-  var offsets = List<Size>()
+  var found = List<Fault>()
+  if not combo.is_closed() { found.push(Fault { offset: combo.start, is_brace: true }) }
   verdicts = check(combo.strikes(), roster)
   for at, slot in combo.slots {
-    if verdicts[at].complaint(slot.name) is not none { offsets.push(slot.start) }
+    if verdicts[at].complaint(slot.name) is not none {
+      found.push(Fault { offset: slot.start, is_brace: false })
+    }
   }
 
-  offsets
+  found
 }
 
-// Returns where each move that has a complaint is written in the notes, in order.
-pub fn faults(notes: Str, roster: Roster) -> List<Size> {
-  // The editor says that every combo connects just when each is closed, and all its moves hit.
+// They're in order. A move that's missing just before an unclosed brace has that brace's offset.
+pub fn faults(notes: Str, roster: Roster) -> List<Fault> {
+  // The editor says that every combo connects just when that's so.
   claim result.is_empty() == every line in lines.all(notes) {
     every combo in notation.find(notes[line.start..line.end]) {
-      is_closed(notes[line.start..line.end], combo) and connects(combo, roster)
+      connects(notes[line.start..line.end], combo, roster)
     }
   }
 
-  var offsets = List<Size>()
+  var found = List<Fault>()
   spans = lines.all(notes)
   for index, line in spans {
-    invariant offsets.is_empty() == every done in spans[..index] {
-      every combo in notation.find(notes[done.start..done.end]) { connects(combo, roster) }
+    invariant found.is_empty() == every done in spans[..index] {
+      every combo in notation.find(notes[done.start..done.end]) {
+        connects(notes[done.start..done.end], combo, roster)
+      }
     }
 
-    spec was_empty = offsets.is_empty()
-    combos = notation.find(notes[line.start..line.end])
+    spec was_empty = found.is_empty()
+    written = notes[line.start..line.end]
+    combos = notation.find(written)
     for at, combo in combos {
-      invariant offsets.is_empty()
-        == (was_empty and every done in combos[..at] { connects(done, roster) })
+      invariant found.is_empty()
+        == (was_empty and every done in combos[..at] { connects(written, done, roster) })
 
-      for offset in combo_faults(combo, roster) { offsets.push(line.start + offset) }
+      for fault in combo_faults(combo, roster) {
+        found.push(Fault { ..fault, offset: line.start + fault.offset })
+      }
     }
   }
 
-  offsets
+  found
 }

@@ -25,8 +25,8 @@ test "nothing after an unknown move counts" {
 
 test "every fault is found, however many share a combo or a line" {
   notes = `{jab > sweep > jab} 掌 {typo > jab > }` + "\r\n\n" + `{jab > jab} {jab>hook`
-  expect faults(notes, sample.roster()).map(offset => notes[offset..].first_bytes(4))
-    == ["swee", "jab}", "typo", "}\r\n\n", "hook"]
+  expect faults(notes, sample.roster()).map(fault => notes[fault.offset..].first_bytes(4))
+    == ["swee", "jab}", "typo", "}\r\n\n", "\{jab", "hook"]
 }
 
 fn faults_in(combo: Str, roster: Roster = sample.with_cancels()) -> List<Text> {

@@ -21,6 +21,9 @@ pub fn Slot.before(self, caret: Size) -> Str { @name[..caret.clamp(@start, @end(
 // It takes up the bytes `start..end` of its line, including its braces.
 pub data Combo { start: Size, end: Size, slots: List<Slot> } where slots.size > 0
 
+// If it isn't, it ends where its last slot does, at the next { or the line's end.
+pub fn Combo.is_closed(self) -> Bool { @end > @slots[@slots.size - 1].stop }
+
 // A move as a combo has it: its name, and whether it's written as a cancel of the move before.
 pub data Strike { name: Text, is_cancel: Bool = false }
 

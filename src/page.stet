@@ -69,6 +69,14 @@ fn mark(text: Str, line: Span, roster: Roster, columns: Size, caret: Size?) -> M
 
   for combo in notation.find(text[line.start..line.end]) {
     marked.inks[combo.end - 1] = :faint
+    if not combo.is_closed() {
+      marked.remarks.push(Remark {
+        offset: line.start + combo.start,
+        text: checker.not_closed,
+        color: :yellow,
+      })
+    }
+
     for at, verdict in checker.check(combo.strikes(), roster) {
       marked.mark_slot(combo.slots[at], verdict, caret, columns)
     }

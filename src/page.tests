@@ -50,7 +50,8 @@ test "a remark that fits on neither side goes below its line" {
 
 test "a paragraph after an unclosed brace isn't repeated in its remark" {
   rows = rows_of(drawn("\{" + "word ".repeat(9), 0, 0, (36, 9)))
-  expect rows[1..3] == ["     │", "     no move is named word word wo…"] and rows.size == 4
+  expect rows[1..3] == ["     │", "     no move is named word word wo…"] and rows.size == 5
+  expect rows[3] == "     ╰ not closed on this line"
 }
 
 // The red text below the notes' rows, without its lines and spaces, as a remark may be wrapped.

@@ -85,7 +85,7 @@ fn status_line(state: App, paths: Paths) {
   (text, style) = match state.notice {
     :nothing =>
       ("{paths.notes.display()}{if state.is_modified() { " (modified)" } else { "" }}", bar)
-    :news(message) => (message, bar)
+    :news(message) | :at_fault(_, message) => (message, bar)
     :failure(message) => (message, Style { ..bar, color: :red, bold: true })
   }
 

@@ -1291,6 +1291,20 @@ test "a brace that isn't closed before the next one is a fault, and its links ar
   expect editor.status() == "Fault 2 of 2" and editor.screen.contains("escape: 2 frames late")
 }
 
+test "Ctrl-N tells of a missing move, and then of the unclosed brace in the same place" {
+  var editor = opened(`{jab > {cross`)
+  editor.press(text_end)
+  for (marked, status) in [
+    (`|{jab > {cross`, "Fault 1 of 3: not closed on this line"),
+    (`{jab > |{cross`, "Fault 2 of 3: a move is missing"),
+    (`{jab > |{cross`, "Fault 3 of 3: not closed on this line"),
+    (`|{jab > {cross`, "Fault 1 of 3: not closed on this line"),
+  ] {
+    editor.press(ctrl('n'))
+    expect editor.marked() == marked and editor.status() == status
+  }
+}
+
 table Scrap | written: Str {
   open      | "\{"
   close     | "}"
