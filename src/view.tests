@@ -1305,6 +1305,13 @@ test "Ctrl-N tells of a missing move, and then of the unclosed brace in the same
   }
 }
 
+test "a choice from the menu takes away \"Every combo connects\"" {
+  var editor = with_kicks("\{step > kick\t{ctrl('n')}")
+  expect editor.status() == "Every combo connects"
+  editor.press("\r")
+  expect editor.marked() == `{step > kick > |}` and editor.status() == "notes.txt (modified)"
+}
+
 table Scrap | written: Str {
   open      | "\{"
   close     | "}"
