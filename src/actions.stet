@@ -53,6 +53,7 @@ pub fn reload(edit state: App, paths: Paths) {
   claim files.read_moves(path: paths.moves) called
   claim after files.read_moves(_) returned _ { files.read_notes(path: paths.notes) called }
   claim state.cut_lines == old state.cut_lines
+  claim state.has_true_notice()
 
   // The report is about the notes that it leaves on the screen.
   claim every files.read_moves(_) returned roster {

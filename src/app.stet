@@ -25,6 +25,7 @@ pub type Notice =
   | nothing
   | news(Text)
   | failure(Text)
+  | every_combo_connects
   | at_fault(index: Size, message: Text)  // Ctrl-N put the caret at this one of the faults
 
 pub data App {
@@ -63,6 +64,11 @@ pub spec fn App.has_notes_of(self, other: App) -> Bool {
   identical(@notes, other.notes) and @saved == other.saved
 }
 
+// Whether the status line says that every combo connects only if that's so.
+pub spec fn App.has_true_notice(self) -> Bool {
+  @notice is not :every_combo_connects or checker.faults(@notes.text, @roster.value).is_empty()
+}
+
 pub type Command =
   | write(Char)
   | paste(Text)
@@ -98,6 +104,7 @@ pub fn App.run(edit self, command: Command, columns: Size) {
 
   // No report outlasts an edit, so none can be about earlier notes.
   claim @popup is not :report(_)
+  claim @has_true_notice()
 
   (goal_column, last_cut) = (@goal_column.take(), @last_cut.take())
   had_menu = @popup.is_menu()
@@ -254,6 +261,8 @@ fn App.complete_or_extend(edit self, adds_cancel: Bool = false) {
 
 // Takes the menu's selected row.
 pub fn App.choose(edit self) {
+  claim @has_true_notice()
+
   // It's put in, unless it's the name that was typed in the menu of that name's family.
   spec was = old self
   claim if was.menu() returns choices
@@ -359,10 +368,11 @@ pub fn App.go_to(edit self, offset: Size) {
 // After the last fault, this goes round to the first.
 pub fn App.go_to_next_fault(edit self) {
   claim @notes.text == old @notes.text
+  claim @has_true_notice()
 
   faults = checker.faults(@notes.text, @roster.value)
   if faults.is_empty() {
-    @notice = :news("Every combo connects")
+    @notice = :every_combo_connects
     return
   }
 

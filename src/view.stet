@@ -86,6 +86,7 @@ fn status_line(state: App, paths: Paths) {
     :nothing =>
       ("{paths.notes.display()}{if state.is_modified() { " (modified)" } else { "" }}", bar)
     :news(message) | :at_fault(_, message) => (message, bar)
+    :every_combo_connects => ("Every combo connects", bar)
     :failure(message) => (message, Style { ..bar, color: :red, bold: true })
   }
 

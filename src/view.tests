@@ -1312,6 +1312,16 @@ test "a choice from the menu takes away \"Every combo connects\"" {
   expect editor.marked() == `{step > kick > |}` and editor.status() == "notes.txt (modified)"
 }
 
+test "whatever keys follow, \"Every combo connects\" only stays while Ctrl-N finds no fault" {
+  var editor = with_kicks("\{step > kick{each("", "\t")}{ctrl('n')}")
+  Fs.write_file("moves.txt", kicks.replace("4  20", "4  2"))
+  editor.press(each(Stroke.all).keys)
+  editor.press(each("", "\r", escape))
+  if editor.screen.contains("Every combo connects") {
+    expect checker.faults(editor.state.notes.text, editor.state.roster.value).is_empty()
+  }
+}
+
 table Scrap | written: Str {
   open      | "\{"
   close     | "}"
