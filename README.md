@@ -63,14 +63,14 @@ The proofs take three things about cancels on trust, and those are only tested:
 - A `once` cancel is used up only by the same pair, written with `>>`. That it never hits twice is proved.
 - A loop of one move can use that move's cancel into itself.
 
-**Links and cancels (1, 2, 9)**
+**Links and cancels (1, 2, 9, 12)**
 - The notes are split into lines with nothing left out. Each opening brace starts one combo, whose names are what's written between its marks. A mark is a cancel exactly when it's two arrows in a row, read from the left.
 - Up to a combo's first unknown move, a link counts exactly when its hit arrives within reach before the stun ends. No link or cancel after that counts.
 - Up to there, a cancel counts exactly when it's listed, isn't a `once` pair that the combo has already written with `>>`, and its hit arrives after its delay, within reach, before the stun ends. One that isn't allowed has no shortfall.
 - The shortfall of each of those links and allowed cancels is exact: that many frames and steps would mend it, and one fewer wouldn't. The words for it, such as "2 frames late, 1 step short", have those numbers.
-- Ctrl-N's search finds no fault exactly when every combo is closed and all its moves hit.
+- Ctrl-N's search finds no fault exactly when every combo is closed and all its moves hit. Only then does it say "Every combo connects", and no editing command, choice from the menu or reload leaves that message up once it's false.
 
-Reading a move's numbers and the cancels from their file, which reason a refused cancel is given, where Ctrl-N lands and what it says there, and all that's drawn are only tested.
+Reading a move's numbers and the cancels from their file, which reason a refused cancel is given, where Ctrl-N lands, how many faults it counts and what it says there, and all that's drawn are only tested.
 
 **Completion (3, 8)**
 - A *slot* is the place for one move in a combo. Its candidates are exactly the moves that hit there, let the next move hit by its own mark, leave the later ones in reach and use no `once` cancel that's written again later. A move changes a `>` to `>>` only if it wouldn't be a candidate otherwise.

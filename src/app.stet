@@ -276,7 +276,7 @@ pub fn App.choose(edit self) {
   (line, caret) = @notes.line_and_caret()
   (combo, at) = notation.slot_at(line, caret) else panic("the menu is only open inside a combo")
   goes_on = @popup is :family and choice.name == combo.slots[at].name
-  @popup = :closed
+  (@notice, @popup) = (:nothing, :closed)
   if goes_on { @complete_or_extend(choice.adds_cancel) } else { @accept(choice) }
 }
 
