@@ -1164,6 +1164,60 @@ test "F3 reads neither file" {
   expect editor.marked() == "|{two_combos}" and editor.dialog_text().starts_with("0 combos broke.")
 }
 
+test "after undoing unsaved changes, a second reload still lists what the update broke" {
+  var editor = opened()
+  editor.press("x")
+  Fs.write_file("notes.txt", "{two_combos}\n\{jab > jab > cross}")
+  Fs.write_file("moves.txt", slower_cross)
+  editor.press("{ctrl('r')}{escape}")
+  editor.press("{ctrl('z')}{ctrl('r')}")
+  listed = editor.dialog_text()
+  expect listed.starts_with(
+    [
+      "2 combos broke. 0 short loops repeat forever (0 new).",
+      "broke line 1: jab > cross cross is 2 frames late",
+      "broke line 3: jab > jab > cross cross is 2 frames late",
+    ].join(" ")
+  )
+  expect editor.status()
+    == "Reloaded the notes. No move has changed. The report is about the last change"
+  editor.press(escape)
+  editor.press(f3)
+  expect editor.dialog_text() == listed
+}
+
+// Returns the report's words, without its list of keys, and closes it.
+fn Editor.reload(edit self) -> Text {
+  @press(ctrl('r'))
+  words = @dialog_text()
+  @press(escape)
+  words.trim_suffix(" escape back").trim_suffix(" enter go to it")
+}
+
+test "the report stays the same, with its new loops, until the moves change again" {
+  var editor = opened()
+  expect editor.reload() == "0 combos broke. 0 short loops repeat forever (0 new)."
+  expect editor.status() == "No move has changed"
+
+  Fs.write_file("moves.txt", "jab 4 7 14 0 2\ncross 8 9 18 1")
+  for status in ["Reloaded the moves", "No move has changed. The report is about the last change"] {
+    expect editor.reload()
+      == [
+        "1 combo broke. 1 short loop repeats forever (1 new).",
+        "broke line 1: jab > cross cross is 2 frames late",
+        "new loop jab > jab …",
+      ].join(" ")
+    expect editor.status() == status
+  }
+
+  Fs.write_file("moves.txt", "jab 9 7 14 0 2\ncross 8 9 18 1")
+  expect editor.reload()
+    == [
+      "1 combo broke. 0 short loops repeat forever (0 new).",
+      "broke line 2: cross > jab jab is 1 frame late",
+    ].join(" ")
+}
+
 table Line | written: Str {
   prose    | "掌 and prose"
   blank    | ""
