@@ -57,7 +57,16 @@ pub fn reload(edit state: App, paths: Paths) {
 
   // The report is about the notes that it leaves on the screen.
   claim every files.read_moves(_) returned roster {
-    identical(state.roster.value, roster) and state.shows_change((old state.roster).value, roster)
+    identical(state.roster.value, roster) and state.shows_change(state.earlier_roster.value, roster)
+  }
+
+  // It's about the last change to the moves, so only another change ends a comparison.
+  claim every files.read_moves(_) returned roster {
+    if roster == (old state.roster).value {
+      identical(state.earlier_roster, old state.earlier_roster)
+    } else {
+      identical(state.earlier_roster, old state.roster)
+    }
   }
 
   // A changed file is shown as if it had just been opened, and otherwise the notes are left alone.

@@ -1218,6 +1218,59 @@ test "the report stays the same, with its new loops, until the moves change agai
     ].join(" ")
 }
 
+// What the move file says, which breaks the first of `two_combos` or the second.
+data Tuning { is_cross_slow: Bool, is_jab_slow: Bool }
+
+type Export = untouched | refused | tuned(Tuning, is_reordered: Bool)
+
+test "however often it's asked, the report lists what the last change broke, and no more" (
+  rounds: [(Export, Bool); 5],
+) {
+  var editor = opened(), first_line = 1
+  var now = Tuning { is_cross_slow: false, is_jab_slow: false }, before: Tuning? = none
+  for (export, adds_line) in rounds {
+    is_changed = export is :tuned(tuning, _) and tuning != now
+    if export is :refused {
+      move_file = io.read_text("moves.txt")
+      Fs.write_file("moves.txt", "jab")
+      editor.press(ctrl('r'))
+      Fs.write_file("moves.txt", move_file)
+    }
+
+    if export is :tuned(tuning, is_reordered) {
+      jab = "jab {if tuning.is_jab_slow { 9 } else { 4 }} 7 14 1 2"
+      cross = "cross {if tuning.is_cross_slow { 8 } else { 6 }} 9 18 1"
+      Fs.write_file("moves.txt", if is_reordered { "{cross}\n{jab}" } else { "{jab}\n{cross}" })
+      if is_changed { (before, now) = (now, tuning) }
+    }
+
+    if adds_line {
+      Fs.write_file("notes.txt", "\n".repeat(first_line) + two_combos)
+      first_line += 1
+    }
+
+    var entries = List<Text>()
+    if before is some(was) and now.is_cross_slow and not was.is_cross_slow {
+      entries.push(" broke line {first_line}: jab > cross cross is 2 frames late")
+    }
+
+    if before is some(was) and now.is_jab_slow and not was.is_jab_slow {
+      entries.push(" broke line {first_line + 1}: cross > jab jab is 1 frame late")
+    }
+
+    count = entries.size.with_noun("combo", "combos")
+    expect editor.reload()
+      == "{count} broke. 0 short loops repeat forever (0 new).{entries.join("")}"
+    about = if before is none { "" } else { ". The report is about the last change" }
+    expect editor.status() == match (adds_line, is_changed) {
+      (true, true) => "Reloaded the notes and the moves"
+      (false, true) => "Reloaded the moves"
+      (true, false) => "Reloaded the notes. No move has changed{about}"
+      (false, false) => "No move has changed{about}"
+    }
+  }
+}
+
 table Line | written: Str {
   prose    | "掌 and prose"
   blank    | ""
