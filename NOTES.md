@@ -7,7 +7,7 @@ None.
 1. A link counts only if the next hit arrives within reach before the stun ends, and then it always counts.
 2. Every broken link tells me exactly how many frames and steps it is short by.
 3. Completion never offers me a move or a cancel that the checker would then reject.
-4. A reload lists every combo that it broke, and no other.
+4. A reload lists every combo that the last change to the moves broke, and no other.
 5. A reload lists every short loop that repeats forever, by links or cancels, and no loop that the opponent gets out of.
 6. My notes are never lost or changed unless I ask for it.
 7. Typing on at a prompt never loses or overwrites anybody's work.
@@ -41,7 +41,8 @@ None.
 - At the end of a whole name, Tab adds the next link, unless a longer name that starts with it would connect in that place. Then it offers the typed name, if that would connect either way, and the longer ones in the usual menu's order. One choice alone is put in at once, and several open the menu.
 - In that menu, a longer name replaces the typed one, and the typed one goes on to the next link, after turning its `>` into `>>` if its row says so. Typing or Backspace makes it the usual menu, where a choice is only put in.
 - Outside a combo, Tab types a tab, which is shown 4 columns wide.
-- A reload is compared with the moves that were loaded just before it, and a change to the cancels alone counts as a change. A combo that already had a fault is listed if another of its moves stops hitting. Loops that already repeated forever are listed last, as old.
+- A reload that changes the moves is compared with those that were loaded just before it. A change to the cancels alone counts as a change, and a new order doesn't, though the menus and F2 follow it. A combo that already had a fault is listed if another of its moves stops hitting. Loops that already repeated forever are listed last, as old.
+- A reload that finds no change keeps the last comparison, so new loops stay new. If an earlier reload did change the moves, "No move has changed" goes on ". The report is about the last change". "Kept the old notes" takes the place of both.
 - If the notes' file holds something other than what was last read or saved, a reload shows that text as if it had just been opened, and reports on it. The status line says "Reloaded the notes and the moves", or "Reloaded the notes. No move has changed".
 - The caret then goes to the start of the line with the same number, or of the last line, which is the empty one after a final line break. Cut lines can still be put back, with the line breaks that they had, and the next Ctrl-K doesn't add to them.
 - If the notes' file is unchanged or missing, a reload leaves the notes, the caret and the undo history alone. So it does if the file can't be read, isn't UTF-8 or would replace unsaved changes, and then the status line says "Kept the old notes: " and why. A file that holds just what's on the screen replaces no changes.

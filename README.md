@@ -42,7 +42,7 @@ In a combo it's written `{jab > cross >> palm}`, and is judged as a link is, wit
 | Tab | In a combo, completes a move, or after a whole name adds the next one. Moves that connect only as a cancel come last, as `>> palm`, and choosing one turns the `>` into `>>`. If longer names that start with that one would connect, as kick_low after kick, it offers those, after the typed name if that connects too. In its menu, Up and Down choose, Enter accepts and Esc closes |
 | Ctrl-N | Goes to the next broken link, refused cancel, unknown move or unclosed `{` |
 | Ctrl-R | Reloads the move file and the notes, and lists the combos that broke and the loops of up to three hits that repeat forever, by links or by cancels that aren't `once`. Enter goes to a combo |
-| F2, F3 | Shows the moves and the cancels, with Tab to go between them, or the last reload's report. Neither reads a file |
+| F2, F3 | Shows the moves and the cancels, with Tab to go between them, or the report on the last change to the moves. Neither reads a file |
 | Ctrl-S | Saves |
 | Ctrl-Q or Ctrl-C | Quits. If there are unsaved changes it asks: Ctrl-S saves and quits, Ctrl-D discards and quits, and Esc or Ctrl-C goes back |
 | Ctrl-Z, Ctrl-Y | Undoes, redoes |
@@ -50,6 +50,8 @@ In a combo it's written `{jab > cross >> palm}`, and is judged as a link is, wit
 | Arrows, Home, End, Page Up, Page Down | Moves the caret. Ctrl-Home and Ctrl-End go to the ends of the notes |
 
 If another program has changed the notes' file, Ctrl-R shows its text as if it had just been opened, with nothing to undo. The caret goes to the start of the line with the same number, and the report is about the new notes. Your notes stay if their file is missing, can't be read or isn't UTF-8, or if the move file is refused. They also stay if you'd lose unsaved changes: undo those and press Ctrl-R again to get the file's text, or save to overwrite it.
+
+If no move has changed, Ctrl-R reports on the last change again, so pressing it twice loses nothing.
 
 To see a report, change cross's windup to 8 and elbow's stun to 17 in sample/moves.txt while the editor is open, and press Ctrl-R.
 
@@ -85,7 +87,7 @@ That the typed letters narrow the menu, the order of its rows, that Tab offers t
 **Reloads (4, 5, 10, 11)**
 - A reload writes no file. A move file that's refused changes nothing but the status line, and otherwise the notes' file is read too.
 - If that file's text isn't what was last read or saved, and showing it loses no unsaved changes, it becomes the notes, counts as saved and has nothing to undo or redo. Otherwise the notes, the caret, the undo history and what counts as saved all stay. The cut lines stay either way.
-- A reload makes its report from the notes that it leaves on the screen, the moves that were in use just before and those that it read. Saving and the editing commands change neither set of moves, and no editing command leaves a report open.
+- A reload makes its report from the notes that it leaves on the screen and the moves that it read. If those differ from the moves in use, it compares the two, and otherwise it keeps the older set of the last comparison. Saving and the editing commands change neither set of moves, and no editing command leaves a report open.
 - The report has one entry for each combo in which a move hit with the old data and doesn't with the new, and no others. Each has the combo's line, names and marks, and points at the first such move. So "0 combos broke" doesn't mean that every combo connects: nothing is listed from a new or renamed move onward, since the old data doesn't have it. Ctrl-N finds those faults.
 - The report has exactly the loops of one, two or three hits a lap that are a true combo for any number of laps, whichever move they're started from. Each move goes into the next by the quicker of its plain link and a cancel that isn't `once`. A lap of one move two or three times is listed as that move's own loop. A loop is called old exactly when it was endless with the old data too.
 
@@ -110,7 +112,7 @@ These are only tested:
 - The checker, completion, loops and reports are compared with a model that plays fights frame by frame, with and without cancels. Without cancels, so are the shortfalls on the page, the text that Tab leaves and the panel's next moves.
 - Shortfalls are checked to be drawn whole at each column of pages from 7 to 81 columns wide.
 - The editing keys are compared with a plain list of characters, and random keys are pressed on screens as small as one cell. Paging through generated notes has to show every word.
-- Reloads are tried among random edits, saves and other programs' changes to the notes' file.
+- Reloads are tried among random edits, saves and other programs' changes to the notes' file, and in runs where the move file is changed, reordered, refused or left alone.
 - The real `main` runs on a simulated machine, with signals, two editors saving at once, and a failing disk, a kill or a power cut during a save.
 - test/run.stet drives the built program on 100,000 lines of notes and 1,000 moves, with and without 100,000 cancels, and reloads them. test/places.stet gives it files in other folders and behind links, and test/busy.stet stops it during a long reload.
 

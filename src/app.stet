@@ -32,7 +32,7 @@ pub data App {
   notes: Buffer,
   saved: Frozen<Text>,  // the notes as they were last read or saved
   roster: Frozen<Roster>,
-  earlier_roster: Frozen<Roster>,  // as it was before the last reload
+  earlier_roster: Frozen<Roster>,  // as it was before the last reload that changed it
   notice: Notice = :nothing,
   popup: Popup = :closed,
   selected: Size = 0,         // the popup's row
@@ -316,15 +316,23 @@ pub fn App.open_report(edit self) {
   @open(:report(Frozen.of(report.compare(@notes.text, @earlier_roster.value, @roster.value))))
 }
 
+fn App.no_change_news(self) -> Text {
+  has_changed = @earlier_roster.value != @roster.value
+  "No move has changed{if has_changed { ". The report is about the last change" } else { "" }}"
+}
+
+// Moves that were only reordered aren't a change, though they're listed in the new order.
 pub fn App.change_roster(edit self, roster: Roster) {
-  // A reload is compared with the moves that were in use just before it.
-  claim @shows_change((old @roster).value, roster)
-  claim identical(@earlier_roster, old @roster) and identical(@roster.value, roster)
+  claim @shows_change(@earlier_roster.value, roster) and identical(@roster.value, roster)
   claim identical(@notes, old @notes) and @saved == old @saved
 
-  @notice =
-    :news(if roster == @roster.value { "No move has changed" } else { "Reloaded the moves" })
-  @earlier_roster = replace(edit @roster, Frozen.of(roster))
+  if roster == @roster.value {
+    @notice = :news(@no_change_news())
+  } else {
+    (@earlier_roster, @notice) = (@roster, :news("Reloaded the moves"))
+  }
+
+  @roster = Frozen.of(roster)
   @open_report()
 }
 
@@ -333,7 +341,7 @@ pub fn App.change_notes_and_roster(edit self, text: Str, roster: Roster) {
   proved require not @is_modified() or text == @notes.text
 
   news = if roster == @roster.value {
-    "Reloaded the notes. No move has changed"
+    "Reloaded the notes. {@no_change_news()}"
   } else {
     "Reloaded the notes and the moves"
   }

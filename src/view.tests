@@ -870,7 +870,7 @@ test "the report shows all of each entry, and Enter goes to the one that's chose
   expect editor.marked() == `{a > b} {a > |b > a > b}`
 }
 
-test "each reload is compared with the last one that worked" {
+test "each change is compared with the last reload that worked" {
   var editor = Editor.new(`{jab > cross} {elbow > jab}`)
   slow_cross = sample.move_file.replace("cross  6", "cross  8")
   Fs.write_file("moves.txt", slow_cross)
@@ -897,6 +897,8 @@ test "each reload is compared with the last one that worked" {
   expect editor.screen.contains("0 combos broke.")
   expect editor.screen.contains("new loop  elbow > elbow …")
 
+  // It's only old after another change.
+  Fs.write_file("moves.txt", slow_cross)
   editor.press(escape)
   editor.press(ctrl('r'))
   expect editor.screen.contains("old loop  elbow > elbow …")
@@ -960,7 +962,8 @@ test "a cancel opens a loop unless it's once" {
   (unlimited, lap) = (sample.cancel_file.replace("once", ""), "palm >> pull > cross >> palm …")
   for (move_file, shown) in [
     (unlimited, "1 short loop repeats forever (1 new). new loop {lap}"),
-    (unlimited, "1 short loop repeats forever (0 new). old loop {lap}"),
+    (unlimited, "1 short loop repeats forever (1 new). new loop {lap}"),
+    ("{unlimited}\nsweep 9 9 0 0", "1 short loop repeats forever (0 new). old loop {lap}"),
     (sample.cancel_file, "0 short loops repeat forever (0 new)."),
   ] {
     Fs.write_file("moves.txt", move_file)
@@ -1084,7 +1087,8 @@ test "notes whose file isn't UTF-8 or is missing stay, and the moves are reloade
   editor.press(escape)
   io.remove("notes.txt")
   editor.press(ctrl('r'))
-  expect editor.marked() == "|{two_combos}" and editor.status() == "No move has changed"
+  expect editor.marked() == "|{two_combos}"
+  expect editor.status() == "No move has changed. The report is about the last change"
 }
 
 test "notes whose file can't be read stay, and the status line says why" {
