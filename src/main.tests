@@ -1,8 +1,8 @@
 // These tests run the real main on a simulated machine.
 import extra/tui
 import server/scenarios {
-  CommandResult, HostProcess, becomes_true, main_host, power_loss, read_file, run_command,
-  start_command, write_file,
+  CommandResult, HostProcess, becomes_true, main_host, power_loss, read_file, remove_file,
+  run_command, start_command, write_file,
 }
 import ./sample
 
@@ -103,6 +103,20 @@ test "a hangup, an interrupt or a closed terminal rescues the notes, if they've 
     expect app.wait_for_exit(10s) is not none
     expect read_file("rescued-notes-1.txt") == if is_changed { "new old" } else { none }
     expect read_file("notes.txt") == "old"
+  })
+}
+
+test "a signal rescues notes whose file is gone, but not if it was only changed" with scenarios {
+  scenarios.run(main, autostart: false, () => {
+    notes = "\{jab > cross}\n\{cross > jab}"
+    write_file("moves.txt", "")
+    write_file("notes.txt", notes)
+    app = start_editor()
+    is_gone = each(true, false)
+    if is_gone { remove_file("notes.txt") } else { write_file("notes.txt", "New") }
+    app.signal(:term)
+    expect app.wait_for_exit(10s) is not none
+    expect read_file("rescued-notes-1.txt") == if is_gone { notes } else { none }
   })
 }
 

@@ -1349,6 +1349,27 @@ test "whoever changes the notes, a reload loses no work, writes nothing and repo
   }
 }
 
+test "quitting asks if the notes' file is gone" {
+  var editor = opened()
+  io.remove("notes.txt")
+  editor.press(ctrl(each('q', 'c')))
+  expect editor.dialog_text().starts_with("The notes' file is gone. ctrl+s save and quit")
+  editor.press(escape)
+  expect not editor.session.has_quit() and editor.status() == "notes.txt"
+  answer = each(ctrl('s'), ctrl('d'))
+  editor.press("{ctrl('q')}{answer}")
+  expect editor.session.has_quit()
+  expect Fs.files.get("notes.txt")?.utf8() == if answer == ctrl('s') { two_combos } else { none }
+}
+
+test "quitting doesn't ask if the file was only changed, or there never were any notes" {
+  is_changed = each(true, false)
+  var editor = if is_changed { opened() } else { Editor.new("") }
+  if is_changed { Fs.write_file("notes.txt", "New") }
+  editor.press(ctrl('q'))
+  expect editor.session.has_quit()
+}
+
 test "Ctrl-N visits each fault in turn" {
   notes = `{jab > sweep} {jab > jab}` + "\n" + `{typo > jab}`
   expect after_keys(notes, ctrl('n')).contains("> |sweep")
