@@ -1,4 +1,5 @@
 // The commands that touch files or end the program.
+import io
 import extra/term_ui as ui
 import ./app { App }
 import ./files { Paths }
@@ -107,8 +108,13 @@ pub fn reload(edit state: App, paths: Paths) {
   }
 }
 
-pub fn quit(edit state: App) {
+pub fn quit(edit state: App, paths: Paths) {
   claim before ui.quit() { old state.notes.text == (old state.saved).value }
+
+  // It only drops notes unasked if it has just seen their file.
+  claim before ui.quit() {
+    old state.notes.text.is_empty() or io.stat(path: paths.notes) returned some(_)
+  }
 
   if state.is_modified() { state.open(:unsaved) } else { ui.quit() }
 }

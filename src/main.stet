@@ -43,8 +43,10 @@ fn run_on_screen(edit state: App, paths: Paths) -> ui.Ending {
 fn complain(message: Str) -> u8 { io.report(1, "combos: {system.unquoted_line(message)}") }
 
 // For when the program is stopped without being able to ask about saving.
-fn rescue_changes(state: App) {
-  claim if state.notes.text != state.saved.value {
+fn rescue_changes(state: App, paths: Paths) {
+  // It only drops notes that are as they were saved, and are empty or still have their file.
+  claim if state.notes.text != state.saved.value
+      or not (state.notes.text.is_empty() or io.stat(path: paths.notes) returned some(_)) {
     files.rescue(notes: state.notes.text) returned _ or Console.print(state.notes.text) called
   }
 
@@ -68,11 +70,11 @@ fn main() -> u8 {
   notes = files.read_notes(paths.notes) catch e { return complain(e.message) }
   var state = App.new(notes else "", roster)
   ending = run_on_screen(edit state, paths) catch e {
-    rescue_changes(state)
+    rescue_changes(state, paths)
     return complain("can't use the terminal: {e}")
   }
 
-  if ending is :interrupted { rescue_changes(state) }
+  if ending is :interrupted { rescue_changes(state, paths) }
 
   match ending {
     :quit => 0

@@ -101,7 +101,7 @@ fn shortcuts(edit state: App, paths: Paths) {
   if ui.is_pressed(:function(3), help: "report") { state.open_report() }
   if ui.is_pressed(:char('q'), mods: :ctrl, help: "quit")
       or ui.is_pressed(:char('c'), mods: :ctrl) {
-    actions.quit(edit state)
+    actions.quit(edit state, paths)
   }
 }
 

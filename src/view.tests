@@ -1370,6 +1370,41 @@ test "quitting doesn't ask if the file was only changed, or there never were any
   expect editor.session.has_quit()
 }
 
+type Happening = type_text | cut_line | undo | save | reload | write(Line) | delete | make_folder
+
+test "whatever has happened, quitting asks just if the notes are unsaved or have lost their file" (
+  events: [Happening; 5],
+) {
+  first: Text? = each(none, "", "one")
+  if first is some(text) { Fs.write_file("notes.txt", text) }
+  Fs.write_file("moves.txt", sample.move_file)
+  var editor = Editor.new(first else ""), known = first
+  for event in events {
+    if event is :write(_) | :delete | :make_folder { io.remove("notes.txt") }
+    match event {
+      :type_text => editor.press("!")
+      :cut_line => editor.press(ctrl('k'))
+      :undo => editor.press(ctrl('z'))
+      :save => editor.press("{ctrl('s')}{ctrl('o')}")
+      :reload => _ = editor.reload()
+      :write(line) => Fs.write_file("notes.txt", line.written)
+      :delete => {}
+      :make_folder => io.make_folders("notes.txt")
+    }
+
+    shown = editor.state.notes.text
+    if event is :save | :reload and Fs.files.get("notes.txt")?.utf8() == shown { known = shown }
+  }
+
+  notes = copy editor.state.notes.text
+  is_changed = notes != (known else "")
+  is_gone = known is not none and not notes.is_empty() and not Fs.files.has("notes.txt")
+  editor.press(ctrl('q'))
+  expect editor.session.has_quit() == not (is_changed or is_gone)
+  expect editor.screen.contains("aren't saved") == is_changed
+  expect editor.screen.contains("The notes' file is gone.") == is_gone
+}
+
 test "Ctrl-N visits each fault in turn" {
   notes = `{jab > sweep} {jab > jab}` + "\n" + `{typo > jab}`
   expect after_keys(notes, ctrl('n')).contains("> |sweep")
