@@ -16,6 +16,7 @@ None.
 10. The report is always about the notes that I see, and Enter takes me to the combo that it names.
 11. A reload writes no file.
 12. The editor says "Every combo connects" only while every combo in the notes that I see is closed, and all its moves hit.
+13. Quitting never drops the only copy of my notes without asking.
 
 ## Other rules
 - Reach is a move's optional fifth number, and is 3 steps by default.
@@ -56,6 +57,8 @@ None.
 - Notes have to be UTF-8. Bytes that weren't edited are saved as they were, a byte order mark stays at the start, and new lines end as the first line does.
 - If another program has changed the notes' file, and no reload has shown its text, saving asks before it overwrites that. Only Ctrl-O says yes.
 - Quitting, by Ctrl-Q or Ctrl-C, asks about unsaved changes. What's typed or pasted at either prompt is dropped.
+- If the notes aren't empty and their file no longer exists, they count as unsaved when the editor stops, and not before. The quit prompt says "The notes' file is gone.", and tells of unsaved changes too if there are any. Notes that never had a file are only called unsaved.
+- The file is gone too if it's now a folder or a link that leads nowhere, or if the system won't say whether it's there. It isn't if it was only changed, emptied or made unreadable.
 - If a signal or a closed terminal stops the editor, unsaved notes go to a new file, rescued-notes-N.txt, in the working folder, or are printed if that fails. A reload that's under way is finished first. A SIGKILL or a power cut loses what wasn't saved.
 - A shortfall that fits on neither side of its link goes on rows of its own, and wraps if it must. If a row of notes has more remarks than the page can hold, those at the caret are shown.
 - The status line and the list of keys take half of the screen at most. Page Up and Page Down pass no row without showing it.

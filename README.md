@@ -44,7 +44,7 @@ In a combo it's written `{jab > cross >> palm}`, and is judged as a link is, wit
 | Ctrl-R | Reloads the move file and the notes, and lists the combos that broke and the loops of up to three hits that repeat forever, by links or by cancels that aren't `once`. Enter goes to a combo |
 | F2, F3 | Shows the moves and the cancels, with Tab to go between them, or the report on the last change to the moves. Neither reads a file |
 | Ctrl-S | Saves |
-| Ctrl-Q or Ctrl-C | Quits. If there are unsaved changes it asks: Ctrl-S saves and quits, Ctrl-D discards and quits, and Esc or Ctrl-C goes back |
+| Ctrl-Q or Ctrl-C | Quits. If there are unsaved changes, or the notes' file is gone, it asks: Ctrl-S saves and quits, Ctrl-D discards and quits, and Esc or Ctrl-C goes back |
 | Ctrl-Z, Ctrl-Y | Undoes, redoes |
 | Ctrl-K, Ctrl-U | Cuts a line, puts the cut lines back |
 | Arrows, Home, End, Page Up, Page Down | Moves the caret. Ctrl-Home and Ctrl-End go to the ends of the notes |
@@ -93,17 +93,18 @@ That the typed letters narrow the menu, the order of its rows, that Tab offers t
 
 An entry's complaints, the order of the lines and loops, that no loop is listed twice, a loop's wording and marks, the dialog and where its Enter goes are only tested. So are the caret's place in reloaded notes, the status line's words, and reading the notes' file: that its text comes through unchanged, and that a missing file is told from one that can't be read.
 
-**Your notes (6, 7)**
+**Your notes (6, 7, 13)**
 - Undoing every edit gives the notes as they were opened, or as a reload last replaced them. Moving the caret, Ctrl-N and saving don't change them, and a reload never changes notes that have unsaved changes.
 - Only a save and a rescue write to files, and a rescue only makes a new file.
 - A save is given the text on the screen, and the notes count as saved only if it succeeded. If it didn't, the status line is given a failure.
 - The check for other programs' changes refuses a file that holds anything but the text being saved or what was last read or saved, unless you chose to overwrite.
-- Ctrl-Q quits without asking only if the notes are as they were last read or saved. It doesn't look at the file, which may have been deleted since. Saving at the quit prompt only quits if the save succeeded.
+- Ctrl-Q quits without asking only if the notes are as they were last read or saved, and either they're empty or it has just found something at their file's path. It doesn't look at what that holds. Saving at the quit prompt only quits if the save succeeded.
 - Neither the quit prompt nor the question about overwriting has a shortcut that types text.
-- If the screen is interrupted or fails, and you didn't quit, the rescue runs. It writes the unsaved notes that it's given to a rescue file, or prints them. Only SIGTERM, SIGINT, SIGHUP, SIGQUIT and a closed terminal interrupt the screen, so any other signal that stops the editor loses unsaved notes.
+- If the screen is interrupted or fails, and you didn't quit, the rescue runs. Unless Ctrl-Q could have quit without asking, by the rule above, it writes the notes that it's given to a rescue file, or prints them. Only SIGTERM, SIGINT, SIGHUP, SIGQUIT and a closed terminal interrupt the screen, so any other signal that stops the editor loses unsaved notes.
 
 These are only tested:
 - that a save applies that check to the real file, and writes the text that it's given
+- that a folder in the file's place counts as no file, that quitting doesn't ask when nothing would be lost, and the quit prompt's words
 - which key runs which action, what each editing key does, and that a byte order mark stays in front
 - that typing and pastes at a prompt do nothing, and what its answers do
 - which signals interrupt the screen, and that the rescue is given the screen's notes and has time to run
@@ -114,6 +115,6 @@ These are only tested:
 - The editing keys are compared with a plain list of characters, and random keys are pressed on screens as small as one cell. Paging through generated notes has to show every word.
 - Reloads are tried among random edits, saves and other programs' changes to the notes' file, and in runs where the move file is changed, reordered, refused or left alone.
 - The real `main` runs on a simulated machine, with signals, two editors saving at once, and a failing disk, a kill or a power cut during a save.
-- test/run.stet drives the built program on 100,000 lines of notes and 1,000 moves, with and without 100,000 cancels, and reloads them. test/places.stet gives it files in other folders and behind links, and test/busy.stet stops it during a long reload.
+- test/run.stet drives the built program on 100,000 lines of notes and 1,000 moves, with and without 100,000 cancels, and reloads them. test/places.stet gives it files in other folders and behind links, and deletes them, and test/busy.stet stops it during a long reload.
 
 Indexes, arithmetic and `require` lines that the compiler can't prove safe are checked at run time. If one fails during a key, the editor goes back to its state before that key. The runtime also keeps the program to the files that package.stet lists.

@@ -44,7 +44,7 @@ pub fn save(edit state: App, paths: Paths, then_quit: Bool = false, overwrites: 
     return
   }
 
-  state.saved = Frozen.of(state.notes.text)
+  (state.saved, state.has_had_file) = (Frozen.of(state.notes.text), true)
   state.notice = :news("Saved")
   if then_quit { ui.quit() }
 }
@@ -99,6 +99,7 @@ pub fn reload(edit state: App, paths: Paths) {
 
   found = files.read_notes(paths.notes) catch e { return state.keep_notes(e.message, roster) }
   text = found else return state.change_roster(roster)
+  state.has_had_file = true
   if text == state.saved.value {
     state.change_roster(roster)
   } else if state.is_modified() and text != state.notes.text {
@@ -106,6 +107,11 @@ pub fn reload(edit state: App, paths: Paths) {
   } else {
     state.change_notes_and_roster(text, roster)
   }
+}
+
+// Whether there are notes that have no file, and so would be lost if the editor stopped.
+pub fn has_only_copy(state: App, paths: Paths) -> Bool {
+  not state.notes.text.is_empty() and files.is_missing(paths.notes)
 }
 
 pub fn quit(edit state: App, paths: Paths) {
@@ -116,5 +122,7 @@ pub fn quit(edit state: App, paths: Paths) {
     old state.notes.text.is_empty() or io.stat(path: paths.notes) returned some(_)
   }
 
-  if state.is_modified() { state.open(:unsaved) } else { ui.quit() }
+  is_only_copy = has_only_copy(state, paths)
+  if not state.is_modified() and not is_only_copy { return ui.quit() }
+  state.open(:unsaved(is_only_copy and state.has_had_file))
 }

@@ -15,7 +15,7 @@ pub type Popup =
   | family  // the menu of a whole name and the longer ones that start with it
   | move_table
   | report(Frozen<Report>)
-  | unsaved
+  | unsaved(is_file_gone: Bool)
   | changed_elsewhere(then_quit: Bool)
 
 pub fn Popup.is_menu(self) -> Bool { self is :completions | :family }
@@ -31,6 +31,7 @@ pub type Notice =
 pub data App {
   notes: Buffer,
   saved: Frozen<Text>,  // the notes as they were last read or saved
+  has_had_file: Bool,   // whether they ever were
   roster: Frozen<Roster>,
   earlier_roster: Frozen<Roster>,  // as it was before the last reload that changed it
   notice: Notice = :nothing,
@@ -43,10 +44,13 @@ pub data App {
   last_cut: Size? = none,  // where the last key cut a line, if it did
 }
 
-pub fn App.new(notes: Str, roster: Roster) -> App {
+// `found` is what the notes' file holds, if there is one.
+pub fn App.new(found: Str?, roster: Roster) -> App {
+  notes = found else ""
   App {
     notes: Buffer.new(notes),
     saved: Frozen.of(notes),
+    has_had_file: found is not none,
     roster: Frozen.of(roster),
     earlier_roster: Frozen.of(roster),
   }

@@ -114,11 +114,12 @@ spec fn types_text(key: tui.Key, mods: tui.Mods) -> Bool {
   key is :char(_) | :enter | :tab and mods is not :ctrl
 }
 
-pub fn unsaved(edit state: App, paths: Paths) {
+pub fn unsaved(edit state: App, paths: Paths, is_file_gone: Bool) {
   claim before ui.is_pressed(key, mods, _) { not types_text(key, mods) }
 
   ui.dialog("unsaved", "Quit", () => {
-    ui.text("The notes have changes that aren't saved.")
+    if is_file_gone { ui.text("The notes' file is gone.") }
+    if state.is_modified() { ui.text("The notes have changes that aren't saved.") }
     if ui.is_pressed(:char('s'), mods: :ctrl, help: "save and quit") {
       actions.save(edit state, paths, then_quit: true)
     }

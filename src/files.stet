@@ -25,6 +25,15 @@ pub fn read_notes(path: Path) -> Text? {
   }
 }
 
+// A folder in the file's place doesn't count, nor a link that leads nowhere. If the disk won't say,
+// it's safer to take the file for missing.
+pub fn is_missing(path: Path) -> Bool {
+  claim never uses files except [io.stat]
+
+  found = io.stat(path) catch _ { return true }
+  found is none or found?.kind == :folder
+}
+
 pub type SaveError = changed_elsewhere | failed(Text)
 
 // `known` is what the file held when it was last read or saved. If it holds anything else, that's

@@ -18,7 +18,14 @@ data Options { notes: cli.File, moves: cli.File }
 Options is cli.Cli { notes as "NOTES", moves as "MOVES" }
 
 // Only a save and a rescue write anything.
-claim never uses files except [files.read_moves, files.read_notes, files.save_notes, files.rescue]
+claim never uses files except [
+  files.read_moves,
+  files.read_notes,
+  files.is_missing,
+  files.save_notes,
+  files.rescue,
+]
+
 claim never uses files.save_notes except [actions.save]
 
 // How long the program has to finish after a signal such as SIGTERM. The notes can't be rescued
@@ -50,7 +57,7 @@ fn rescue_changes(state: App, paths: Paths) {
     files.rescue(notes: state.notes.text) returned _ or Console.print(state.notes.text) called
   }
 
-  if not state.is_modified() { return }
+  if not state.is_modified() and not actions.has_only_copy(state, paths) { return }
   name = files.rescue(state.notes.text) catch e {
     Console.print(state.notes.text)
     _ = complain("the unsaved notes are printed above, as they couldn't be kept: {e.message}")
@@ -68,7 +75,7 @@ fn main() -> u8 {
   paths = Paths { notes: options.notes.path(), moves: options.moves.path() }
   roster = files.read_moves(paths.moves) catch e { return complain(e.message) }
   notes = files.read_notes(paths.notes) catch e { return complain(e.message) }
-  var state = App.new(notes else "", roster)
+  var state = App.new(notes, roster)
   ending = run_on_screen(edit state, paths) catch e {
     rescue_changes(state, paths)
     return complain("can't use the terminal: {e}")

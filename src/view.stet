@@ -126,7 +126,7 @@ pub fn show(edit state: App, paths: Paths) {
     :closed | :completions | :family => {}
     :move_table => dialogs.move_table(edit state)
     :report(found) => dialogs.reload_report(edit state, copy found)
-    :unsaved => dialogs.unsaved(edit state, paths)
+    :unsaved(is_file_gone) => dialogs.unsaved(edit state, paths, is_file_gone)
     :changed_elsewhere(then_quit) => dialogs.changed_elsewhere(edit state, paths, then_quit)
   }
 }

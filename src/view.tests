@@ -26,7 +26,7 @@ fn ctrl(letter: u8) -> Text { "{Char(letter - 'a' + 1)}" }
 
 type Editor { state: App, session: ui.Session, screen: Text = "" }
 
-fn Editor.new(notes: Str, roster: Roster = sample.roster()) -> Editor {
+fn Editor.new(notes: Str?, roster: Roster = sample.roster()) -> Editor {
   var editor = Editor { state: App.new(notes, roster), session: ui.Session.new((80, 24)) }
   editor.press("")
   editor
@@ -246,7 +246,7 @@ test "typing on after Ctrl-C leaves the quit prompt open, and loses nothing" {
 }
 
 test "a change that keeps the size is unsaved too, until it's undone" {
-  var editor = Editor.new("a")
+  var editor = opened("a")
   editor.press("{end}{backspace}b{ctrl('q')}")
   expect editor.screen.contains("aren't saved") and not editor.session.has_quit()
   editor.press(escape)
@@ -1364,8 +1364,26 @@ test "quitting asks if the notes' file is gone" {
 
 test "quitting doesn't ask if the file was only changed, or there never were any notes" {
   is_changed = each(true, false)
-  var editor = if is_changed { opened() } else { Editor.new("") }
+  var editor = if is_changed { opened() } else { Editor.new(none) }
   if is_changed { Fs.write_file("notes.txt", "New") }
+  editor.press(ctrl('q'))
+  expect editor.session.has_quit()
+}
+
+test "quitting asks if it can't tell whether the notes' file is there" {
+  var editor = opened()
+  Fs.denied.push("notes.txt")
+  editor.press(ctrl('q'))
+  expect not editor.session.has_quit() and editor.screen.contains("The notes' file is gone.")
+}
+
+test "after the quit prompt, a reload treats a file that has come back as any other" {
+  var editor = opened()
+  io.remove("notes.txt")
+  editor.press("{ctrl('q')}{escape}")
+  Fs.write_file("notes.txt", "New")
+  _ = editor.reload()
+  expect editor.marked() == "|New"
   editor.press(ctrl('q'))
   expect editor.session.has_quit()
 }
@@ -1378,7 +1396,7 @@ test "whatever has happened, quitting asks just if the notes are unsaved or have
   first: Text? = each(none, "", "one")
   if first is some(text) { Fs.write_file("notes.txt", text) }
   Fs.write_file("moves.txt", sample.move_file)
-  var editor = Editor.new(first else ""), known = first
+  var editor = Editor.new(first), known = first
   for event in events {
     if event is :write(_) | :delete | :make_folder { io.remove("notes.txt") }
     match event {

@@ -41,8 +41,32 @@ fn reloads_saves_and_rescues(notes: Place, moves: Place) {
   if io.read_text("{top}/desk/rescued-notes-1.txt") != `cb{jab > jab}` { panic("no rescue") }
 }
 
+// Deleting the file leaves any link to it dangling.
+fn keeps_deleted_notes(notes: Place) {
+  top: Path = "./{notes.name}-here"
+  notes_file: Path = "{top}/{notes.folder}/notes.txt"
+  io.save(notes_file, "last copy")
+  var app = Editor.new("{notes.prefix}notes.txt", "moves.txt", folder: "{top}/desk")
+  io.remove(notes_file)
+  app.press("\x11", "The notes' file is gone.")
+  app.press("\x13")
+  if not app.wait_for_end() is :exited(0) { panic("it didn't end cleanly") }
+  if io.read_text(notes_file) != "last copy" { panic("the save is wrong") }
+
+  app = Editor.new("{notes.prefix}notes.txt", "moves.txt", folder: "{top}/desk")
+  app.press("\x11")
+  if not app.wait_for_end() is :exited(0) { panic("it didn't end cleanly") }
+
+  app = Editor.new("{notes.prefix}notes.txt", "moves.txt", folder: "{top}/desk")
+  io.remove(notes_file)
+  _ = Exec.signal(app.child, :term, false)
+  _ = app.wait_for_end()
+  if io.read_text("{top}/desk/rescued-notes-2.txt") != "last copy" { panic("no rescue") }
+}
+
 fn main() {
   for notes in Place.all {
     for moves in Place.all { reloads_saves_and_rescues(notes, moves) }
+    keeps_deleted_notes(notes)
   }
 }
