@@ -1128,6 +1128,19 @@ test "a reload keeps unsaved changes, and saving them still asks before it overw
   expect editor.marked() == "|Openers\n{two_combos}"
 }
 
+test "what's typed after a save is undone by itself, so that a reload can take the file's text" {
+  var editor = opened()
+  editor.press("{end}ab{ctrl('s')}cd{ctrl('z')}")
+  expect editor.marked().lines()[0] == `{jab > cross}ab|` and editor.status() == "notes.txt"
+  editor.press(ctrl('z'))
+  expect editor.marked().lines()[0] == `{jab > cross}|`
+  editor.press(ctrl('y'))
+  expect editor.marked().lines()[0] == `{jab > cross}ab|`
+  Fs.write_file("notes.txt", "New")
+  editor.press(ctrl('r'))
+  expect editor.marked() == "|New"
+}
+
 test "a file that holds just the unsaved notes is reloaded" {
   var editor = opened()
   editor.press("!")
