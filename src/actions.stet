@@ -24,6 +24,9 @@ pub fn save(edit state: App, paths: Paths, then_quit: Bool = false, overwrites: 
     state.saved == old state.saved
   }
 
+  // Whatever is typed next, undo can get back to what was saved.
+  claim if files.save_notes returned _ { state.notes.is_at_undo_stop() }
+
   // The status line tells of this save, and not of an earlier one.
   claim if files.save_notes returned _ {
     state.notice is :news(_)

@@ -57,6 +57,9 @@ pub fn Buffer.new(text: Str) -> Buffer {
 
 pub spec fn Buffer.is_just_opened(self) -> Bool { @past.is_empty() and @future.is_empty() }
 
+// Whether the next edit will be undone by itself, and so leave the text as it is now.
+pub spec fn Buffer.is_at_undo_stop(self) -> Bool { not @is_in_word }
+
 // Opens another text, with the caret at the start of the line with the same number, or of the last.
 pub fn Buffer.reopened(self, text: Str) -> Buffer {
   claim result.text == text and result.is_just_opened()
@@ -116,6 +119,7 @@ pub fn Buffer.insert(edit self, inserted: Str) { @replace(@caret, @caret, insert
 pub fn Buffer.type_char(edit self, char: Char) {
   spec caret = old @caret
   claim @text.bytes == (old @text).bytes[..caret] + "{char}".bytes + (old @text).bytes[caret..]
+  claim if (old self).is_at_undo_stop() { @past.size == old @past.size + 1 }
 
   (typed, at) = ("{char}", @caret)
   if @is_in_word {

@@ -1141,6 +1141,29 @@ test "what's typed after a save is undone by itself, so that a reload can take t
   expect editor.marked() == "|New"
 }
 
+test "whatever is typed around saves, undo and redo each stop at every text that was saved" (
+  rounds: [[Wander; 3]; 3],
+) {
+  var editor = opened(), saves = List<Text>()
+  for steps in rounds {
+    // An edit after an undo would drop what could be redone, saved or not.
+    for step in steps.filter(step => step is not :undo) { editor.press(step.keys) }
+    editor.press("j{ctrl('s')}")
+    saves.push(editor.state.notes.text)
+  }
+
+  editor.press("j")
+  for key in [ctrl('z'), ctrl('y')] {
+    var seen = List<Text>()
+    for _ in 0..20 {
+      editor.press(key)
+      seen.push(editor.state.notes.text)
+    }
+
+    expect saves.all(saved => seen.has(saved))
+  }
+}
+
 test "a file that holds just the unsaved notes is reloaded" {
   var editor = opened()
   editor.press("!")
