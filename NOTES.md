@@ -52,6 +52,7 @@ None.
 - A report is never capped, and the editor takes no keys while it's made.
 - F3 compares the same two sets of moves again, on the notes as they are now, and reads no file. So it may list a combo that was written after the reload, and a half-mended combo stays listed.
 - F2 lists the cancels a pair to a row, grouped by their first move.
+- Typing is undone a word at a time, and what's typed after a save is undone separately from what was typed before it.
 - Ctrl-J is ignored.
 - Notes in a missing folder open, and saving them fails with a message.
 - Notes have to be UTF-8. Bytes that weren't edited are saved as they were, a byte order mark stays at the start, and new lines end as the first line does.

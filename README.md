@@ -96,7 +96,7 @@ An entry's complaints, the order of the lines and loops, that no loop is listed 
 **Your notes (6, 7, 13)**
 - Undoing every edit gives the notes as they were opened, or as a reload last replaced them. Moving the caret, Ctrl-N and saving don't change them, and a reload never changes notes that have unsaved changes.
 - Only a save and a rescue write to files, and a rescue only makes a new file.
-- A save is given the text on the screen, and the notes count as saved only if it succeeded. If it didn't, the status line is given a failure.
+- A save is given the text on the screen, and the notes count as saved only if it succeeded. If it did, the next letter starts a new edit for Ctrl-Z. If it didn't, the status line is given a failure.
 - The check for other programs' changes refuses a file that holds anything but the text being saved or what was last read or saved, unless you chose to overwrite.
 - Ctrl-Q quits without asking only if the notes are as they were last read or saved, and either they're empty or it has just found something at their file's path. It doesn't look at what that holds. Saving at the quit prompt only quits if the save succeeded.
 - Neither the quit prompt nor the question about overwriting has a shortcut that types text.
@@ -112,7 +112,7 @@ These are only tested:
 ## How the rest is tested
 - The checker, completion, loops and reports are compared with a model that plays fights frame by frame, with and without cancels. Without cancels, so are the shortfalls on the page, the text that Tab leaves and the panel's next moves.
 - Shortfalls are checked to be drawn whole at each column of pages from 7 to 81 columns wide.
-- The editing keys are compared with a plain list of characters, and random keys are pressed on screens as small as one cell. Paging through generated notes has to show every word.
+- The editing keys are compared with a plain list of characters, and random keys are pressed on screens as small as one cell. Paging through generated notes has to show every word, and undo and redo have to stop at every saved text.
 - Reloads are tried among random edits, saves and other programs' changes to the notes' file, and in runs where the move file is changed, reordered, refused or left alone.
 - The real `main` runs on a simulated machine, with signals, two editors saving at once, and a failing disk, a kill or a power cut during a save.
 - test/run.stet drives the built program on 100,000 lines of notes and 1,000 moves, with and without 100,000 cancels, and reloads them. test/places.stet gives it files in other folders and behind links, and deletes them, and test/busy.stet stops it during a long reload.

@@ -48,6 +48,7 @@ pub fn save(edit state: App, paths: Paths, then_quit: Bool = false, overwrites: 
   }
 
   (state.saved, state.has_had_file) = (Frozen.of(state.notes.text), true)
+  state.notes.end_word()
   state.notice = :news("Saved")
   if then_quit { ui.quit() }
 }

@@ -134,6 +134,8 @@ pub fn Buffer.type_char(edit self, char: Char) {
   @is_in_word = not char.is_space() and @caret == at + typed.size
 }
 
+pub fn Buffer.end_word(edit self) { @is_in_word = false }
+
 // Inserts text whose lines may end in any way, with the line breaks that the first line has.
 pub fn Buffer.insert_lines(edit self, inserted: Str) {
   line_break = if @text.get(lines.at(@text, 0).end) == '\r' { "\r\n" } else { "\n" }
