@@ -196,6 +196,55 @@ test "each of F2's tables scrolls to its last row" {
   expect editor.dialog_text().contains("m39 1 1 9")
 }
 
+// The dialog's words at each of so many presses of Down, in one of F2's tables and then the other.
+fn Editor.scroll_tables(edit self, presses: Size) -> List<Text> {
+  var views = List<Text>()
+  for key in [f2, "\t"] {
+    @press(key)
+    for _ in 0..presses {
+      views.push(@dialog_text().replace("掌 掌", "掌掌"))
+      @press(down)
+    }
+  }
+
+  views
+}
+
+// Whether a move is whole in one of the views, with its numbers below their titles or after them.
+fn shows_move(views: [Text], name: Str, numbers: [Int]) -> Bool {
+  titles = ["windup", "recovery", "stun", "push", "reach"]
+  plain = numbers.map(number => "{number}").join(" ")
+  titled = List.filled_by(5, at => "{titles[at]} {numbers[at]}").join(" ")
+  views.any(view => {
+    view.contains(" {name} {titled} ")
+      or (view.contains(" {name} {plain} ") and view.contains("Windup Recovery Stun Push Reach"))
+  })
+}
+
+fn shows_cancel(views: [Text], from: Str, into: Str, delay: Int, is_once: Bool) -> Bool {
+  rest = "{delay} {if is_once { "once " } else { "" }}"
+  views.any(view => {
+    view.contains(" {from} >> {into} delay {rest}")
+      or (view.contains(" {from} >> {into} {rest}") and view.contains("Delay Limit"))
+  })
+}
+
+const crouching = """
+  crouching_heavy_punch 9 12 22 2
+  crouching_heavy_kick 11 14 25 2 4
+  crouching_heavy_punch >> crouching_heavy_kick 3 once
+  """
+
+test "F2 shows long names and their numbers whole, on a narrow screen too" {
+  var editor = Editor.new("", moves.parse("{two_moves}\n{crouching}"))
+  editor.session.resize((each(80, 64, 40), 24))
+  views = editor.scroll_tables(4)
+  expect shows_move(views, "jab", [4, 7, 14, 1, 2]) and shows_move(views, "cross", [6, 9, 18, 1, 3])
+  expect shows_move(views, "crouching_heavy_punch", [9, 12, 22, 2, 3])
+  expect shows_move(views, "crouching_heavy_kick", [11, 14, 25, 2, 4])
+  expect shows_cancel(views, "crouching_heavy_punch", "crouching_heavy_kick", 3, true)
+}
+
 test "saving keeps the bytes that weren't edited" {
   Fs.write_file("notes.txt", "\u{feff}a\r\n\tb")
   var editor = Editor.new("\u{feff}a\r\n\tb")
