@@ -245,6 +245,64 @@ test "F2 shows long names and their numbers whole, on a narrow screen too" {
   expect shows_cancel(views, "crouching_heavy_punch", "crouching_heavy_kick", 3, true)
 }
 
+type Letters = Int where 1 <= it <= 30
+type Digits = Int where 0 <= it <= 9
+type TableColumns = Int where 40 <= it <= 130
+
+// A move whose numbers are powers of ten.
+data Wordy { letters: Letters, is_wide: Bool, powers: [Digits; 5], pulls: Bool }
+
+test "from 40 columns up, F2 shows every number and every name of up to 30 letters" (
+  drawn: [Wordy; 3],
+  delay_power: Digits,
+  is_once: Bool,
+  columns: TableColumns,
+) {
+  var move_file = "", entries = List<(Text, List<Int>)>()
+  for at, move in drawn {
+    name = letters[at] + (if move.is_wide { "掌" } else { "x" }).repeat(move.letters - 1)
+    var numbers = move.powers.map(power => Int(10).pow(power))
+    if move.pulls { numbers[3] = -numbers[3] }
+    move_file.add("{name} {numbers.map(number => "{number}").join(" ")}\n")
+    entries.push((name, numbers))
+  }
+
+  (from, delay) = (entries[0].0, Int(10).pow(delay_power))
+  for (into, _) in entries {
+    move_file.add("{from} >> {into} {delay} {if is_once { "once" } else { "" }}\n")
+  }
+
+  var editor = Editor.new("", moves.parse(move_file))
+  editor.session.resize((columns, 24))
+  views = editor.scroll_tables(3)
+  for (name, numbers) in entries {
+    expect shows_move(views, name, numbers) and shows_cancel(views, from, name, delay, is_once)
+  }
+}
+
+test "on a short screen, scrolling F2 still gets to every part of the tallest entries" {
+  (first, second, most) = ("a".repeat(30), "b".repeat(30), 1_000_000_000)
+  var editor = Editor.new(
+    "",
+    moves.parse(
+      [
+        "{first} {most} {most} {most} -{most} {most}",
+        "{second} 1 2 3 4 5",
+        "{second} >> {first} {most} once",
+      ].join("\n")
+    ),
+  )
+  editor.session.resize((40, each(9..24)))
+  seen = editor.scroll_tables(9).join(" ")
+  for part in ["windup {most}", "recovery {most}", "stun {most}", "push -{most}", "reach {most}"] {
+    expect seen.contains(part)
+  }
+
+  for part in [first, second, "reach 5", "{second} >>", "delay {most} once"] {
+    expect seen.contains(part)
+  }
+}
+
 test "saving keeps the bytes that weren't edited" {
   Fs.write_file("notes.txt", "\u{feff}a\r\n\tb")
   var editor = Editor.new("\u{feff}a\r\n\tb")
