@@ -51,7 +51,7 @@ None.
 - A short loop has up to three hits a lap, and may use a move twice, as jab > jab > hook does. It may use any cancel that isn't `once`, and is listed with `>>` only where a plain link would be late. It's old if those moves, in that order, repeated forever before by either kind of link.
 - A report is never capped, and the editor takes no keys while it's made.
 - F3 compares the same two sets of moves again, on the notes as they are now, and reads no file. So it may list a combo that was written after the reload, and a half-mended combo stays listed.
-- F2 lists the cancels a pair to a row, grouped by their first move.
+- F2 lists the cancels a pair to an entry, grouped by their first move. If any entry of a table doesn't fit on one row, all of that table's entries are stacked. A stacked table with room for fewer than 7 rows scrolls a row at a time, and has no selection.
 - Typing is undone a word at a time, and what's typed after a save is undone separately from what was typed before it.
 - Ctrl-J is ignored.
 - Notes in a missing folder open, and saving them fails with a message.

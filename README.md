@@ -49,6 +49,8 @@ In a combo it's written `{jab > cross >> palm}`, and is judged as a link is, wit
 | Ctrl-K, Ctrl-U | Cuts a line, puts the cut lines back |
 | Arrows, Home, End, Page Up, Page Down | Moves the caret. Ctrl-Home and Ctrl-End go to the ends of the notes |
 
+On a screen of 40 columns or more, F2's tables show every number and every name of up to 30 letters whole. If a table is too wide, each entry takes several rows, with a label before each number. The two tables need a screen of at least 9 rows.
+
 If another program has changed the notes' file, Ctrl-R shows its text as if it had just been opened, with nothing to undo. The caret goes to the start of the line with the same number, and the report is about the new notes. Your notes stay if their file is missing, can't be read or isn't UTF-8, or if the move file is refused. They also stay if you'd lose unsaved changes: undo those and press Ctrl-R again to get the file's text, or save to overwrite it.
 
 If no move has changed, Ctrl-R reports on the last change again, so pressing it twice loses nothing.
@@ -112,8 +114,11 @@ These are only tested:
 ## How the rest is tested
 - The checker, completion, loops and reports are compared with a model that plays fights frame by frame, with and without cancels. Without cancels, so are the shortfalls on the page, the text that Tab leaves and the panel's next moves.
 - Shortfalls are checked to be drawn whole at each column of pages from 7 to 81 columns wide.
+- F2's entries are read back on screens from 40 to 130 columns wide, with names of up to 30 narrow or wide letters and numbers of up to a billion.
+- Notes are drawn from braces, names and line breaks, and each unclosed brace has to have its remark and be reached by Ctrl-N.
 - The editing keys are compared with a plain list of characters, and random keys are pressed on screens as small as one cell. Paging through generated notes has to show every word, and undo and redo have to stop at every saved text.
 - Reloads are tried among random edits, saves and other programs' changes to the notes' file, and in runs where the move file is changed, reordered, refused or left alone.
+- Quitting is tried after random edits, saves, reloads and deletions of the notes' file.
 - The real `main` runs on a simulated machine, with signals, two editors saving at once, and a failing disk, a kill or a power cut during a save.
 - test/run.stet drives the built program on 100,000 lines of notes and 1,000 moves, with and without 100,000 cancels, and reloads them. test/places.stet gives it files in other folders and behind links, and deletes them, and test/busy.stet stops it during a long reload.
 

@@ -4,67 +4,73 @@ import extra/tui { Run, Style }
 import ./actions
 import ./app { App }
 import ./files { Paths }
-import ./moves { Cancel }
+import ./listing { Column }
+import ./moves { Cancel, Move }
 import ./notation
 import ./report { Report }
 
-const move_columns = [
-  ui.TableColumn { title: "Move" },
-  ui.TableColumn { title: "Windup", width: :fixed(10), align: :right },
-  ui.TableColumn { title: "Recovery", width: :fixed(10), align: :right },
-  ui.TableColumn { title: "Stun", width: :fixed(10), align: :right },
-  ui.TableColumn { title: "Push", width: :fixed(11), align: :right },
-  ui.TableColumn { title: "Reach", width: :fixed(10), align: :right },
-]
-
-const cancel_columns = [
-  ui.TableColumn { title: "Cancel" },
-  ui.TableColumn { title: "Delay", width: :fixed(10), align: :right },
-  ui.TableColumn { title: "Limit", width: :fixed(10), align: :right },
-]
-
 // This goes below the moves, and scrolls by itself.
 fn cancel_table(edit state: App) {
-  var pairs = List<(Str, Str, Cancel)>()
+  var pairs = List<(Str, Str, Cancel)>(), widest = 0, longest = 0
   for from, listed in state.roster.value.cancels {
-    for into, cancel in listed { pairs.push((from, into, cancel)) }
+    head = tui.display_width("{from} >> ")
+    for into, cancel in listed {
+      pairs.push((from, into, cancel))
+      widest = max(widest, head + tui.display_width(into))
+      longest = max(longest, cancel.delay)
+    }
   }
 
   if pairs.is_empty() { return }
-  state.selected_cancel = ui.table_list(
+  columns = [
+    Column { title: "Cancel", width: widest },
+    Column { title: "Delay", width: "{longest}".size, label: "delay " },
+    Column { title: "Limit", width: "once".size },
+  ]
+
+  state.selected_cancel = listing.show(
     "cancels",
-    cancel_columns,
+    columns,
     pairs.size,
     state.selected_cancel,
-    (row, column) => {
+    row => {
       (from, into, cancel) = pairs[row]
-      match column {
-        0 => ui.label("{from} >> {into}")
-        1 => ui.label("{cancel.delay}", align: :right)
-        else => ui.label(if cancel.is_once { "once" } else { "" }, align: :right)
-      }
+      ["{from} >> {into}", "{cancel.delay}", if cancel.is_once { "once" } else { "" }]
     },
   )
+
   if ui.is_pressed(:tab, help: "other table") {
     ui.focus(if ui.has_focus("moves") { "cancels" } else { "moves" })
   }
 }
 
+fn numbers(move: Move) -> [Int; 5] {
+  [move.windup, move.recovery, move.stun, move.push, move.reach]
+}
+
 pub fn move_table(edit state: App) {
   entries = state.roster.value.moves.entry_list()
+  var columns = [
+    Column { title: "Move", width: 0 },
+    Column { title: "Windup", width: 0, label: "windup " },
+    Column { title: "Recovery", width: 0, label: "recovery " },
+    Column { title: "Stun", width: 0, label: "stun " },
+    Column { title: "Push", width: 0, label: "push " },
+    Column { title: "Reach", width: 0, label: "reach " },
+  ]
+
+  for entry in entries {
+    columns[0].width = max(columns[0].width, tui.display_width(entry.key))
+    for at, number in numbers(entry.value) {
+      columns[at + 1].width = max(columns[at + 1].width, "{number}".size)
+    }
+  }
+
   ui.dialog("moves", "Moves", width: :percent(96), height: :percent(80), () => {
-    state.selected = ui.table_list(
-      "moves",
-      move_columns,
-      entries.size,
-      state.selected,
-      (row, column) => {
-        move = entries[row].value
-        numbers: [Int; 5] = [move.windup, move.recovery, move.stun, move.push, move.reach]
-        if column == 0 { return ui.label(entries[row].key) }
-        ui.label("{numbers[column - 1]}", align: :right)
-      },
-    )
+    state.selected = listing.show("moves", columns, entries.size, state.selected, row => {
+      [entries[row].key] + numbers(entries[row].value).map(number => "{number}")
+    })
+
     cancel_table(edit state)
     ways_back(edit state)
   })

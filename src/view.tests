@@ -280,6 +280,30 @@ test "from 40 columns up, F2 shows every number and every name of up to 30 lette
   }
 }
 
+test "at no width do F2's scroll bars cut an entry short" {
+  name = "x".repeat(30)
+  others = List.filled_by(9, n => "m{n} 1 1 1 1\nm{n} >> m0 1").join("\n")
+  move_file = "{name} 100 200 300 400 500\n{name} >> {name} 600 once\n{others}"
+  var editor = Editor.new("", moves.parse(move_file))
+  editor.session.resize((each(40..=90), 24))
+  views = editor.scroll_tables(1)
+  expect editor.screen.contains("┃") and shows_move(views, name, [100, 200, 300, 400, 500])
+  expect shows_cancel(views, name, name, 600, true)
+}
+
+test "F2 keeps its place in a table as the screen narrows and widens" {
+  move_file = List.filled_by(40, n => "long_move_{n} 1 1 9 0\nlong_move_0 >> long_move_{n} {n}\n")
+  var editor = Editor.new("", moves.parse(move_file.join("")))
+  editor.press("{f2}\t{down.repeat(29)}")
+  for at, columns in [40, 80] {
+    editor.session.resize((columns, 24))
+    editor.press("")
+    editor.press(down)
+    expect editor.state.selected_cancel == 30 + at
+    expect editor.dialog_text().contains("long_move_0 >> long_move_{30 + at}")
+  }
+}
+
 test "on a short screen, scrolling F2 still gets to every part of the tallest entries" {
   (first, second, most) = ("a".repeat(30), "b".repeat(30), 1_000_000_000)
   var editor = Editor.new(
