@@ -58,6 +58,26 @@ fn reloads_the_notes() {
   if not app.wait_for_end() is :exited(0) { panic("it didn't end cleanly") }
 }
 
+// Every combo is split over two lines, and the notes' file is deleted after an update.
+fn keeps_the_report_and_the_notes() {
+  notes = "Notes about \{jab > jab\n> m1}.\n".repeat(50_000)
+  io.save("notes.txt", notes)
+  io.save("moves.txt", move_file("4 7 14 1 2"))
+  var app = Editor.new("notes.txt", "moves.txt")
+  app.press("\x0e", "Fault 1 of 50000: not closed on this line")
+
+  io.save("moves.txt", move_file("4 7 11 1 2"))
+  app.press("\x12", "50,000 combos broke")
+  app.press("\x03\x12", "The report is about the last change")
+  app.press("", "50,000 combos broke")
+
+  io.remove("notes.txt")
+  app.press("\x03\x11", "The notes' file is gone.")
+  app.press("\x13")
+  if not app.wait_for_end() is :exited(0) { panic("it didn't end cleanly") }
+  if io.read_text("notes.txt") != notes { panic("the deleted notes weren't put back") }
+}
+
 fn main() {
   notes = "Notes about \{jab > jab} and \{m1 > m2 > m3}, among other things.\n".repeat(100_000)
   io.save("notes.txt", notes)
@@ -78,4 +98,5 @@ fn main() {
   mistypes_and_discards()
   cancels_and_reloads()
   reloads_the_notes()
+  keeps_the_report_and_the_notes()
 }
