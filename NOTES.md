@@ -1,7 +1,7 @@
 # Notes
 
 ## Open questions about the spec
-None.
+- Should quitting ask if another program has emptied or overwritten the notes' file? The editor may then hold the only copy of the old text, which rule 13 would protect. But the ticket on deleted files says that a file that was only changed doesn't make it ask, so it doesn't.
 
 ## Rules that must always hold
 1. A link counts only if the next hit arrives within reach before the stun ends, and then it always counts.
