@@ -1,6 +1,8 @@
 // A table that cuts nothing short. If its columns don't fit, each entry takes several rows.
 import extra/term_ui as ui
 import extra/tui { Style }
+import ./lines { Span }
+import ./wrap
 
 // `width` is that of its widest cell. `label` goes before a cell that isn't below the title.
 pub data Column { title: Str, width: Size, label: Str = "" }
@@ -14,8 +16,12 @@ const tallest_entry = 7
 fn Column.least_width(self) -> Size { max(@width, @title.size) }
 
 // The first cell wraps, and the others fill the rows below it, each in one piece with its label.
-fn stacked_entry(columns: [Column], cells: [Text], width: Int) {
-  ui.text(cells[0])
+fn stacked_entry(columns: [Column], cells: [Text], width: Size) {
+  // ui.text would break a name between wide letters, even if it fits on the next row.
+  for part in wrap.rows(cells[0], Span { start: 0, end: cells[0].size }, width) {
+    ui.label(cells[0][part.start..part.end].trim_end())
+  }
+
   var row = ""
   for at in 1..cells.size {
     if cells[at].is_empty() { continue }
@@ -38,7 +44,7 @@ pub fn show(
 ) -> Size {
   var chosen = selected
   ui.with_size((width, height) => {
-    room = width - scroll_bar_width
+    room = max(width - scroll_bar_width, 1)
     spare = room - columns.sum(column => column.least_width()) - (columns.size - 1)
     if spare >= 0 {
       layout = List.filled_by(columns.size, at => {

@@ -280,6 +280,14 @@ test "from 40 columns up, F2 shows every number and every name of up to 30 lette
   }
 }
 
+test "F2 doesn't break a name of wide letters that fits on the next row" {
+  name = "x".repeat(27)
+  var editor = Editor.new("", moves.parse("{name} 1 1 1 1\nc掌 1 1 1 1\n{name} >> c掌 1"))
+  editor.session.resize((40, 24))
+  editor.press(f2)
+  expect editor.dialog_text().contains("{name} >> c掌 delay 1")
+}
+
 test "at no width do F2's scroll bars cut an entry short" {
   name = "x".repeat(30)
   others = List.filled_by(9, n => "m{n} 1 1 1 1\nm{n} >> m0 1").join("\n")
