@@ -25,7 +25,7 @@ The move file has a line for each attack. Reach is 3 if it's left out, and a neg
     jab        4        7      14     1     2
     cross      6        9      18     1
 
-A combo is written in braces, on one line of the notes: `{jab > jab > cross}`. It starts at 0 steps, and each hit adds its push. A link counts if the first move's recovery plus the second's windup is less than the first's stun, and the opponent is no further away than the second's reach.
+A combo is written in braces, on one line of the notes: `{jab > jab > cross}`. It starts at 0 steps, and each hit adds its push. A link counts if the first move's recovery plus the second's windup is less than the first's stun, and the opponent is no further away than the second's reach. So a hit on the very frame that the stun ends is 1 frame late.
 
 A `{` that isn't closed before the next `{` or the line's end is a fault, with the remark "not closed on this line". If a combo is split over two lines, what's past the line break isn't checked.
 
@@ -49,15 +49,25 @@ In a combo it's written `{jab > cross >> palm}`, and is judged as a link is, wit
 | Ctrl-K, Ctrl-U | Cuts a line, puts the cut lines back |
 | Arrows, Home, End, Page Up, Page Down | Moves the caret. Ctrl-Home and Ctrl-End go to the ends of the notes |
 
-On a screen of 40 columns or more, F2's tables show every number and every name of up to 30 letters whole. If a table is too wide, each entry takes several rows, with a label before each number. The two tables need a screen of at least 9 rows.
+If another program has changed the notes' file, Ctrl-R shows its text, unless you'd lose unsaved changes. In that case, undo them and press Ctrl-R again to get the file's text, or save to overwrite it.
 
-If another program has changed the notes' file, Ctrl-R shows its text as if it had just been opened, with nothing to undo. The caret goes to the start of the line with the same number, and the report is about the new notes. Your notes stay if their file is missing, can't be read or isn't UTF-8, or if the move file is refused. They also stay if you'd lose unsaved changes: undo those and press Ctrl-R again to get the file's text, or save to overwrite it.
+If SIGTERM, SIGINT, SIGHUP, SIGQUIT or a closed terminal stops the editor, it *rescues* unsaved notes to a new file, rescued-notes-N.txt, in the working folder.
 
 If no move has changed, Ctrl-R reports on the last change again, so pressing it twice loses nothing.
 
 To see a report, change cross's windup to 8 and elbow's stun to 17 in sample/moves.txt while the editor is open, and press Ctrl-R.
 
-**A report can take a lot of memory.** It's never capped, and if hundreds of moves all link into one another, it has a loop for every three of them: 300 such moves take 450 MB, and 500 take 2 GB. Running out of memory loses unsaved notes, so save before you press Ctrl-R or F3 with such a file.
+## Limits
+- **A report can take a lot of memory.** It's never capped, and if hundreds of moves all link into one another, it has a loop for every three of them: 300 such moves take 450 MB, and 500 take 2 GB. Running out of memory loses unsaved notes, so save before you press Ctrl-R or F3 with such a file.
+- The editor takes no keys during a reload or F3, which is slow if thousands of moves all link. 2,000 took 10 seconds.
+- The report misses a move that's renamed and changed at once, and a change made across a reload of an empty move file. Ctrl-N finds those faults.
+- If another program empties or overwrites the notes' file, quitting doesn't ask, and Ctrl-R takes that text with no undo.
+- The end of a very tall report entry can't be seen, and on a small screen the report can cover the status line.
+- "No move connects here" can mean that a later move is out of reach.
+- A cut last line with no line break joins the line where it's put back.
+- A no-break space counts as part of a name.
+- A rescue file doesn't get the notes' permissions, a frozen terminal holds up the rescue, and saving parts the notes from their hard links.
+- Nothing is rescued after a power cut, or after a signal other than the four above, such as SIGKILL.
 
 ## What's proved
 The numbers are those of the rules in NOTES.md. The proofs hold for any moves and any notes, and are about calls that return: they don't rule out a panic.
@@ -67,7 +77,7 @@ The proofs take three things about cancels on trust, and those are only tested:
 - A `once` cancel is used up only by the same pair, written with `>>`. That it never hits twice is proved.
 - A loop of one move can use that move's cancel into itself.
 
-**Links and cancels (1, 2, 9, 12)**
+**Links and cancels (1, 2, 10)**
 - The notes are split into lines with nothing left out. Each opening brace starts one combo, whose names are what's written between its marks. A mark is a cancel exactly when it's two arrows in a row, read from the left.
 - Up to a combo's first unknown move, a link counts exactly when its hit arrives within reach before the stun ends. No link or cancel after that counts.
 - Up to there, a cancel counts exactly when it's listed, isn't a `once` pair that the combo has already written with `>>`, and its hit arrives after its delay, within reach, before the stun ends. One that isn't allowed has no shortfall.
@@ -86,7 +96,7 @@ Reading a move's numbers and the cancels from their file, which reason a refused
 
 That the typed letters narrow the menu, the order of its rows, that Tab offers the family, the " > " that Tab adds after a whole name and the `>>` that a family's typed name gets, that one Ctrl-Z undoes a choice, the menu's keys and the panel's "After" list are only tested. So are which other slots count as unchecked, and that the panel and Tab give the reason, or "no move starts with", in place of "no move connects".
 
-**Reloads (4, 5, 10, 11)**
+**Reloads (4, 5, 9)**
 - A reload writes no file. A move file that's refused changes nothing but the status line, and otherwise the notes' file is read too.
 - If that file's text isn't what was last read or saved, and showing it loses no unsaved changes, it becomes the notes, counts as saved and has nothing to undo or redo. Otherwise the notes, the caret, the undo history and what counts as saved all stay. The cut lines stay either way.
 - A reload makes its report from the notes that it leaves on the screen and the moves that it read. If those differ from the moves in use, it compares the two, and otherwise it keeps the older set of the last comparison. Saving and the editing commands change neither set of moves, and no editing command leaves a report open.
@@ -95,7 +105,7 @@ That the typed letters narrow the menu, the order of its rows, that Tab offers t
 
 An entry's complaints, the order of the lines and loops, that no loop is listed twice, a loop's wording and marks, the dialog and where its Enter goes are only tested. So are the caret's place in reloaded notes, the status line's words, and reading the notes' file: that its text comes through unchanged, and that a missing file is told from one that can't be read.
 
-**Your notes (6, 7, 13)**
+**Your notes (6, 7)**
 - Undoing every edit gives the notes as they were opened, or as a reload last replaced them. Moving the caret, Ctrl-N and saving don't change them, and a reload never changes notes that have unsaved changes.
 - Only a save and a rescue write to files, and a rescue only makes a new file.
 - A save is given the text on the screen, and the notes count as saved only if it succeeded. If it did, the next letter starts a new edit for Ctrl-Z. If it didn't, the status line is given a failure.

@@ -88,7 +88,7 @@ pub fn refusal(strikes: [Strike], at: Size, roster: Roster) -> Refusal? {
   none
 }
 
-// Whether the move at a position hits, by rules 1 and 9 in NOTES.md.
+// Whether the move at a position hits, by rule 1 in NOTES.md.
 pub spec fn hits_at(strikes: [Strike], at: Int, roster: Roster) -> Bool {
   chain = known_moves(strikes, roster)
   if at == 0 { chain.size > 0 } else { links.lands(chain, at) and is_allowed(strikes, at, roster) }
@@ -128,7 +128,7 @@ pub fn check(strikes: [Strike], roster: Roster) -> List<Verdict> {
   })
 }
 
-// Rule 9, from the numbers as the move file gives them.
+// Rule 1 for a cancel, from the numbers as the move file gives them.
 pub proof fn cancel_counts(strikes: [Strike], at: Size, roster: Roster) {
   require 1 <= at < strikes.size, strikes[at].is_cancel
   require every strike in strikes[..at] { roster.moves.has(strike.name) }
