@@ -28,5 +28,17 @@ pub fn with_cancels() -> Roster {
   moves.parse(cancel_file) catch _ { panic("the sample is valid") }
 }
 
+// One name is the start of two others.
+pub const kicks = """
+  jab        4  7  14  0
+  kick       9  9  18  1
+  kick_low   5  9  18  1
+  kick_high 12  9  18  1
+  step       4  4  20  0
+  """
+
+// The same, where some of them only connect as a cancel.
+pub const palms = "{cancel_file}\npalm_far 12 9 9 1\npalm_low 5 9 9 1\ncross >> palm_far 2"
+
 // The moves of these names, with a plain link between each two.
 pub fn linked(names: [Text]) -> List<Strike> { names.map(name => Strike { name }) }

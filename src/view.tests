@@ -1,70 +1,18 @@
-// A Session runs the view with no terminal.
 import io
 import system { FakeDisk }
+import /test/keys {
+  backspace, ctrl, down, end, escape, f2, f3, left, page_down, page_up, right, text_end, up,
+}
 import ./checker
 import ./moves { Roster }
 import ./notation
 import ./sample
 import ./small_moves { Game, Pick, Press, SmallMove, letters, play, roster_of }
+import ./screen/harness {
+  Editor, after_keys, after_typing, at_caret, opened, slower_cross, two_combos, two_moves,
+}
 
 with Fs, Disk, FileInfo, FileControl = FakeDisk.new()
-
-const up = "\x1b[A"
-const down = "\x1b[B"
-const right = "\x1b[C"
-const left = "\x1b[D"
-const end = "\x1b[F"
-const text_end = "\x1b[1;5F"
-const page_up = "\x1b[5~"
-const page_down = "\x1b[6~"
-const f2 = "\x1bOQ"
-const f3 = "\x1bOR"
-const escape = "\x1b"
-const backspace = "\x7f"
-
-fn ctrl(letter: u8) -> Text { "{Char(letter - 'a' + 1)}" }
-
-type Editor { state: App, session: ui.Session, screen: Text = "" }
-
-fn Editor.new(notes: Str?, roster: Roster = sample.roster()) -> Editor {
-  var editor = Editor { state: App.new(notes, roster), session: ui.Session.new((80, 24)) }
-  editor.press("")
-  editor
-}
-
-fn Editor.press(edit self, keys: Str) {
-  @session.send_keys(keys)
-  paths = Paths { notes: "notes.txt", moves: "moves.txt" }
-  frame =
-    @session.render((edit provider) => with ui.View = edit provider { show(edit @state, paths) })
-  @screen = frame.text()
-}
-
-// The notes, with a | at the caret.
-fn Editor.marked(self) -> Text {
-  notes = @state.notes
-  "{notes.text[..notes.caret]}|{notes.text[notes.caret..]}"
-}
-
-// The words inside a dialog's box, with one space between each two.
-fn Editor.dialog_text(self) -> Text {
-  box = @screen.cut_text("╭").1 else ""
-  inside = box.lines().filter_map(line => line.split_text("│").get(1)).join(" ")
-  inside.replace("┃", "").replace("─", "").words().list().join(" ")
-}
-
-// The panel's list of moves and the status line, at 80 by 24 with one row of keys below them.
-fn Editor.move_list(self) -> Str { @screen.lines()[21].trim() }
-
-fn Editor.status(self) -> Str { @screen.lines()[22].trim() }
-
-fn Editor.choices(self) -> List<Text> { @state.menu().map(choice => choice.label()) }
-
-fn after_keys(notes: Str, keys: Str) -> Text {
-  var editor = Editor.new(notes)
-  editor.press(keys)
-  editor.marked()
-}
 
 test "a link is checked as it's typed" {
   var editor = Editor.new("")
@@ -577,79 +525,55 @@ test "Tab adds no link if nothing fits between two moves" {
   expect after_keys(`{jab > hook}`, "{right.repeat(4)}\t") == `{jab| > hook}`
 }
 
-const kicks = """
-  jab        4  7  14  0
-  kick       9  9  18  1
-  kick_low   5  9  18  1
-  kick_high 12  9  18  1
-  step       4  4  20  0
-  """
-
-fn with_kicks(keys: Str, move_file: Str = kicks) -> Editor {
-  var editor = Editor.new("", moves.parse(move_file))
-  editor.press(keys)
-  editor
-}
-
-// The names in the menu on the screen, which is below the notes' only row.
-fn Editor.menu(self) -> List<Text> {
-  rows = @screen.lines()[1..9].map(row => row.replace("▸", ""))
-  if @screen.contains("▸") {
-    rows.filter(row => not row.is_blank()).map(row => "{row.trim()}")
-  } else {
-    []
-  }
-}
-
 test "Tab puts in a longer name at once, if it's the only one that connects" {
-  var editor = with_kicks("\{jab > kick\t")
+  var editor = after_typing("\{jab > kick\t", sample.kicks)
   expect editor.marked() == `{jab > kick_low|}` and editor.menu() == []
   editor.press(ctrl('z'))
   expect editor.marked() == `{jab > kick|}`
 }
 
 test "Tab offers a whole name and the longer ones, and a longer one takes its place" {
-  var editor = with_kicks("\{step > kick\t")
+  var editor = after_typing("\{step > kick\t", sample.kicks)
   expect editor.marked() == `{step > kick|}` and editor.menu() == ["kick", "kick_low", "kick_high"]
   editor.press("{down}\r")
   expect editor.marked() == `{step > kick_low|}` and editor.menu() == []
 }
 
 test "choosing the typed name goes on to the next link" {
-  editor = with_kicks("\{step > kick\t\r")
+  editor = after_typing("\{step > kick\t\r", sample.kicks)
   expect editor.marked() == `{step > kick > |}` and editor.menu() == ["jab", "kick_low", "step"]
 }
 
 test "Tab after a name that starts no longer one goes on to the next link" {
-  editor = with_kicks("\{step > kick_low\t")
+  editor = after_typing("\{step > kick_low\t", sample.kicks)
   expect editor.marked() == `{step > kick_low > |}` and editor.menu() == ["jab", "kick_low", "step"]
 }
 
 test "the typed name comes first only in Tab's menu, and the panel previews the right row" {
   kick_last = "kick_low 5 9 18 1\nkick_high 12 9 18 1\nkick 9 9 18 1\nstep 4 4 20 0"
-  var editor = with_kicks("\{step > kick\t", kick_last)
+  var editor = after_typing("\{step > kick\t", kick_last)
   expect editor.menu() == ["kick", "kick_low", "kick_high"]
   expect editor.screen.contains("step > kick  links")
   editor.press(down)
   expect editor.screen.contains("step > kick_low  links")
 
   // A menu that typing has narrowed keeps the file's order, and its choice adds no link.
-  editor = with_kicks("\{step > \tkick", kick_last)
+  editor = after_typing("\{step > \tkick", kick_last)
   expect editor.menu() == ["kick_low", "kick_high", "kick"]
   editor.press("{up}\r")
   expect editor.marked() == `{step > kick|}` and editor.menu() == []
 }
 
 test "typing narrows the menu of longer names, and Esc closes it" {
-  expect with_kicks("\{step > kick\t_").menu() == ["kick_low", "kick_high"]
-  expect with_kicks("\{step > kick\t_h\r").marked() == `{step > kick_high|}`
-  editor = with_kicks("\{step > kick\t{escape}")
+  expect after_typing("\{step > kick\t_", sample.kicks).menu() == ["kick_low", "kick_high"]
+  expect after_typing("\{step > kick\t_h\r", sample.kicks).marked() == `{step > kick_high|}`
+  editor = after_typing("\{step > kick\t{escape}", sample.kicks)
   expect editor.marked() == `{step > kick|}` and editor.menu() == []
 }
 
 test "Tab offers no longer name past a space, or after an unknown move" {
-  expect with_kicks("\{jab > kick \t").marked() == `{jab > kick > | }`
-  editor = with_kicks("\{stp > kick\t")
+  expect after_typing("\{jab > kick \t", sample.kicks).marked() == `{jab > kick > | }`
+  editor = after_typing("\{stp > kick\t", sample.kicks)
   expect editor.marked() == `{stp > kick|}`
   expect editor.status() == "Nothing was checked, as no move is named stp"
 }
@@ -710,18 +634,8 @@ test "at the end of a whole name, Tab offers the family that plays, or else the 
   }
 }
 
-fn with_cancels(keys: Str) -> Editor { with_kicks(keys, sample.cancel_file) }
-
-// The caret is at the | in the notes.
-fn at_caret(marked: Str, roster: Roster = sample.with_cancels()) -> Editor {
-  var editor = Editor.new(marked.replace("|", ""), roster)
-  editor.state.go_to(marked.cut('|').0.size)
-  editor.press("")
-  editor
-}
-
 test "Tab offers the cancels after the links, and one Ctrl-Z undoes a cancel's mark and name" {
-  var editor = with_cancels(`{cross`)
+  var editor = after_typing(`{cross`, sample.cancel_file)
   expect editor.move_list() == "After cross: jab  cross  >> palm"
   editor.press("\t")
   expect editor.marked() == `{cross > |}` and editor.menu() == ["jab", "cross", ">> palm"]
@@ -731,12 +645,12 @@ test "Tab offers the cancels after the links, and one Ctrl-Z undoes a cancel's m
   expect editor.marked() == `{cross >> palm|}`
   editor.press(ctrl('z'))
   expect editor.marked() == `{cross > |}`
-  expect with_cancels("\{cross >> \t").menu() == ["jab", "palm"]
+  expect after_typing("\{cross >> \t", sample.cancel_file).menu() == ["jab", "palm"]
 }
 
 test "Tab adds a link that only a cancel can take, unless that cancel is used" {
-  expect with_cancels("\{palm\t").marked() == `{palm >> pull|}`
-  editor = with_cancels("\{palm >> pull > cross >> palm\t")
+  expect after_typing("\{palm\t", sample.cancel_file).marked() == `{palm >> pull|}`
+  editor = after_typing("\{palm >> pull > cross >> palm\t", sample.cancel_file)
   expect editor.marked() == `{palm >> pull > cross >> palm|}`
   expect editor.status() == "No move connects here"
 }
@@ -749,19 +663,17 @@ test "the panel's lists leave out a once cancel that's written later" {
     (`{pal|m >> pull}`, "After palm: >> pull"),
     (`{jab > pu|}`, "Tab completes: no move connects"),
   )
-  expect at_caret(notes).move_list() == listed
+  expect at_caret(notes, sample.with_cancels()).move_list() == listed
 }
 
 test "a move that Tab adds before a cancel leaves that cancel's mark alone" {
-  var editor = at_caret(`{jab|>>palm}`)
+  var editor = at_caret(`{jab|>>palm}`, sample.with_cancels())
   editor.press("\t")
   expect editor.marked() == `{jab > cross|>>palm}`
 }
 
-const palms = "{sample.cancel_file}\npalm_far 12 9 9 1\npalm_low 5 9 9 1\ncross >> palm_far 2"
-
 test "a typed name that only connects as a cancel is first in its family, and goes on as one" {
-  var editor = with_kicks("\{cross > palm\t", "{palms}\npalm >> cross 1")
+  var editor = after_typing("\{cross > palm\t", "{sample.palms}\npalm >> cross 1")
   expect editor.choices() == [">> palm", "palm_low", ">> palm_far"]
   editor.press("\r")
   expect editor.marked() == `{cross >> palm > |}` and editor.menu() == [">> cross", ">> pull"]
@@ -772,7 +684,7 @@ test "a typed name that only connects as a cancel is first in its family, and go
 }
 
 test "the typed name becomes a cancel even if no move can follow it" {
-  editor = with_kicks("\{cross > palm\t\r", palms.replace("pull  4", "pull  40"))
+  editor = after_typing("\{cross > palm\t\r", sample.palms.replace("pull  4", "pull  40"))
   expect editor.marked() == `{cross >> palm|}` and editor.status() == "No move connects here"
 }
 
@@ -958,7 +870,7 @@ test "the panel's next moves are those that hit when the combo is played up to t
 type Choice = Int where 0 <= it <= 4
 
 test "a combo that's built only by completion never has a fault" (choices: List<Choice>) {
-  roster = moves.parse(each(sample.move_file, kicks, sample.cancel_file, palms))
+  roster = moves.parse(each(sample.move_file, sample.kicks, sample.cancel_file, sample.palms))
   var editor = Editor.new("", roster)
   editor.press("\{")
   for choice in choices.first_items(6) {
@@ -1127,17 +1039,6 @@ test "a reload closes the menu, so that it can't offer a move that no longer con
   editor.press(escape)
   editor.press("\t")
   expect editor.marked() == `{jab > jab|}`
-}
-
-const two_moves = "jab 4 7 14 1 2\ncross 6 9 18 1"
-const slower_cross = "jab 4 7 14 1 2\ncross 8 9 18 1"
-const two_combos = "\{jab > cross}\n\{cross > jab}"
-
-// An editor that has just read both of its files.
-fn opened(notes: Str = two_combos) -> Editor {
-  Fs.write_file("moves.txt", two_moves)
-  Fs.write_file("notes.txt", notes)
-  Editor.new(notes, moves.parse(two_moves))
 }
 
 test "a move that's renamed in both files breaks no combo, and the new notes count as saved" {
@@ -1363,14 +1264,6 @@ test "after undoing unsaved changes, a second reload still lists what the update
   editor.press(escape)
   editor.press(f3)
   expect editor.dialog_text() == listed
-}
-
-// Returns the report's words, without its list of keys, and closes it.
-fn Editor.reload(edit self) -> Text {
-  @press(ctrl('r'))
-  words = @dialog_text()
-  @press(escape)
-  words.trim_suffix(" escape back").trim_suffix(" enter go to it")
 }
 
 test "the report stays the same, with its new loops, until the moves change again" {
@@ -1666,15 +1559,15 @@ test "Ctrl-N tells of a missing move, and then of the unclosed brace in the same
 }
 
 test "a choice from the menu takes away \"Every combo connects\"" {
-  var editor = with_kicks("\{step > kick\t{ctrl('n')}")
+  var editor = after_typing("\{step > kick\t{ctrl('n')}", sample.kicks)
   expect editor.status() == "Every combo connects"
   editor.press("\r")
   expect editor.marked() == `{step > kick > |}` and editor.status() == "notes.txt (modified)"
 }
 
 test "whatever keys follow, \"Every combo connects\" only stays while Ctrl-N finds no fault" {
-  var editor = with_kicks("\{step > kick{each("", "\t")}{ctrl('n')}")
-  Fs.write_file("moves.txt", kicks.replace("4  20", "4  2"))
+  var editor = after_typing("\{step > kick{each("", "\t")}{ctrl('n')}", sample.kicks)
+  Fs.write_file("moves.txt", sample.kicks.replace("4  20", "4  2"))
   editor.press(each(Stroke.all).keys)
   editor.press(each("", "\r", escape))
   if editor.screen.contains("Every combo connects") {
