@@ -1,7 +1,8 @@
 import io
 import system { FakeDisk }
 import /test/keys {
-  backspace, ctrl, down, end, escape, f2, f3, left, page_down, page_up, right, text_end, up,
+  backspace, ctrl, delete, down, end, escape, f2, f3, left, page_down, page_up, pasted, right,
+  text_end, up,
 }
 import ./checker
 import ./moves { Roster }
@@ -11,6 +12,7 @@ import ./small_moves { Game, Pick, Press, SmallMove, letters, play, roster_of }
 import ./screen/harness {
   Editor, after_keys, after_typing, at_caret, opened, slower_cross, two_combos, two_moves,
 }
+import ./screen/strokes { EditingStroke, PlainStroke, Stroke }
 
 with Fs, Disk, FileInfo, FileControl = FakeDisk.new()
 
@@ -32,7 +34,7 @@ test "a combo's braces come and go as a pair" {
 
 test "Enter, a paste, undo and redo edit the notes" {
   expect after_keys("", "a\rb{left}{up}") == "|a\nb"
-  expect after_keys("", "\x1b[200~\{a\r\tb\x1b[201~") == "\{a\n\tb|"
+  expect after_keys("", pasted("\{a\r\tb")) == "\{a\n\tb|"
   expect after_keys("", "one two{ctrl('z')}{ctrl('z')}{ctrl('y')}") == "one |"
 }
 
@@ -297,7 +299,7 @@ test "saving keeps the bytes that weren't edited" {
 test "a byte order mark stays in front of what's typed, cut or deleted" {
   expect after_keys("\u{feff}a", "x") == "\u{feff}x|a"
   expect after_keys("\u{feff}a\nb\n", "{ctrl('k')}{down}{ctrl('u')}") == "\u{feff}b\na\n|"
-  expect after_keys("\u{feff}ab", "\x1b[3~") == "\u{feff}|b"
+  expect after_keys("\u{feff}ab", delete) == "\u{feff}|b"
 }
 
 test "quitting asks about unsaved changes" {
@@ -378,9 +380,9 @@ test "no key that writes notes answers the question about overwriting" {
 
 // The keys that open each prompt, once the notes are edited and another program has saved too.
 table Prompt | keys: Str | question: Str {
-  quit       | "\x11"    | "aren't saved"
-  interrupt  | "\x03"    | "aren't saved"
-  overwrite  | "\x13"    | "Another program"
+  quit       | ctrl('q') | "aren't saved"
+  interrupt  | ctrl('c') | "aren't saved"
+  overwrite  | ctrl('s') | "Another program"
 }
 
 test "nothing that's typed or pasted answers a prompt, or reaches the notes" (other: Text) {
@@ -393,7 +395,8 @@ test "nothing that's typed or pasted answers a prompt, or reaches the notes" (ot
   // Whatever the prompt listens for is tried, so that a key that's added later is too.
   var typed = editor.session.active_events().filter(event => command_for(event) is not none)
   for char in other.chars { typed.push(:key(:char(char), :plain)) }
-  typed += [:key(:enter, :plain), :key(:tab, :plain), :paste(other), :paste("sd\x13\x04\x0f\x03")]
+  typed += [:key(:enter, :plain), :key(:tab, :plain), :paste(other)]
+  typed.push(:paste("sd{ctrl('s')}{ctrl('d')}{ctrl('o')}{ctrl('c')}"))
   for event in typed {
     editor.session.send_event(event)
     editor.press("")
@@ -436,19 +439,7 @@ test "only Ctrl-D discards the changes, and no other key at the prompt edits the
   var editor = Editor.new("")
   editor.press("x{ctrl('q')}")
   editor.press(
-    each(
-      "\r",
-      " ",
-      "\t",
-      "y",
-      "n",
-      "\x1b[200~d\x1b[201~",
-      backspace,
-      ctrl('q'),
-      ctrl('c'),
-      "d",
-      "s",
-    )
+    each("\r", " ", "\t", "y", "n", pasted("d"), backspace, ctrl('q'), ctrl('c'), "d", "s")
   )
   expect editor.marked() == "x|" and not editor.session.has_quit()
 }
@@ -788,11 +779,13 @@ table Filling | name: Str | fault: Str {
   prose       | "a b"     | "no move is named a b"
 }
 
+type CharCount = Int where 0 <= it <= 4
+
 test "wherever the caret is, the panel and Tab say so just if no move could be tried there" (
   small: [SmallMove; 3],
   combo: [Filling; 3],
   slot: Pick,
-  chars_before_caret: Choice,
+  chars_before_caret: CharCount,
 ) {
   written = combo.map(filling => " {filling.name} ")
   head = "\{" + written[..slot].map(text => "{text}>").join("")
@@ -867,15 +860,15 @@ test "the panel's next moves are those that hit when the combo is played up to t
   expect editor.screen.lines().any(row => row.trim() == "After {names[combo[slot]]}: {listed}")
 }
 
-type Choice = Int where 0 <= it <= 4
+type MenuRow = Int where 0 <= it <= 4
 
-test "a combo that's built only by completion never has a fault" (choices: List<Choice>) {
+test "a combo that's built only by completion never has a fault" (rows: List<MenuRow>) {
   roster = moves.parse(each(sample.move_file, sample.kicks, sample.cancel_file, sample.palms))
   var editor = Editor.new("", roster)
   editor.press("\{")
-  for choice in choices.first_items(6) {
+  for row in rows.first_items(6) {
     editor.press("\t")
-    while editor.state.popup.is_menu() { editor.press("{down.repeat(choice)}\r") }
+    while editor.state.popup.is_menu() { editor.press("{down.repeat(row)}\r") }
     strikes = notation.find(editor.state.notes.text)[0].strikes()
     expect checker.check(strikes, roster).all(verdict => verdict.hits())
   }
@@ -1182,7 +1175,7 @@ test "what's typed after a save is undone by itself, so that a reload can take t
 }
 
 test "whatever is typed around saves, undo and redo each stop at every text that was saved" (
-  rounds: [[Wander; 3]; 3],
+  rounds: [[EditingStroke; 3]; 3],
 ) {
   var editor = opened(), saves = List<Text>()
   for steps in rounds {
@@ -1350,7 +1343,9 @@ table Line | written: Str {
   closer   | `{cross > jab}`
 }
 
-data Update { lines: [Line; 4], size: Choice, has_mark: Bool, has_returns: Bool }
+type LineCount = Int where 0 <= it <= 4
+
+data Update { lines: [Line; 4], size: LineCount, has_mark: Bool, has_returns: Bool }
 
 fn Update.text(self) -> Text {
   line_break = if @has_returns { "\r\n" } else { "\n" }
@@ -1650,34 +1645,6 @@ test "a name that's being typed gets no remark" {
   expect editor.marked() == `{jab > c|crss}` and not editor.screen.contains("no move is named")
 }
 
-table Stroke  | keys: Str {
-  open_combo  | "\{"
-  close_combo | "}"
-  arrow       | ">"
-  cancel      | ">>"
-  space       | " "
-  letter      | "j"
-  move        | "cross"
-  wide        | "掌"
-  accent      | "\u{301}"
-  tab         | "\t"
-  enter       | "\r"
-  erase       | backspace
-  go_up       | up
-  go_down     | down
-  go_left     | left
-  go_right    | right
-  go_far      | page_down
-  back_out    | escape
-  undo        | "\x1a"
-  redo        | "\x19"
-  cut         | "\x0b"
-  put_back    | "\x15"
-  reload      | "\x12"
-  next_fault  | "\x0e"
-  show_moves  | f2
-}
-
 type Columns = Int where 1 <= it <= 50
 type Rows = Int where 1 <= it <= 16
 
@@ -1701,28 +1668,8 @@ test "no keys can crash it on any screen, or change the notes beyond undoing" (
   expect editor.state.notes.text == notes
 }
 
-table Wander | keys: Str {
-  letter     | "j"
-  open_combo | "\{"
-  tab        | "\t"
-  enter      | "\r"
-  erase      | backspace
-  delete     | "\x1b[3~"
-  go_up      | up
-  go_down    | down
-  go_left    | left
-  go_right   | right
-  page_up    | page_up
-  line_start | "\x1b[H"
-  text_start | "\x1b[1;5H"
-  cut        | "\x0b"
-  put_back   | "\x15"
-  undo       | "\x1a"
-  redo       | "\x19"
-}
-
 test "notes with a byte order mark are edited just as those without, and keep it" (
-  steps: List<Wander>,
+  steps: List<EditingStroke>,
 ) {
   notes = each("", "ab\r\nc")
   var plain = Editor.new(notes), with_mark = Editor.new("\u{feff}{notes}")
@@ -1733,22 +1680,9 @@ test "notes with a byte order mark are edited just as those without, and keep it
   }
 }
 
-table Edit   | keys: Str {
-  letter     | "a"
-  wide       | "掌"
-  enter      | "\r"
-  erase      | backspace
-  ctrl_h     | "\x08"
-  delete     | "\x1b[3~"
-  go_left    | left
-  go_right   | right
-  line_start | "\x1b[H"
-  line_end   | end
-  text_start | "\x1b[1;5H"
-  text_end   | "\x1b[1;5F"
-}
-
-test "each key changes the notes as it would a plain list of characters" (edits: List<Edit>) {
+test "each key changes the notes as it would a plain list of characters" (
+  edits: List<PlainStroke>,
+) {
   var before = List<Text>(), after: List<Text> = ["e\u{301}", "\r\n", "\t", "}", "\r\n"]
   var editor = Editor.new(after.join(""))
   for step in edits.first_items(20) {
@@ -1756,10 +1690,10 @@ test "each key changes the notes as it would a plain list of characters" (edits:
     match step {
       :letter | :wide => before.push(step.keys)
       :enter => before.push(line_break)
-      :erase | :ctrl_h => _ = before.pop()
+      :backspace | :ctrl_h => _ = before.pop()
       :delete => if not after.is_empty() { _ = after.remove(0) }
-      :go_left => if before.pop() is some(char) { after.insert(0, char) }
-      :go_right => if not after.is_empty() { before.push(after.remove(0)) }
+      :left => if before.pop() is some(char) { after.insert(0, char) }
+      :right => if not after.is_empty() { before.push(after.remove(0)) }
       :line_start => {
         start = before.find_last_where(char => char.ends_with("\n")).map(at => at + 1) else 0
         after = before.split_off(start) + after
@@ -1769,6 +1703,7 @@ test "each key changes the notes as it would a plain list of characters" (edits:
       }
       :text_start => (before, after) = ([], before + after)
       :text_end => (before, after) = (before + after, [])
+      else => panic("it isn't a plain key")
     }
 
     editor.press(step.keys)
