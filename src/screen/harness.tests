@@ -100,3 +100,10 @@ pub fn opened(notes: Str = two_combos) -> Editor {
   Fs.write_file("notes.txt", notes)
   Editor.new(notes, moves.parse(two_moves))
 }
+
+pub table Line | written: Str {
+  prose        | "掌 and prose"
+  blank        | ""
+  opener       | `掌 {jab > cross}`
+  closer       | `{cross > jab}`
+}
