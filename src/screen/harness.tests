@@ -107,3 +107,13 @@ pub table Line | written: Str {
   opener       | `掌 {jab > cross}`
   closer       | `{cross > jab}`
 }
+
+// What a slot can hold, and the fault that it is if it isn't a move.
+pub table Filling | name: Str | fault: Str {
+  a               | "a"       | ""
+  b               | "b"       | ""
+  typo            | "typo"    | "no move is named typo"
+  wide_typo       | "掌"      | "no move is named 掌"
+  empty           | ""        | "a move is missing"
+  prose           | "a b"     | "no move is named a b"
+}
