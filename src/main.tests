@@ -86,6 +86,18 @@ test "a signal puts unsaved notes in a new file, and leaves the old ones" with s
   })
 }
 
+test "after a rescue it says where the notes are, and ends by the signal" with scenarios {
+  scenarios.run(main, autostart: false, () => {
+    write_file("moves.txt", "jab 4 7 14 1 2\ncross 6 9 18 1")
+    write_file("notes.txt", "\{jab > cross}\n\{cross > jab}")
+    app = start_editor()
+    press(app, "x", "(modified)")
+    app.signal(:term)
+    expect app.wait_for_exit(10s) == 128 + 15
+    expect app.terminal_output().contains("combos: the unsaved notes are in rescued-notes-1.txt")
+  })
+}
+
 test "a hangup, an interrupt or a closed terminal rescues the notes, if they've changed"
     with scenarios {
   scenarios.run(main, autostart: false, () => {

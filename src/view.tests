@@ -1,3 +1,4 @@
+// What holds whichever key is pressed. The tests of each feature are in screen/.
 import system { FakeDisk }
 import /test/keys { ctrl, down, escape, f2, f3, page_down, page_up, right, up }
 import ./moves

@@ -12,6 +12,7 @@ pub const page_up = "\x1b[5~"
 pub const page_down = "\x1b[6~"
 pub const f2 = "\x1bOQ"
 pub const f3 = "\x1bOR"
+pub const shift_tab = "\x1b[Z"
 pub const escape = "\x1b"
 pub const backspace = "\x7f"
 pub const delete = "\x1b[3~"

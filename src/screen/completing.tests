@@ -1,12 +1,12 @@
 // Tab, and its menu.
 import system { FakeDisk }
-import /test/keys { ctrl, down, escape, left, right, up }
+import /test/keys { ctrl, down, escape, left, right, shift_tab, up }
 import ../checker
 import ../moves { Roster }
 import ../notation
 import ../sample
 import ../small_moves { Game, Pick, Press, SmallMove, letters, play }
-import ./harness { Editor, after_keys, after_typing, at_caret }
+import ./harness { Editor, after_keys, after_typing, at_caret, two_moves }
 
 with Fs, Disk, FileInfo, FileControl = FakeDisk.new()
 
@@ -45,6 +45,15 @@ test "Tab completes the only move that fits, and otherwise opens a menu" {
   expect after_keys("", "\{jab > \t{up}\t\r") == `{jab > jab|}`
   expect after_keys("", "\{jab > \te\r") == `{jab > elbow|}`
   expect after_keys("", "a\t") == "a\t|"
+}
+
+test "Shift-Tab goes from the top of the menu round to its last row" {
+  var editor = after_typing("\{", "{two_moves}\nelbow 5 10 17 0 1")
+  expect editor.screen.contains("─ Any move can open a combo ─")
+  editor.press("jab > \t")
+  expect editor.menu() == ["jab", "cross", "elbow"]
+  editor.press("{shift_tab}\r")
+  expect editor.state.notes.text == `{jab > elbow}`
 }
 
 test "Tab inside a name replaces all of it" {

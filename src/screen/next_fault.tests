@@ -5,7 +5,7 @@ import ../checker
 import ../moves
 import ../sample
 import ../small_moves { SmallMove, roster_of }
-import ./harness { Editor, Filling, after_keys, after_typing, opened, slower_cross }
+import ./harness { Editor, Filling, after_keys, after_typing, opened, slower_cross, two_combos }
 import ./strokes { Stroke }
 
 with Fs, Disk, FileInfo, FileControl = FakeDisk.new()
@@ -30,6 +30,16 @@ test "Ctrl-N goes to a refused cancel" {
   }
 
   expect editor.screen.contains("palm >> pull is already used ╯")
+}
+
+test "Ctrl-N finds what the report misses when a move is renamed and changed at once" {
+  var editor = opened()
+  Fs.write_file("moves.txt", slower_cross.replace("cross", "straight"))
+  Fs.write_file("notes.txt", two_combos.replace("cross", "straight"))
+  expect editor.reload().starts_with("0 combos broke.")
+  editor.press(ctrl('n'))
+  expect editor.marked().lines()[0] == `{jab > |straight}` and editor.status() == "Fault 1 of 1"
+  expect editor.screen.contains("╰ escape: 2 frames late")
 }
 
 test "Ctrl-N says what's wrong with an unknown name, even with no room for the panel" {

@@ -4,7 +4,7 @@ import /test/keys { backspace, ctrl, down, end, escape, f3, left, right }
 import ../moves
 import ../sample
 import ../small_moves { Pick, SmallMove, play, roster_of }
-import ./harness { Editor, Filling, at_caret }
+import ./harness { Editor, Filling, at_caret, opened }
 
 with Fs, Disk, FileInfo, FileControl = FakeDisk.new()
 
@@ -17,6 +17,16 @@ test "the timing follows the caret" {
   expect editor.screen.contains("cross > hook  escape: 1 frame late")
   editor.press(end)
   expect editor.screen.contains("Write a combo in braces")
+}
+
+test "the panel is hidden if it would leave the notes fewer than 3 rows" {
+  var editor = opened()
+  editor.session.resize((80, 12))
+  editor.press(right)
+  expect editor.screen.contains("jab > cross  links, with 0 frames to spare")
+  editor.session.resize((80, 11))
+  editor.press("")
+  expect not editor.screen.contains("─") and not editor.screen.contains("After jab")
 }
 
 test "the panel says what could come next, and previews the menu's choice" {

@@ -97,6 +97,15 @@ test "quitting doesn't ask if the file was only changed, or there never were any
   expect editor.session.has_quit()
 }
 
+test "quitting doesn't ask if another program has emptied the file, and writes nothing" {
+  var editor = opened()
+  Fs.write_file("notes.txt", "")
+  changes = Fs.changes_tried
+  editor.press(ctrl('q'))
+  expect editor.session.has_quit() and Fs.changes_tried == changes
+  expect Fs.files["notes.txt"].is_empty()
+}
+
 test "quitting asks if it can't tell whether the notes' file is there" {
   var editor = opened()
   Fs.denied.push("notes.txt")

@@ -1,10 +1,10 @@
 // Ctrl-R and F3: the report on a change to the moves.
 import io
 import system { FakeDisk }
-import /test/keys { ctrl, down, escape, f3 }
+import /test/keys { ctrl, down, escape, f2, f3, text_end, up }
 import ../moves
 import ../sample
-import ./harness { Editor, opened, slower_cross, two_combos }
+import ./harness { Editor, opened, slower_cross, two_combos, two_moves }
 
 with Fs, Disk, FileInfo, FileControl = FakeDisk.new()
 
@@ -46,6 +46,22 @@ test "the report shows all of each entry, and Enter goes to the one that's chose
   )
   editor.press("{down}\r")
   expect editor.marked() == `{a > b} {a > |b > a > b}`
+}
+
+test "Enter does nothing on a loop, and F3 lists a combo that was written after the reload" {
+  var editor = opened()
+  Fs.write_file("moves.txt", "jab 4 7 14 0 2\ncross 8 9 18 1")
+  editor.press(ctrl('r'))
+  entries = "broke line 1: jab > cross cross is 2 frames late new loop jab > jab …"
+  expect editor.dialog_text().contains(entries)
+  editor.press("{down}\r")
+  expect editor.dialog_text().contains(entries)
+  editor.press("{up}\r")
+  expect editor.dialog_text() == "" and editor.marked().lines()[0] == `{jab > |cross}`
+
+  editor.press("{text_end}\r\{jab > jab > cross}{f3}")
+  expect editor.dialog_text().starts_with("2 combos broke.")
+  expect editor.dialog_text().contains("line 1: ") and editor.dialog_text().contains("line 3: ")
 }
 
 test "each change is compared with the last reload that worked" {
@@ -157,6 +173,19 @@ test "a change to the cancels alone counts as a change" {
   Fs.write_file("moves.txt", "{sample.cancel_file}\n{line}")
   editor.press(ctrl('r'))
   expect editor.status() == status
+}
+
+test "a new order isn't a change, but the menu and F2 follow it" {
+  var editor = opened("")
+  Fs.write_file("moves.txt", two_moves.lines().reversed().join("\n"))
+  editor.press(ctrl('r'))
+  expect editor.status() == "No move has changed"
+  editor.press(escape)
+  editor.press("\{\t")
+  expect editor.menu() == ["cross", "jab"]
+  editor.press(escape)
+  editor.press(f2)
+  expect editor.dialog_text().contains("Reach cross 6 9 18 1 3 jab 4 7 14 1 2")
 }
 
 test "a reload closes the menu, so that it can't offer a move that no longer connects" {
