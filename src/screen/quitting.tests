@@ -113,6 +113,19 @@ test "quitting asks if it can't tell whether the notes' file is there" {
   expect not editor.session.has_quit() and editor.screen.contains("The notes' file is gone.")
 }
 
+test "new notes only have a file to lose once a reload has found one, even if it kept them" {
+  Fs.write_file("moves.txt", sample.move_file)
+  var editor = Editor.new(none)
+  editor.press("ours")
+  Fs.write_file("notes.txt", "theirs")
+  reloads = each(true, false)
+  if reloads { _ = editor.reload() }
+  io.remove("notes.txt")
+  editor.press(ctrl('q'))
+  expect editor.marked() == "ours|" and editor.screen.contains("aren't saved")
+  expect editor.screen.contains("The notes' file is gone.") == reloads
+}
+
 test "after the quit prompt, a reload treats a file that has come back as any other" {
   var editor = opened()
   io.remove("notes.txt")
@@ -148,6 +161,7 @@ test "whatever has happened, quitting asks just if the notes are unsaved or have
 
     shown = editor.state.notes.text
     if event is :save | :reload and Fs.files.get("notes.txt")?.utf8() == shown { known = shown }
+    if event is :reload and Fs.files.has("notes.txt") and known is none { known = "" }
   }
 
   notes = copy editor.state.notes.text
