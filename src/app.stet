@@ -362,19 +362,19 @@ pub fn App.keep_notes(edit self, reason: Str, roster: Roster) {
   @notice = :failure("Kept the old notes: {reason}")
 }
 
-// What's wrong with the name at the caret, if it isn't a move's. The page doesn't remark on that
-// name, as it may be half typed.
-fn App.unknown_at_caret(self) -> Text? {
-  (line, caret) = @notes.line_and_caret()
-  (combo, at) = try notation.slot_at(line, caret)
-  name = combo.slots[at].name
-  if @roster.value.moves.has(name) { none } else { checker.Verdict.unknown.complaint(name) }
+fn App.jump_to(edit self, offset: Size) {
+  @notes.move_to(offset)
+  (@notice, @popup, @goal_column) = (:nothing, :closed, none)
 }
 
+// The page doesn't remark on an unknown name at the caret, as it may be half typed, so the status
+// line does.
 pub fn App.go_to(edit self, offset: Size) {
-  @notes.move_to(offset)
-  (@popup, @goal_column) = (:closed, none)
-  @notice = if @unknown_at_caret() is some(complaint) { :news(complaint) } else { :nothing }
+  @jump_to(offset)
+  (line, caret) = @notes.line_and_caret()
+  (combo, at) = notation.slot_at(line, caret) else return
+  name = combo.slots[at].name
+  if not @roster.value.moves.has(name) { @notice = :news(checker.unknown_complaint(name)) }
 }
 
 // After the last fault, this goes round to the first.
@@ -395,8 +395,7 @@ pub fn App.go_to_next_fault(edit self) {
     faults.find_where(fault => fault.offset > @notes.caret) else 0
   }
 
-  @go_to(faults[next].offset)
-  complaint: Text? = if faults[next].is_brace { checker.not_closed } else { @unknown_at_caret() }
-  place = "Fault {next + 1} of {faults.size}"
-  @notice = :at_fault(next, complaint.map(words => "{place}: {words}") else place)
+  @jump_to(faults[next].offset)
+  count = "Fault {next + 1} of {faults.size}"
+  @notice = :at_fault(next, faults[next].words.map(words => "{count}: {words}") else count)
 }

@@ -185,6 +185,11 @@ pub fn shortfall(link: Link) -> Text {
   parts.join(", ")
 }
 
+// Says what's wrong with a name that isn't in the move file.
+pub fn unknown_complaint(name: Str) -> Text {
+  if name.is_empty() { "a move is missing" } else { "no move is named {name}" }
+}
+
 // Says what's wrong with the move of this name, if anything is.
 pub fn Verdict.complaint(self, name: Str) -> Text? {
   claim (result is none) == (@hits() or self is :unchecked)
@@ -194,15 +199,16 @@ pub fn Verdict.complaint(self, name: Str) -> Text? {
     :link(link) => if link.connects() { none } else { "{name} is {shortfall(link)}" }
     :refused(:unlisted, from) => "{from} can't cancel into {name}"
     :refused(:used, from) => "{from} >> {name} is already used"
-    :unknown => if name.is_empty() { "a move is missing" } else { "no move is named {name}" }
+    :unknown => unknown_complaint(name)
     :opener | :unchecked => none
   }
 }
 
 pub const not_closed = "not closed on this line"
 
-// An opening brace that isn't closed, or else a move that has a complaint.
-pub data Fault { offset: Size, is_brace: Bool }
+// An opening brace that isn't closed, or a move that has a complaint. `words` are for the status
+// line. A broken link or a refused cancel has none, since the page always remarks on those.
+pub data Fault { offset: Size, words: Text? }
 
 // Whether a combo ends with its closing brace, and all its moves hit.
 spec fn connects(line: [u8], combo: Combo, roster: Roster) -> Bool {
@@ -217,12 +223,12 @@ fn combo_faults(combo: Combo, roster: Roster) -> List<Fault> {
       and every at in 0..combo.slots.size { hits_at(combo.strikes(), at, roster) })
 
   var found = List<Fault>()
-  if not combo.is_closed() { found.push(Fault { offset: combo.start, is_brace: true }) }
+  if not combo.is_closed() { found.push(Fault { offset: combo.start, words: not_closed }) }
   verdicts = check(combo.strikes(), roster)
   for at, slot in combo.slots {
-    if verdicts[at].complaint(slot.name) is not none {
-      found.push(Fault { offset: slot.start, is_brace: false })
-    }
+    complaint = verdicts[at].complaint(slot.name) else continue
+    words = if verdicts[at] is :unknown { complaint } else { none }
+    found.push(Fault { offset: slot.start, words })
   }
 
   found
@@ -253,7 +259,7 @@ pub fn faults(notes: Str, roster: Roster) -> List<Fault> {
       invariant found.is_empty()
         == (was_empty and every done in combos[..at] { connects(written, done, roster) })
 
-      for fault in combo_faults(combo, roster) {
+      for fault in take combo_faults(combo, roster) {
         found.push(Fault { ..fault, offset: line.start + fault.offset })
       }
     }

@@ -1,5 +1,5 @@
 // Which moves could go in a slot of a combo.
-import ./checker { Verdict, hits_at, is_same_cancel, known_moves }
+import ./checker { hits_at, is_same_cancel, known_moves }
 import ./links
 import ./moves { Move, Roster }
 import ./notation { Combo, Slot, Strike }
@@ -142,11 +142,11 @@ pub fn why_unchecked(strikes: [Strike], at: Size, roster: Roster) -> Text? {
 
   // It's the combo's first unknown move that's named.
   claim if strikes[..at].first_where(strike => not roster.moves.has(strike.name)) is some(first) {
-    result == Verdict.unknown.complaint(first.name)
+    result == checker.unknown_complaint(first.name)
   }
 
   known = known_moves(strikes, roster).size
-  if known < at { return Verdict.unknown.complaint(strikes[known].name) }
+  if known < at { return checker.unknown_complaint(strikes[known].name) }
   if is_prose(strikes[at].name) { "a move's name is one word" } else { none }
 }
 

@@ -50,11 +50,9 @@ fn Marked.mark_slot(edit self, slot: Slot, verdict: Verdict, caret: Size?, colum
 
   // Every name is unknown while it's being typed, and a remark would make the rows jump.
   is_being_typed = caret is some(at) and slot.mark < at - @line.start <= slot.stop
-  if verdict is :unknown
-      and not is_being_typed
-      and verdict.complaint(slot.name) is some(complaint) {
+  if verdict is :unknown and not is_being_typed {
     // After a brace that's never closed, the name can be a whole paragraph.
-    text = unicode.truncate(complaint, columns)
+    text = unicode.truncate(checker.unknown_complaint(slot.name), columns)
     @remarks.push(Remark { offset: @line.start + slot.mark, text, color: :yellow })
   }
 }

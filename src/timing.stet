@@ -158,7 +158,7 @@ pub fn draw(edit frame: Frame, strikes: [Strike], at: Size, roster: Roster) {
   } else if at == 0 {
     heading(edit frame, "Any move can open a combo")
   } else {
-    reason = checker.Verdict.unknown.complaint(strikes[chain.size].name) else panic("it's a fault")
+    reason = checker.unknown_complaint(strikes[chain.size].name)
     heading(edit frame, "Not checked", reason, Style { color: :yellow })
   }
 }
