@@ -4,7 +4,7 @@ import ./checker
 import ./completion { Choice, Offer }
 import ./lines
 import ./moves { Roster }
-import ./notation { Strike }
+import ./notation { Place, Strike }
 import ./report { Report }
 import ./wrap
 
@@ -57,6 +57,13 @@ pub fn App.new(found: Str?, roster: Roster) -> App {
 }
 
 pub fn App.is_modified(self) -> Bool { @notes.text != @saved.value }
+
+// Returns none if the caret isn't inside a combo.
+pub fn App.place(self) -> Place? {
+  (line, caret) = @notes.line_and_caret()
+  (combo, at) = try notation.slot_at(line, caret)
+  Place { combo, at, caret }
+}
 
 // Whether the moves in use, and those that F3 compares them with, are the same in both.
 pub spec fn App.has_moves_of(self, other: App) -> Bool {
@@ -217,50 +224,40 @@ fn App.rewrite(edit self, doubled: Size?, start: Size, end: Size, text: Str) {
   @notes.replace(line + mark, line + end, ">{@notes.text[line + mark..line + start]}{text}")
 }
 
-// After a finished name, starts another link. Returns false if no move could take that link. If
-// `adds_cancel` is set, the name's own > becomes >> either way.
-fn App.extend_combo(edit self, adds_cancel: Bool) -> Bool {
-  (line, caret) = @notes.line_and_caret()
-  (combo, at) = notation.slot_at(line, caret) else return true
-  slot = combo.slots[at]
-  if caret < slot.end() or not @roster.value.moves.has(slot.name) { return true }
-
-  var strikes = completion.with_choice(combo.strikes(), at, Choice { name: slot.name, adds_cancel })
-  strikes.insert(at + 1, Strike { name: "" })
-  goes_on = not completion.candidates(strikes, at + 1, @roster.value).is_empty()
-  link = if goes_on { " > " } else { "" }
-  @rewrite(if adds_cancel { slot.mark } else { none }, slot.end(), slot.end(), link)
-  goes_on
-}
-
-fn App.why_no_choice(self) -> Text {
-  (line, caret) = @notes.line_and_caret()
-  (combo, at) = notation.slot_at(line, caret) else panic("Tab only completes inside a combo")
-  if completion.why_unchecked(combo.strikes(), at, @roster.value) is some(reason) {
-    "Nothing was checked, as {reason}"
-  } else if completion.unknown_start(combo.slots[at], caret, @roster.value) is some(typed) {
-    "No move starts with {typed}"
-  } else {
-    "No move connects here"
-  }
-}
-
 fn App.complete(edit self) {
-  if @offer() is none { return @notes.insert("\t") }
+  place = @place() else return @notes.insert("\t")
+  is_past_move = place.caret >= place.slot().end() and @roster.value.moves.has(place.slot().name)
   match @family() {
-    [] => @complete_or_extend()
+    [] => if is_past_move { @extend_combo(place, adds_cancel: false) } else { @fill_slot() }
     [longer] => @accept(longer)
     else => @open(:family)
   }
 }
 
-fn App.complete_or_extend(edit self, adds_cancel: Bool = false) {
-  choices: List<Choice> = if @extend_combo(adds_cancel) { @offered() } else { [] }
-  match choices {
-    [] => @notice = :failure(@why_no_choice())
+// Starts another link after the move at `place`, if any move could take it. If `adds_cancel` is
+// set, the move's own > becomes >> either way.
+fn App.extend_combo(edit self, place: Place, adds_cancel: Bool) {
+  slot = place.slot()
+  typed = Choice { name: slot.name, adds_cancel }
+  var strikes = completion.with_choice(place.combo.strikes(), place.at, typed)
+  strikes.insert(place.at + 1, Strike { name: "" })
+  goes_on = not completion.candidates(strikes, place.at + 1, @roster.value).is_empty()
+  link = if goes_on { " > " } else { "" }
+  @rewrite(if adds_cancel { slot.mark } else { none }, slot.end(), slot.end(), link)
+  if goes_on { @fill_slot() } else { @say_why_no_choice() }
+}
+
+fn App.fill_slot(edit self) {
+  match @offered() {
+    [] => @say_why_no_choice()
     [only] => @accept(only)
     else => @open(:completions)
   }
+}
+
+fn App.say_why_no_choice(edit self) {
+  place = @place() else panic("Tab only completes inside a combo")
+  @notice = :failure(completion.why_no_choice(place, @roster.value).sentence())
 }
 
 // Takes the menu's selected row.
@@ -273,15 +270,16 @@ pub fn App.choose(edit self) {
       and was.notes.line_and_caret() returns (line, caret)
       and notation.slot_at(line, caret) returns some((combo, at))
       and (was.popup is not :family or choices[was.selected].name != combo.slots[at].name) {
-    App.accept(choice: choices[was.selected]) called and App.complete_or_extend never called
+    App.accept(choice: choices[was.selected]) called
+      and App.extend_combo never called
+      and App.fill_slot never called
   }
 
   choice = @menu()[@selected]
-  (line, caret) = @notes.line_and_caret()
-  (combo, at) = notation.slot_at(line, caret) else panic("the menu is only open inside a combo")
-  goes_on = @popup is :family and choice.name == combo.slots[at].name
+  place = @place() else panic("the menu is only open inside a combo")
+  goes_on = @popup is :family and choice.name == place.slot().name
   (@notice, @popup) = (:nothing, :closed)
-  if goes_on { @complete_or_extend(choice.adds_cancel) } else { @accept(choice) }
+  if goes_on { @extend_combo(place, choice.adds_cancel) } else { @accept(choice) }
 }
 
 fn App.accept(edit self, choice: Choice) {
@@ -371,9 +369,8 @@ fn App.jump_to(edit self, offset: Size) {
 // line does.
 pub fn App.go_to(edit self, offset: Size) {
   @jump_to(offset)
-  (line, caret) = @notes.line_and_caret()
-  (combo, at) = notation.slot_at(line, caret) else return
-  name = combo.slots[at].name
+  place = @place() else return
+  name = place.slot().name
   if not @roster.value.moves.has(name) { @notice = :news(checker.unknown_complaint(name)) }
 }
 

@@ -2,7 +2,7 @@
 import ./checker { hits_at, is_same_cancel, known_moves }
 import ./links
 import ./moves { Move, Roster }
-import ./notation { Combo, Slot, Strike }
+import ./notation { Place, Strike }
 import ./rewriting { Rewrite, spans_name }
 
 // Whether the mark at a position is a once cancel that's written again later in the combo.
@@ -135,7 +135,7 @@ fn is_prose(name: Str) -> Bool { name.words().count() > 1 }
 
 // Says why no move can be tried in a slot, if none can. Having no moves to list there doesn't mean
 // that none connects.
-pub fn why_unchecked(strikes: [Strike], at: Size, roster: Roster) -> Text? {
+fn why_unchecked(strikes: [Strike], at: Size, roster: Roster) -> Text? {
   require at < strikes.size
   spec follows_known = every strike in strikes[..at] { roster.moves.has(strike.name) }
   claim (result is none) == (follows_known and not is_prose(strikes[at].name))
@@ -150,14 +150,35 @@ pub fn why_unchecked(strikes: [Strike], at: Size, roster: Roster) -> Text? {
   if is_prose(strikes[at].name) { "a move's name is one word" } else { none }
 }
 
-// Returns the letters before the caret, if no move's name starts with them.
-pub fn unknown_start(slot: Slot, caret: Size, roster: Roster) -> Text? {
-  typed = slot.before(caret)
-  if typed.is_empty() or roster.moves.any((name, _) => name.starts_with(typed)) {
-    none
-  } else {
-    typed
+// Why there's no move to list.
+pub type NoChoice = unchecked(reason: Text) | unknown_start(typed: Text) | none_connects
+
+pub fn why_no_choice(place: Place, roster: Roster) -> NoChoice {
+  if why_unchecked(place.combo.strikes(), place.at, roster) is some(reason) {
+    return :unchecked(reason)
   }
+
+  typed = place.slot().before(place.caret)
+  if typed.is_empty() or roster.moves.any((name, _) => name.starts_with(typed)) {
+    :none_connects
+  } else {
+    :unknown_start(typed)
+  }
+}
+
+// For the panel, where it stands in for a list of moves.
+pub fn NoChoice.phrase(self) -> Text {
+  match self {
+    :unchecked(reason) => "nothing was checked, as {reason}"
+    :unknown_start(typed) => "no move starts with {typed}"
+    :none_connects => "no move connects"
+  }
+}
+
+// For the status line.
+pub fn NoChoice.sentence(self) -> Text {
+  phrase = @phrase()
+  "{phrase[..1].upper_ascii()}{phrase[1..]}{if self is :none_connects { " here" } else { "" }}"
 }
 
 // The name of any of `choices` can replace the bytes `start..end` of a line. The slot's mark is at

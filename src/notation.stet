@@ -172,3 +172,8 @@ pub fn slot_at(line: Str, caret: Size) -> (Combo, Size)? {
 
   none
 }
+
+// A caret, as an offset in its line, with the combo that it's inside and its slot's position there.
+pub data Place { combo: Combo, at: Size, caret: Size }
+
+pub fn Place.slot(self) -> read Slot { @combo.slots[@at] }

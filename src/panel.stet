@@ -3,7 +3,7 @@ import extra/term_ui as ui
 import extra/tui { Frame, Run, Style }
 import ./app { App }
 import ./completion { Choice }
-import ./notation { Combo }
+import ./notation { Place }
 import ./timing
 
 const hint = [
@@ -12,10 +12,10 @@ const hint = [
 ]
 
 // A caret that has gone past a name, toward the next arrow, is on that arrow's link.
-fn link_under(combo: Combo, at: Size, caret: Size) -> Size {
-  slot = combo.slots[at]
-  is_past = not slot.name.is_empty() and (caret > slot.end() or caret == slot.stop)
-  if is_past and at + 1 < combo.slots.size { at + 1 } else { at }
+fn link_under(place: Place) -> Size {
+  slot = place.slot()
+  is_past = not slot.name.is_empty() and (place.caret > slot.end() or place.caret == slot.stop)
+  if is_past and place.at + 1 < place.combo.slots.size { place.at + 1 } else { place.at }
 }
 
 fn draw_hint(edit frame: Frame) {
@@ -31,13 +31,10 @@ fn move_list(title: Str, choices: [Choice], if_empty: Str) {
 }
 
 pub fn show(state: App) {
-  (line, caret) = state.notes.line_and_caret()
-  (combo, at) = notation.slot_at(line, caret)
-    else return ui.canvas(height: :fixed(timing.height + 1), draw_hint)
-
-  roster = state.roster.value
-  var strikes = combo.strikes()
-  var shown = if roster.moves.has(strikes[at].name) { link_under(combo, at, caret) } else { at }
+  place = state.place() else return ui.canvas(height: :fixed(timing.height + 1), draw_hint)
+  (roster, at) = (state.roster.value, place.at)
+  var strikes = place.combo.strikes()
+  var shown = if roster.moves.has(strikes[at].name) { link_under(place) } else { at }
 
   // The menu's choice is shown as if it had been accepted.
   if state.popup.is_menu() {
@@ -48,14 +45,7 @@ pub fn show(state: App) {
     height: :fixed(timing.height),
     (edit frame) => timing.draw(edit frame, strikes, shown, roster),
   )
-  if_empty = if completion.why_unchecked(strikes, at, roster) is some(reason) {
-    "nothing was checked, as {reason}"
-  } else if completion.unknown_start(combo.slots[at], caret, roster) is some(typed) {
-    "no move starts with {typed}"
-  } else {
-    "no move connects"
-  }
-
+  if_empty = completion.why_no_choice(place, roster).phrase()
   if roster.moves.has(strikes[at].name) {
     move_list("After {strikes[at].name}:", completion.followers(strikes, at, roster), if_empty)
   } else {
