@@ -101,16 +101,11 @@ pub fn reload(edit state: App, paths: Paths) {
     return
   }
 
-  found = files.read_notes(paths.notes) catch e { return state.keep_notes(e.message, roster) }
-  text = found else return state.change_roster(roster)
-  state.has_had_file = true
-  if text == state.saved.value {
-    state.change_roster(roster)
-  } else if state.is_modified() and text != state.notes.text {
-    state.keep_notes("the file has changed, and you have unsaved changes", roster)
-  } else {
-    state.change_notes_and_roster(text, roster)
+  found = files.read_notes(paths.notes) catch e {
+    return state.reload(roster, :unreadable(e.message))
   }
+
+  state.reload(roster, if take found is some(text) { :holds(text) } else { :missing })
 }
 
 // Whether there are notes that have no file, and so would be lost if the editor stopped.

@@ -13,44 +13,60 @@ pub fn App.open_report(edit self) {
   @open(:report(Frozen.of(report.compare(@notes.text, @earlier_roster.value, @roster.value))))
 }
 
-fn App.no_change_news(self) -> Text {
-  has_changed = @earlier_roster.value != @roster.value
-  "No move has changed{if has_changed { ". The report is about the last change" } else { "" }}"
-}
+// What a reload found at the notes' path.
+pub type NotesFile = missing | unreadable(reason: Text) | holds(Text)
 
-// Moves that were only reordered aren't a change, though they're listed in the new order.
-pub fn App.change_roster(edit self, roster: Roster) {
+// What a reload did with the notes. They're `kept` if their file couldn't take their place.
+type NotesOutcome = unchanged | replaced | kept(reason: Text)
+
+pub fn App.reload(edit self, roster: Roster, file: NotesFile) {
   claim @shows_change(@earlier_roster.value, roster) and identical(@roster.value, roster)
-  claim identical(@notes, old @notes) and @saved == old @saved
 
-  if roster == @roster.value {
-    @notice = :news(@no_change_news())
-  } else {
-    (@earlier_roster, @notice) = (@roster, :news("Reloaded the moves"))
+  notes = @reload_notes(file)
+  has_new_moves = @reload_moves(roster)
+  @notice = match notes {
+    :kept(reason) => :failure("Kept the old notes: {reason}")
+    :replaced if has_new_moves => :news("Reloaded the notes and the moves")
+    :replaced => :news("Reloaded the notes. {@no_change_news()}")
+    :unchanged if has_new_moves => :news("Reloaded the moves")
+    :unchanged => :news(@no_change_news())
   }
 
-  @roster = Frozen.of(roster)
   @open_report()
 }
 
-// Shows `text` as if it had just been opened, which can't be undone.
-pub fn App.change_notes_and_roster(edit self, text: Str, roster: Roster) {
-  proved require not @is_modified() or text == @notes.text
-
-  news = if roster == @roster.value {
-    "Reloaded the notes. {@no_change_news()}"
-  } else {
-    "Reloaded the notes and the moves"
+fn App.reload_notes(edit self, file: NotesFile) -> NotesOutcome {
+  if file is :unreadable(reason) { return :kept(reason) }
+  :holds(text) = file else return :unchanged
+  @has_had_file = true
+  if text == @saved.value { return :unchanged }
+  if @is_modified() and text != @notes.text {
+    return :kept("the file has changed, and you have unsaved changes")
   }
+
+  @replace_notes(text)
+  :replaced
+}
+
+// Shows `text` as if it had just been opened, which can't be undone.
+fn App.replace_notes(edit self, text: Str) {
+  proved require not @is_modified() or text == @notes.text
 
   (@notes, @saved) = (@notes.reopened(text), Frozen.of(text))
   (@top, @goal_column, @last_cut) = (0, none, none)
-  @change_roster(roster)
-  @notice = :news(news)
 }
 
-// Reloads the moves alone, and says why.
-pub fn App.keep_notes(edit self, reason: Str, roster: Roster) {
-  @change_roster(roster)
-  @notice = :failure("Kept the old notes: {reason}")
+// Returns whether the moves changed. A new order isn't a change, though they're listed in it.
+fn App.reload_moves(edit self, roster: Roster) -> Bool {
+  claim identical(@notes, old @notes) and @saved == old @saved
+
+  has_changed = roster != @roster.value
+  if has_changed { @earlier_roster = @roster }
+  @roster = Frozen.of(roster)
+  has_changed
+}
+
+fn App.no_change_news(self) -> Text {
+  has_changed = @earlier_roster.value != @roster.value
+  "No move has changed{if has_changed { ". The report is about the last change" } else { "" }}"
 }
