@@ -14,12 +14,12 @@ pub fn save(edit state: App, paths: Paths, then_quit: Bool = false, overwrites: 
   claim before files.save_notes(path, notes, known, forced) {
     path == paths.notes
       and notes == old state.notes.text
-      and known == (old state.saved).value
+      and known == (old state).saved_text()
       and forced == overwrites
   }
 
   claim if files.save_notes returned _ {
-    state.saved.value == state.notes.text
+    state.saved_text() == state.notes.text
   } else {
     state.saved == old state.saved
   }
@@ -35,7 +35,7 @@ pub fn save(edit state: App, paths: Paths, then_quit: Bool = false, overwrites: 
   }
 
   state.popup = :closed
-  files.save_notes(paths.notes, state.notes.text, state.saved.value, overwrites) catch e {
+  files.save_notes(paths.notes, state.notes.text, state.saved_text(), overwrites) catch e {
     match e {
       :changed_elsewhere => {
         state.notice = :failure("Not saved: another program has changed the file")
@@ -47,7 +47,7 @@ pub fn save(edit state: App, paths: Paths, then_quit: Bool = false, overwrites: 
     return
   }
 
-  (state.saved, state.has_had_file) = (Frozen.of(state.notes.text), true)
+  state.saved = Frozen.of(state.notes.text)
   state.notes.end_word()
   state.notice = :news("Saved")
   if then_quit { ui.quit() }
@@ -78,9 +78,9 @@ pub fn reload(edit state: App, paths: Paths) {
   spec was = old state
   claim every files.read_notes(_) returned found {
     if found is some(text)
-        and text != was.saved.value
-        and (was.notes.text == was.saved.value or was.notes.text == text) {
-      state.notes.text == text and state.saved.value == text and state.notes.is_just_opened()
+        and text != was.saved_text()
+        and (was.notes.text == was.saved_text() or was.notes.text == text) {
+      state.notes.text == text and state.saved_text() == text and state.notes.is_just_opened()
     } else {
       state.has_notes_of(was)
     }
@@ -89,7 +89,7 @@ pub fn reload(edit state: App, paths: Paths) {
   claim files.read_notes returned _ or state.has_notes_of(was)
 
   // Unsaved notes are never replaced.
-  claim if was.notes.text != was.saved.value { state.notes.text == was.notes.text }
+  claim if was.notes.text != was.saved_text() { state.notes.text == was.notes.text }
 
   // A move file that's refused changes nothing but the status line.
   claim if not files.read_moves returned _ {
@@ -114,7 +114,7 @@ pub fn has_only_copy(state: App, paths: Paths) -> Bool {
 }
 
 pub fn quit(edit state: App, paths: Paths) {
-  claim before ui.quit() { old state.notes.text == (old state.saved).value }
+  claim before ui.quit() { old state.notes.text == (old state).saved_text() }
 
   // It only drops notes unasked if it has just seen their file.
   claim before ui.quit() {
@@ -123,5 +123,5 @@ pub fn quit(edit state: App, paths: Paths) {
 
   is_only_copy = has_only_copy(state, paths)
   if not state.is_modified() and not is_only_copy { return ui.quit() }
-  state.open(:unsaved(is_only_copy and state.has_had_file))
+  state.open(:unsaved(is_only_copy and state.saved is not none))
 }

@@ -32,8 +32,7 @@ pub type Notice =
 
 pub data App {
   notes: Buffer,
-  saved: Frozen<Text>,  // the notes as they were last read or saved
-  has_had_file: Bool,   // whether they ever were
+  saved: Frozen<Text>?,  // the notes as last read or saved, or none if they've never had a file
   roster: Frozen<Roster>,
   earlier_roster: Frozen<Roster>,  // as it was before the last reload that changed it
   notice: Notice = :nothing,
@@ -48,17 +47,22 @@ pub data App {
 
 // `found` is what the notes' file holds, if there is one.
 pub fn App.new(found: Str?, roster: Roster) -> App {
-  notes = found else ""
   App {
-    notes: Buffer.new(notes),
-    saved: Frozen.of(notes),
-    has_had_file: found is not none,
+    notes: Buffer.new(found else ""),
+    saved: if found is some(text) { Frozen.of(text) } else { none },
     roster: Frozen.of(roster),
     earlier_roster: Frozen.of(roster),
   }
 }
 
-pub fn App.is_modified(self) -> Bool { @notes.text != @saved.value }
+// Notes that have never had a file began empty.
+pub fn App.saved_text(self) -> Str {
+  claim if @saved is some(text) { result == text.value } else { result.is_empty() }
+
+  if @saved is some(text) { text.value } else { "" }
+}
+
+pub fn App.is_modified(self) -> Bool { @notes.text != @saved_text() }
 
 pub fn App.open(edit self, popup: Popup) { (@popup, @selected, @selected_cancel) = (popup, 0, 0) }
 
@@ -76,7 +80,7 @@ pub spec fn App.has_moves_of(self, other: App) -> Bool {
 
 // Whether the notes, with their caret, their history and what was saved, are the same in both.
 pub spec fn App.has_notes_of(self, other: App) -> Bool {
-  identical(@notes, other.notes) and @saved == other.saved
+  identical(@notes, other.notes) and @saved_text() == other.saved_text()
 }
 
 // Whether the status line says that every combo connects only if that's so.

@@ -52,7 +52,7 @@ fn complain(message: Str) -> u8 { io.report(1, "combos: {system.unquoted_line(me
 // For when the program is stopped without being able to ask about saving.
 fn rescue_changes(state: App, paths: Paths) {
   // It only drops notes that are as they were saved, and are empty or still have their file.
-  claim if state.notes.text != state.saved.value
+  claim if state.notes.text != state.saved_text()
       or not (state.notes.text.is_empty() or io.stat(path: paths.notes) returned some(_)) {
     files.rescue(notes: state.notes.text) returned _ or Console.print(state.notes.text) called
   }

@@ -38,8 +38,10 @@ pub fn App.reload(edit self, roster: Roster, file: NotesFile) {
 fn App.reload_notes(edit self, file: NotesFile) -> NotesOutcome {
   if file is :unreadable(reason) { return :kept(reason) }
   :holds(text) = file else return :unchanged
-  @has_had_file = true
-  if text == @saved.value { return :unchanged }
+
+  // New notes have a file from now on, even if they don't take its text.
+  if @saved is none { @saved = Frozen.of("") }
+  if text == @saved_text() { return :unchanged }
   if @is_modified() and text != @notes.text {
     return :kept("the file has changed, and you have unsaved changes")
   }
