@@ -108,9 +108,18 @@ pub fn reload(edit state: App, paths: Paths) {
   state.reload(roster, if take found is some(text) { :holds(text) } else { :missing })
 }
 
-// Whether there are notes that have no file, and so would be lost if the editor stopped.
-pub fn has_only_copy(state: App, paths: Paths) -> Bool {
+// Whether there are notes that have no file.
+fn has_only_copy(state: App, paths: Paths) -> Bool {
   not state.notes.text.is_empty() and files.is_missing(paths.notes)
+}
+
+pub type Loss = unsaved_changes | only_copy
+
+// What would be lost if the editor stopped now, if anything would. With unsaved changes it doesn't
+// wait for the disk, since a rescue comes next.
+pub fn loss_if_stopped(state: App, paths: Paths) -> Loss? {
+  if state.is_modified() { return :unsaved_changes }
+  if has_only_copy(state, paths) { :only_copy } else { none }
 }
 
 pub fn quit(edit state: App, paths: Paths) {
@@ -121,7 +130,9 @@ pub fn quit(edit state: App, paths: Paths) {
     old state.notes.text.is_empty() or io.stat(path: paths.notes) returned some(_)
   }
 
-  is_only_copy = has_only_copy(state, paths)
-  if not state.is_modified() and not is_only_copy { return ui.quit() }
+  loss = loss_if_stopped(state, paths) else return ui.quit()
+
+  // The prompt tells of a file that's gone even if there are unsaved changes too.
+  is_only_copy = loss is :only_copy or has_only_copy(state, paths)
   state.open(:unsaved(is_only_copy and state.saved is not none))
 }

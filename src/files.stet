@@ -58,7 +58,7 @@ pub fn save_notes(path: Path, notes: Str, known: Str, overwrites: Bool) {
   }
 }
 
-// Writes notes that were never saved to a new file in the working folder, and returns its name.
+// Writes notes that would be lost to a new file in the working folder, and returns its name.
 pub fn rescue(notes: Str) -> Text {
   claim never uses files except [io.save_new]
   claim if succeeds {

@@ -57,7 +57,7 @@ fn rescue_changes(state: App, paths: Paths) {
     files.rescue(notes: state.notes.text) returned _ or Console.print(state.notes.text) called
   }
 
-  if not state.is_modified() and not actions.has_only_copy(state, paths) { return }
+  if actions.loss_if_stopped(state, paths) is none { return }
   name = files.rescue(state.notes.text) catch e {
     Console.print(state.notes.text)
     _ = complain("the unsaved notes are printed above, as they couldn't be kept: {e.message}")
