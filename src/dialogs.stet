@@ -4,38 +4,72 @@ import extra/tui { Run, Style }
 import ./actions
 import ./app { App }
 import ./files { Paths }
-import ./listing { Column }
-import ./moves { Cancel, Move }
+import ./listing { Column, Layout }
+import ./moves { Cancel, Move, Roster }
 import ./notation
 import ./report { Report }
 
-// This goes below the moves, and scrolls by itself.
-fn cancel_table(edit state: App) {
-  var pairs = List<(Str, Str, Cancel)>(), widest = 0, longest = 0
-  for from, listed in state.roster.value.cancels {
-    head = tui.display_width("{from} >> ")
-    for into, cancel in listed {
-      pairs.push((from, into, cancel))
-      widest = max(widest, head + tui.display_width(into))
-      longest = max(longest, cancel.delay)
+fn numbers(move: Move) -> [Int; 5] {
+  [move.windup, move.recovery, move.stun, move.push, move.reach]
+}
+
+fn move_cells(name: Str, values: [Int]) -> List<Text> { [name] + values.map(number => "{number}") }
+
+fn cancel_cells(from: Str, into: Str, cancel: Cancel) -> List<Text> {
+  ["{from} >> {into}", "{cancel.delay}", if cancel.is_once { "once" } else { "" }]
+}
+
+// The cells of a made-up move, which has the longest name and the longest of each number.
+fn widest_move(roster: Roster) -> List<Text> {
+  var name: Str = "", name_width = 0, values = [0; 5], sizes = [0; 5]
+  for each_name, move in roster.moves {
+    width = tui.display_width(each_name)
+    if width > name_width { (name, name_width) = (each_name, width) }
+    for at, number in numbers(move) {
+      size = "{number}".size
+      if size > sizes[at] { (values[at], sizes[at]) = (number, size) }
     }
   }
 
+  move_cells(name, values)
+}
+
+// Returns every pair that has a cancel, and the cells of a made-up one that has the longest names
+// and the longest delay. It's one pass, since there may be 100,000 of them.
+fn pairs_and_widest(roster: Roster) -> (List<(Str, Str, Cancel)>, List<Text>) {
+  var pairs = List<(Str, Str, Cancel)>(), names: (Str, Str) = ("", ""), names_width = 0
+  var longest = Cancel { delay: 0, is_once: true }
+  for from, listed in roster.cancels {
+    from_width = tui.display_width(from)
+    for into, cancel in listed {
+      pairs.push((from, into, cancel))
+      width = from_width + tui.display_width(into)
+      if width > names_width { (names, names_width) = ((from, into), width) }
+      longest.delay = max(longest.delay, cancel.delay)
+    }
+  }
+
+  (pairs, cancel_cells(names.0, names.1, longest))
+}
+
+// This goes below the moves, and scrolls by itself.
+fn cancel_table(edit state: App) {
+  (pairs, widest) = pairs_and_widest(state.roster.value)
   if pairs.is_empty() { return }
   columns = [
-    Column { title: "Cancel", width: widest },
-    Column { title: "Delay", width: "{longest}".size, label: "delay " },
-    Column { title: "Limit", width: "once".size },
+    Column { title: "Cancel" },
+    Column { title: "Delay" },
+    Column { title: "Limit", has_label: false },
   ]
-
+  layout = Layout { columns, widest }
   state.selected_cancel = listing.show(
     "cancels",
-    columns,
+    layout,
     pairs.size,
     state.selected_cancel,
     row => {
       (from, into, cancel) = pairs[row]
-      ["{from} >> {into}", "{cancel.delay}", if cancel.is_once { "once" } else { "" }]
+      cancel_cells(from, into, cancel)
     },
   )
 
@@ -44,31 +78,16 @@ fn cancel_table(edit state: App) {
   }
 }
 
-fn numbers(move: Move) -> [Int; 5] {
-  [move.windup, move.recovery, move.stun, move.push, move.reach]
-}
-
 pub fn move_table(edit state: App) {
   entries = state.roster.value.moves.entry_list()
-  var columns = [
-    Column { title: "Move", width: 0 },
-    Column { title: "Windup", width: 0, label: "windup " },
-    Column { title: "Recovery", width: 0, label: "recovery " },
-    Column { title: "Stun", width: 0, label: "stun " },
-    Column { title: "Push", width: 0, label: "push " },
-    Column { title: "Reach", width: 0, label: "reach " },
-  ]
-
-  for entry in entries {
-    columns[0].width = max(columns[0].width, tui.display_width(entry.key))
-    for at, number in numbers(entry.value) {
-      columns[at + 1].width = max(columns[at + 1].width, "{number}".size)
-    }
+  layout = Layout {
+    columns: ["Move", "Windup", "Recovery", "Stun", "Push", "Reach"].map(title => Column { title }),
+    widest: widest_move(state.roster.value),
   }
 
   ui.dialog("moves", "Moves", width: :percent(96), height: :percent(80), () => {
-    state.selected = listing.show("moves", columns, entries.size, state.selected, row => {
-      [entries[row].key] + numbers(entries[row].value).map(number => "{number}")
+    state.selected = listing.show("moves", layout, entries.size, state.selected, row => {
+      move_cells(entries[row].key, numbers(entries[row].value))
     })
 
     cancel_table(edit state)

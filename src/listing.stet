@@ -4,8 +4,12 @@ import extra/tui { Style }
 import ./lines { Span }
 import ./wrap
 
-// `width` is that of its widest cell. `label` goes before a cell that isn't below the title.
-pub data Column { title: Str, width: Size, label: Str = "" }
+// In a stacked entry, the title goes before the cell as its label, unless the cell explains itself.
+pub data Column { title: Str, has_label: Bool = true }
+
+// `widest` has the widest cell of each column. The caller finds those from its data, because the
+// table is measured at every key, and making the text of 100,000 entries would be too slow.
+pub data Layout { columns: List<Column>, widest: List<Text> }
 
 const scroll_bar_width = 1
 const indent = "  "
@@ -13,7 +17,13 @@ const indent = "  "
 // The most rows that a move takes at 40 columns: two for 30 wide letters, and five for its numbers.
 const tallest_entry = 7
 
-fn Column.least_width(self) -> Size { max(@width, @title.size) }
+fn Column.label(self) -> Text {
+  if @has_label { "{@title.lower_ascii()} " } else { "" }
+}
+
+fn Layout.least_widths(self) -> List<Size> {
+  List.filled_by(@columns.size, at => max(tui.display_width(@widest[at]), @columns[at].title.size))
+}
 
 // The first cell wraps, and the others fill the rows below it, each in one piece with its label.
 fn stacked_entry(columns: [Column], cells: [Text], width: Size) {
@@ -25,7 +35,7 @@ fn stacked_entry(columns: [Column], cells: [Text], width: Size) {
   var row = ""
   for at in 1..cells.size {
     if cells[at].is_empty() { continue }
-    piece = "{indent}{columns[at].label}{cells[at]}"
+    piece = "{indent}{columns[at].label()}{cells[at]}"
     if not row.is_empty() and row.size + piece.size > width { ui.text(replace(edit row, "")) }
     row.add(piece)
   }
@@ -37,28 +47,29 @@ fn stacked_entry(columns: [Column], cells: [Text], width: Size) {
 // the right. Returns the entry that's selected.
 pub fn show(
   name: Str,
-  columns: [Column],
+  layout: Layout,
   count: Size,
   selected: Size,
   cells: fn(Size) -> List<Text>,
 ) -> Size {
+  (columns, widths) = (layout.columns, layout.least_widths())
   var chosen = selected
   ui.with_size((width, height) => {
     room = max(width - scroll_bar_width, 1)
-    spare = room - columns.sum(column => column.least_width()) - (columns.size - 1)
+    spare = room - widths.sum() - (columns.size - 1)
     if spare >= 0 {
-      layout = List.filled_by(columns.size, at => {
+      headings = List.filled_by(columns.size, at => {
         column = columns[at]
         if at == 0 { return ui.TableColumn { title: column.title } }
         ui.TableColumn {
           title: column.title,
-          width: :fixed(column.least_width() + spare / columns.size),
+          width: :fixed(widths[at] + spare / columns.size),
           align: :right,
         }
       })
 
-      chosen = ui.table_list(name, layout, count, selected, (entry, at) => {
-        ui.label(cells(entry)[at], align: layout[at].align)
+      chosen = ui.table_list(name, headings, count, selected, (entry, at) => {
+        ui.label(cells(entry)[at], align: headings[at].align)
       })
 
       return
