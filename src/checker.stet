@@ -206,9 +206,20 @@ pub fn Verdict.complaint(self, name: Str) -> Text? {
 
 pub const not_closed = "not closed on this line"
 
-// An opening brace that isn't closed, or a move that has a complaint. `words` are for the status
-// line. A broken link or a refused cancel has none, since the page always remarks on those.
-pub data Fault { offset: Size, words: Text? }
+// A miss is a broken link or a refused cancel.
+pub type FaultKind = unclosed_brace | unknown_name(size: Size) | miss
+
+// It holds no text, since Ctrl-N may find 100,000 faults and only tells of one.
+pub data Fault { offset: Size, kind: FaultKind }
+
+// What the status line says of a fault in these notes. The page always remarks on a miss.
+pub fn Fault.words(self, notes: Str) -> Text? {
+  match @kind {
+    :unclosed_brace => not_closed
+    :unknown_name(size) => unknown_complaint(notes[@offset..@offset + size])
+    :miss => none
+  }
+}
 
 // Whether a combo ends with its closing brace, and all its moves hit.
 spec fn connects(line: [u8], combo: Combo, roster: Roster) -> Bool {
@@ -223,12 +234,15 @@ fn combo_faults(combo: Combo, roster: Roster) -> List<Fault> {
       and every at in 0..combo.slots.size { hits_at(combo.strikes(), at, roster) })
 
   var found = List<Fault>()
-  if not combo.is_closed() { found.push(Fault { offset: combo.start, words: not_closed }) }
+  if not combo.is_closed() {
+    found.push(Fault { offset: combo.start, kind: :unclosed_brace })
+  }
+
   verdicts = check(combo.strikes(), roster)
   for at, slot in combo.slots {
-    complaint = verdicts[at].complaint(slot.name) else continue
-    words = if verdicts[at] is :unknown { complaint } else { none }
-    found.push(Fault { offset: slot.start, words })
+    if verdicts[at].hits() or verdicts[at] is :unchecked { continue }
+    kind: FaultKind = if verdicts[at] is :unknown { :unknown_name(slot.name.size) } else { :miss }
+    found.push(Fault { offset: slot.start, kind })
   }
 
   found
@@ -259,7 +273,7 @@ pub fn faults(notes: Str, roster: Roster) -> List<Fault> {
       invariant found.is_empty()
         == (was_empty and every done in combos[..at] { connects(written, done, roster) })
 
-      for fault in take combo_faults(combo, roster) {
+      for fault in combo_faults(combo, roster) {
         found.push(Fault { ..fault, offset: line.start + fault.offset })
       }
     }

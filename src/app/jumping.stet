@@ -35,5 +35,6 @@ pub fn App.go_to_next_fault(edit self) {
 
   @jump_to(faults[next].offset)
   count = "Fault {next + 1} of {faults.size}"
-  @notice = :at_fault(next, faults[next].words.map(words => "{count}: {words}") else count)
+  words = faults[next].words(@notes.text)
+  @notice = :at_fault(next, if words is some(text) { "{count}: {text}" } else { count })
 }
