@@ -34,44 +34,45 @@ fn widest_move(roster: Roster) -> List<Text> {
   move_cells(name, values)
 }
 
-// Returns every pair that has a cancel, and the cells of a made-up one that has the longest names
-// and the longest delay. It's one pass, since there may be 100,000 of them.
-fn pairs_and_widest(roster: Roster) -> (List<(Str, Str, Cancel)>, List<Text>) {
-  var pairs = List<(Str, Str, Cancel)>(), names: (Str, Str) = ("", ""), names_width = 0
-  var longest = Cancel { delay: 0, is_once: true }
+// The same for a cancel, with the longest pair of names and the longest delay.
+fn widest_cancel(roster: Roster) -> List<Text> {
+  var pair: (Str, Str) = ("", ""), pair_width = 0, longest = Cancel { delay: 0, is_once: true }
   for from, listed in roster.cancels {
     from_width = tui.display_width(from)
     for into, cancel in listed {
-      pairs.push((from, into, cancel))
       width = from_width + tui.display_width(into)
-      if width > names_width { (names, names_width) = ((from, into), width) }
+      if width > pair_width { (pair, pair_width) = ((from, into), width) }
       longest.delay = max(longest.delay, cancel.delay)
     }
   }
 
-  (pairs, cancel_cells(names.0, names.1, longest))
+  cancel_cells(pair.0, pair.1, longest)
 }
 
-// This goes below the moves, and scrolls by itself.
+// This goes below the moves, and scrolls by itself. Its rows are grouped by their first move.
 fn cancel_table(edit state: App) {
-  (pairs, widest) = pairs_and_widest(state.roster.value)
-  if pairs.is_empty() { return }
-  columns = [
-    Column { title: "Cancel" },
-    Column { title: "Delay" },
-    Column { title: "Limit", has_label: false },
-  ]
-  layout = Layout { columns, widest }
-  state.selected_cancel = listing.show(
-    "cancels",
-    layout,
-    pairs.size,
-    state.selected_cancel,
-    row => {
-      (from, into, cancel) = pairs[row]
-      cancel_cells(from, into, cancel)
-    },
-  )
+  roster = state.roster.value
+  var group_starts = List<Size>(), count = 0
+  for _, listed in roster.cancels {
+    group_starts.push(count)
+    count += listed.size
+  }
+
+  if count == 0 { return }
+  layout = Layout {
+    columns: [
+      Column { title: "Cancel" },
+      Column { title: "Delay" },
+      Column { title: "Limit", has_label: false },
+    ],
+    widest: widest_cancel(roster),
+  }
+
+  state.selected_cancel = listing.show("cancels", layout, count, state.selected_cancel, row => {
+    group = group_starts.partition_point(start => start <= row) - 1
+    (listed, at) = (roster.cancels.value_at(group), row - group_starts[group])
+    cancel_cells(roster.cancels.key_at(group), listed.key_at(at), listed.value_at(at))
+  })
 
   if ui.is_pressed(:tab, help: "other table") {
     ui.focus(if ui.has_focus("moves") { "cancels" } else { "moves" })
