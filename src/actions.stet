@@ -39,7 +39,7 @@ pub fn save(edit state: App, paths: Paths, then_quit: Bool = false, overwrites: 
     match e {
       :changed_elsewhere => {
         state.notice = :failure("Not saved: another program has changed the file")
-        state.open(:changed_elsewhere(then_quit))
+        state.popup = :changed_elsewhere(then_quit)
       }
       :failed(reason) => state.notice = :failure("Not saved: {reason}")
     }
@@ -134,5 +134,5 @@ pub fn quit(edit state: App, paths: Paths) {
 
   // The prompt tells of a file that's gone even if there are unsaved changes too.
   is_only_copy = loss is :only_copy or has_only_copy(state, paths)
-  state.open(:unsaved(is_only_copy and state.saved is not none))
+  state.popup = :unsaved(is_only_copy and state.saved is not none)
 }

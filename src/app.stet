@@ -10,17 +10,20 @@ import ./notation { Place, Strike }
 import ./report { Report }
 import ./wrap
 
+// A family's menu has a whole name and the longer ones that start with it.
+pub data Menu { is_family: Bool = false, selected: Size = 0 }
+
+// The selected row of each of F2's tables.
+pub data TableRows { move: Size = 0, cancel: Size = 0 }
+
 // What's open over the notes.
 pub type Popup =
   | closed
-  | completions
-  | family  // the menu of a whole name and the longer ones that start with it
-  | move_table
-  | report(Frozen<Report>)
+  | menu(Menu)
+  | tables(selected: TableRows)
+  | report(found: Frozen<Report>, selected: Size)
   | unsaved(is_file_gone: Bool)
   | changed_elsewhere(then_quit: Bool)
-
-pub fn Popup.is_menu(self) -> Bool { self is :completions | :family }
 
 // A message for the status line, which lasts until the next edit or movement.
 pub type Notice =
@@ -37,8 +40,6 @@ pub data App {
   earlier_roster: Frozen<Roster>,  // as it was before the last reload that changed it
   notice: Notice = :nothing,
   popup: Popup = :closed,
-  selected: Size = 0,         // the popup's row
-  selected_cancel: Size = 0,  // the row of the table below the moves
   top: Size = 0,              // an offset in the first row on the screen
   goal_column: Size? = none,  // the column that a run of Up and Down keys began in
   cut_lines: Text = "",
@@ -63,8 +64,6 @@ pub fn App.saved_text(self) -> Str {
 }
 
 pub fn App.is_modified(self) -> Bool { @notes.text != @saved_text() }
-
-pub fn App.open(edit self, popup: Popup) { (@popup, @selected, @selected_cancel) = (popup, 0, 0) }
 
 // Returns none if the caret isn't inside a combo.
 pub fn App.place(self) -> Place? {

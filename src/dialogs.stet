@@ -2,7 +2,7 @@
 import extra/term_ui as ui
 import extra/tui { Run, Style }
 import ./actions
-import ./app { App }
+import ./app { App, TableRows }
 import ./files { Paths }
 import ./listing { Column, Layout }
 import ./moves { Cancel, Move, Roster }
@@ -49,16 +49,27 @@ fn widest_cancel(roster: Roster) -> List<Text> {
   cancel_cells(pair.0, pair.1, longest)
 }
 
+// Returns the row that's selected now, as `cancel_table` does.
+fn move_table(roster: Roster, selected: Size) -> Size {
+  layout = Layout {
+    columns: ["Move", "Windup", "Recovery", "Stun", "Push", "Reach"].map(title => Column { title }),
+    widest: widest_move(roster),
+  }
+
+  listing.show("moves", layout, roster.moves.size, selected, row => {
+    move_cells(roster.moves.key_at(row), numbers(roster.moves.value_at(row)))
+  })
+}
+
 // This goes below the moves, and scrolls by itself. Its rows are grouped by their first move.
-fn cancel_table(edit state: App) {
-  roster = state.roster.value
+fn cancel_table(roster: Roster, selected: Size) -> Size {
   var group_starts = List<Size>(), count = 0
   for _, listed in roster.cancels {
     group_starts.push(count)
     count += listed.size
   }
 
-  if count == 0 { return }
+  if count == 0 { return selected }
   layout = Layout {
     columns: [
       Column { title: "Cancel" },
@@ -68,7 +79,7 @@ fn cancel_table(edit state: App) {
     widest: widest_cancel(roster),
   }
 
-  state.selected_cancel = listing.show("cancels", layout, count, state.selected_cancel, row => {
+  chosen = listing.show("cancels", layout, count, selected, row => {
     group = group_starts.partition_point(start => start <= row) - 1
     (listed, at) = (roster.cancels.value_at(group), row - group_starts[group])
     cancel_cells(roster.cancels.key_at(group), listed.key_at(at), listed.value_at(at))
@@ -77,21 +88,15 @@ fn cancel_table(edit state: App) {
   if ui.is_pressed(:tab, help: "other table") {
     ui.focus(if ui.has_focus("moves") { "cancels" } else { "moves" })
   }
+
+  chosen
 }
 
-pub fn move_table(edit state: App) {
-  entries = state.roster.value.moves.entry_list()
-  layout = Layout {
-    columns: ["Move", "Windup", "Recovery", "Stun", "Push", "Reach"].map(title => Column { title }),
-    widest: widest_move(state.roster.value),
-  }
-
+pub fn tables(edit state: App, selected: TableRows) {
   ui.dialog("moves", "Moves", width: :percent(96), height: :percent(80), () => {
-    state.selected = listing.show("moves", layout, entries.size, state.selected, row => {
-      move_cells(entries[row].key, numbers(entries[row].value))
-    })
-
-    cancel_table(edit state)
+    move = move_table(state.roster.value, selected.move)
+    cancel = cancel_table(state.roster.value, selected.cancel)
+    state.popup = :tables(TableRows { move, cancel })
     ways_back(edit state)
   })
 }
@@ -117,7 +122,7 @@ fn report_row(found: Report, row: Size) {
   }
 }
 
-pub fn reload_report(edit state: App, frozen: Frozen<Report>) {
+pub fn reload_report(edit state: App, frozen: Frozen<Report>, selected: Size) {
   found = frozen.value
   loops = found.new_loops.size + found.old_loops.size
   ui.dialog("report", "Reload report", width: :percent(90), height: :percent(80), () => {
@@ -125,9 +130,9 @@ pub fn reload_report(edit state: App, frozen: Frozen<Report>) {
     repeat = loops.with_noun("short loop repeats", "short loops repeat")
     ui.text("{broke} broke. {repeat} forever ({found.new_loops.size} new).")
     ui.separator()
-    state.selected =
-      ui.list("entries", found.broken.size + loops, state.selected, row => report_row(found, row))
-    if found.broken.get(state.selected) is some(combo) and ui.is_pressed(:enter, help: "go to it") {
+    chosen = ui.list("entries", found.broken.size + loops, selected, row => report_row(found, row))
+    state.popup = :report(frozen, chosen)
+    if found.broken.get(chosen) is some(combo) and ui.is_pressed(:enter, help: "go to it") {
       state.go_to(combo.offset)
     }
 

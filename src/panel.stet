@@ -37,8 +37,8 @@ pub fn show(state: App) {
   var shown = if roster.moves.has(strikes[at].name) { link_under(place) } else { at }
 
   // The menu's choice is shown as if it had been accepted.
-  if state.popup.is_menu() {
-    (strikes, shown) = (completion.with_choice(strikes, at, state.menu()[state.selected]), at)
+  if state.popup is :menu(open) {
+    (strikes, shown) = (completion.with_choice(strikes, at, state.menu()[open.selected]), at)
   }
 
   ui.canvas(

@@ -2,7 +2,7 @@
 import extra/term_ui as ui
 import extra/tui { Event, Style }
 import ./actions
-import ./app { App, Command }
+import ./app { App, Command, TableRows }
 import ./dialogs
 import ./files { Paths }
 import ./menu
@@ -53,7 +53,7 @@ fn press_in_menu(edit state: App, event: Event) -> Bool {
 fn notes_page(edit state: App, width: Size, height: Size) {
   columns = page.text_columns(state.notes, width)
   ui.on_event(event => {
-    if state.popup.is_menu() and press_in_menu(edit state, event) { return true }
+    if state.popup is :menu(_) and press_in_menu(edit state, event) { return true }
     command = if event is :key(key, _) and key is :page_up | :page_down {
       Command.down(
         page.page_jump(state.notes, state.roster.value, key is :page_up, columns, height)
@@ -75,8 +75,8 @@ fn notes_page(edit state: App, width: Size, height: Size) {
       frame.rows,
     )
     page.draw(edit frame, state.notes, state.roster.value, state.top)
-    if state.popup.is_menu() {
-      menu.draw(edit frame, state.menu().map(choice => choice.label()), state.selected)
+    if state.popup is :menu(open) {
+      menu.draw(edit frame, state.menu().map(choice => choice.label()), open.selected)
     }
   })
 }
@@ -97,7 +97,7 @@ fn shortcuts(edit state: App, paths: Paths) {
   if ui.is_pressed(:char('s'), mods: :ctrl, help: "save") { actions.save(edit state, paths) }
   if ui.is_pressed(:char('r'), mods: :ctrl, help: "reload") { actions.reload(edit state, paths) }
   if ui.is_pressed(:char('n'), mods: :ctrl, help: "next fault") { state.go_to_next_fault() }
-  if ui.is_pressed(:function(2), help: "moves") { state.open(:move_table) }
+  if ui.is_pressed(:function(2), help: "moves") { state.popup = :tables(TableRows {}) }
   if ui.is_pressed(:function(3), help: "report") { state.open_report() }
   if ui.is_pressed(:char('q'), mods: :ctrl, help: "quit")
       or ui.is_pressed(:char('c'), mods: :ctrl) {
@@ -123,9 +123,9 @@ pub fn show(edit state: App, paths: Paths) {
   })
 
   match state.popup {
-    :closed | :completions | :family => {}
-    :move_table => dialogs.move_table(edit state)
-    :report(found) => dialogs.reload_report(edit state, copy found)
+    :closed | :menu(_) => {}
+    :tables(selected) => dialogs.tables(edit state, selected)
+    :report(found, selected) => dialogs.reload_report(edit state, copy found, selected)
     :unsaved(is_file_gone) => dialogs.unsaved(edit state, paths, is_file_gone)
     :changed_elsewhere(then_quit) => dialogs.changed_elsewhere(edit state, paths, then_quit)
   }

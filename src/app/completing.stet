@@ -28,10 +28,10 @@ fn App.family(self) -> List<Choice> {
 
 // The rows of the menu that's open.
 pub fn App.menu(self) -> List<Choice> {
-  claim if @popup is :completions { result == @offered() }
+  claim if @popup is :menu(open) and not open.is_family { result == @offered() }
   claim every choice in result { @offered().has(choice) }
 
-  if @popup is :family { @family() } else { @offered() }
+  if @popup is :menu(open) and open.is_family { @family() } else { @offered() }
 }
 
 // Replaces the bytes `start..end` of the caret's line. If it's given the offset of a > before them,
@@ -48,7 +48,7 @@ fn App.complete(edit self) {
   match @family() {
     [] => if is_past_move { @extend_combo(place, adds_cancel: false) } else { @fill_slot() }
     [longer] => @accept(longer)
-    else => @open(:family)
+    else => @popup = :menu(Menu { is_family: true })
   }
 }
 
@@ -69,7 +69,7 @@ fn App.fill_slot(edit self) {
   match @offered() {
     [] => @say_why_no_choice()
     [only] => @accept(only)
-    else => @open(:completions)
+    else => @popup = :menu(Menu {})
   }
 }
 
@@ -84,18 +84,20 @@ pub fn App.choose(edit self) {
 
   // It's put in, unless it's the name that was typed in the menu of that name's family.
   spec was = old self
-  claim if was.menu() returns choices
+  claim if was.popup is :menu(shown)
+      and was.menu() returns choices
       and was.notes.line_and_caret() returns (line, caret)
       and notation.slot_at(line, caret) returns some((combo, at))
-      and (was.popup is not :family or choices[was.selected].name != combo.slots[at].name) {
-    App.accept(choice: choices[was.selected]) called
+      and (not shown.is_family or choices[shown.selected].name != combo.slots[at].name) {
+    App.accept(choice: choices[shown.selected]) called
       and App.extend_combo never called
       and App.fill_slot never called
   }
 
-  choice = @menu()[@selected]
+  :menu(open) = @popup else panic("there's no menu to choose from")
+  choice = @menu()[open.selected]
   place = @place() else panic("the menu is only open inside a combo")
-  goes_on = @popup is :family and choice.name == place.slot().name
+  goes_on = open.is_family and choice.name == place.slot().name
   (@notice, @popup) = (:nothing, :closed)
   if goes_on { @extend_combo(place, choice.adds_cancel) } else { @accept(choice) }
 }
@@ -121,5 +123,6 @@ fn App.accept(edit self, choice: Choice) {
 }
 
 pub fn App.move_in_menu(edit self, down: Int) {
-  @selected = (@selected + down).floor_mod(@menu().size)
+  :menu(open) = @popup else panic("there's no menu to move in")
+  @popup = :menu(Menu { ..open, selected: (open.selected + down).floor_mod(@menu().size) })
 }

@@ -35,11 +35,11 @@ pub fn App.run(edit self, command: Command, columns: Size) {
   claim @saved == old @saved and @has_moves_of(old self)
 
   // No report outlasts an edit, so none can be about earlier notes.
-  claim @popup is not :report(_)
+  claim @popup is not :report(_, _)
   claim @has_true_notice()
 
   (goal_column, last_cut) = (@goal_column.take(), @last_cut.take())
-  had_menu = @popup.is_menu()
+  had_menu = @popup is :menu(_)
   (@notice, @popup) = (:nothing, :closed)
   match command {
     :write(char) => @write(char)
@@ -66,7 +66,7 @@ pub fn App.run(edit self, command: Command, columns: Size) {
 
   // Typing narrows the menu, and anything else closes it.
   if had_menu and command is :write(_) | :delete_back and not @offered().is_empty() {
-    @open(:completions)
+    @popup = :menu(Menu {})
   }
 }
 

@@ -2,15 +2,16 @@
 part of app
 
 pub spec fn App.shows_change(self, before: Roster, after: Roster) -> Bool {
-  @popup is :report(found) and found.value == report.compare(@notes.text, before, after)
+  @popup is :report(found, _) and found.value == report.compare(@notes.text, before, after)
 }
 
 // The report is made from the notes as they are now, so it leaves out what has been mended.
 pub fn App.open_report(edit self) {
   claim @shows_change(@earlier_roster.value, @roster.value)
-  claim identical(self, App { ..old self, popup: @popup, selected: 0, selected_cancel: 0 })
+  claim identical(self, App { ..old self, popup: @popup })
 
-  @open(:report(Frozen.of(report.compare(@notes.text, @earlier_roster.value, @roster.value))))
+  found = report.compare(@notes.text, @earlier_roster.value, @roster.value)
+  @popup = :report(Frozen.of(found), selected: 0)
 }
 
 // What a reload found at the notes' path.

@@ -85,7 +85,9 @@ test "wherever the caret is, Tab leaves a move that hits and changes nothing els
   var editor = Editor.new(head + names[slot] + tail, roster)
   editor.state.go_to(head.size + typed.size)
   editor.press("\t")
-  if editor.state.popup is :completions { editor.press("{down.repeat(choice)}\r") }
+  if editor.state.popup is :menu(open) and not open.is_family {
+    editor.press("{down.repeat(choice)}\r")
+  }
 
   starting = [0, 1, 2].filter(at => nested_names[at].starts_with(typed))
   fitting = playable(small, combo.map(at => Int(at)), slot, starting)
@@ -193,7 +195,7 @@ test "at the end of a whole name, Tab offers the family that plays, or else the 
 
   extended = combo[..slot + 1] + [0] + combo[slot + 1..]
   next = playable(small, extended, slot + 1, file_order).map(pick => nested_names[pick])
-  expect editor.state.popup.is_menu() == (next.size > 1)
+  expect (editor.state.popup is :menu(_)) == (next.size > 1)
   match next {
     [] => expect editor.marked() == "{head}{typed}|{tail}"
       and editor.status() == "No move connects here"
@@ -291,7 +293,7 @@ test "a combo that's built only by completion never has a fault" (rows: List<Men
   editor.press("\{")
   for row in rows.first_items(6) {
     editor.press("\t")
-    while editor.state.popup.is_menu() { editor.press("{down.repeat(row)}\r") }
+    while editor.state.popup is :menu(_) { editor.press("{down.repeat(row)}\r") }
     strikes = notation.find(editor.state.notes.text)[0].strikes()
     expect checker.check(strikes, roster).all(verdict => verdict.hits())
   }

@@ -157,7 +157,7 @@ test "F2 keeps its place in a table as the screen narrows and widens" {
     editor.session.resize((columns, 24))
     editor.press("")
     editor.press(down)
-    expect editor.state.selected_cancel == 30 + at
+    expect editor.state.popup is :tables(selected) and selected.cancel == 30 + at
     expect editor.dialog_text().contains("long_move_0 >> long_move_{30 + at}")
   }
 }
