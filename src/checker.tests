@@ -1,5 +1,5 @@
 import ./sample { linked }
-import ./small_moves { Game, Press, written }
+import ./fight_model { Game, Press, written }
 
 fn complaints(names: [Text]) -> List<Text> {
   verdicts = check(linked(names), sample.roster())

@@ -1,5 +1,5 @@
 import ./sample
-import ./small_moves { SmallMove, play, roster_of }
+import ./fight_model { SmallMove, play, roster_of }
 
 fn labels(choices: [Choice]) -> List<Text> { choices.map(choice => choice.label()) }
 

@@ -1,4 +1,4 @@
-import ./small_moves { SmallMove, play }
+import ./fight_model { SmallMove, play }
 
 const poke = Move { windup: 2, recovery: 2, stun: 9, push: 0, reach: 3 }
 

@@ -1,4 +1,4 @@
-import ./small_moves { SmallMove, play }
+import ./fight_model { SmallMove, play }
 
 const jab = Move { windup: 4, recovery: 7, stun: 14, push: 1, reach: 2 }
 

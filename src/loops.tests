@@ -1,5 +1,5 @@
 import ./sample
-import ./small_moves { SmallMove, play }
+import ./fight_model { SmallMove, play }
 
 test "the sample has no loop, until the elbow stuns for longer" {
   var roster = sample.roster()

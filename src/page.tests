@@ -1,6 +1,6 @@
 import ./moves
 import ./sample
-import ./small_moves { SmallMove, in_words, play, roster_of }
+import ./fight_model { SmallMove, in_words, play, roster_of }
 
 fn drawn(
   text: Str,

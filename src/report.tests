@@ -1,5 +1,5 @@
 import ./sample
-import ./small_moves { Game, Pick, Press, SmallMove, in_words, play, roster_of }
+import ./fight_model { Game, Pick, Press, SmallMove, in_words, play, roster_of }
 
 fn after_change(notes: Str, from: Str, to: Str) -> Report {
   compare(notes, sample.roster(), moves.parse(sample.move_file.replace(from, to)))
@@ -151,7 +151,7 @@ fn endless_wording(game: Game, lap: [Pick]) -> Text? {
     })
 
     if game.faults(combo).all(fault => fault.is_empty()) {
-      return "{small_moves.written(combo[..lap.size + 1])} …"
+      return "{fight_model.written(combo[..lap.size + 1])} …"
     }
   }
 
@@ -187,7 +187,7 @@ test "a change to the cancels lists a combo just when a move that played well no
 ) {
   after = Game { ..before, cancels: changed.cancels }
   (was, now) = (before.faults(combo), after.faults(combo))
-  report = compare("\{{small_moves.written(combo)}}", before.roster(), after.roster())
+  report = compare("\{{fight_model.written(combo)}}", before.roster(), after.roster())
   if [1, 2, 3, 4, 5].any(at => was[at].is_empty() and not now[at].is_empty()) {
     expect report.broken.map(each => each.complaints) == [now.filter(fault => not fault.is_empty())]
   } else {

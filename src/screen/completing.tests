@@ -5,7 +5,7 @@ import ../checker
 import ../moves { Roster }
 import ../notation
 import ../sample
-import ../small_moves { Game, Pick, Press, SmallMove, letters, play }
+import ../fight_model { Game, Pick, Press, SmallMove, letters, play }
 import ./harness { Editor, after_keys, after_typing, at_caret, two_moves }
 
 with Fs, Disk, FileInfo, FileControl = FakeDisk.new()
@@ -259,13 +259,13 @@ test "among any links and cancels, Tab offers what plays, and changes no other m
         combo[slot] = Press { pick, is_cancel: presses[slot].is_cancel or adds_cancel }
         if labels.has(letters[pick]) or not plays(game, combo, slot) { continue }
         labels.push("{if adds_cancel { ">> " } else { "" }}{letters[pick]}")
-        results.push("掌\n\{{small_moves.written(combo)}}")
+        results.push("掌\n\{{fight_model.written(combo)}}")
       }
     }
 
-    notes = "掌\n\{{small_moves.written(presses)}}"
+    notes = "掌\n\{{fight_model.written(presses)}}"
     var editor = Editor.new(notes, game.roster())
-    editor.state.go_to("掌\n".size + small_moves.written(presses[..slot + 1]).size)
+    editor.state.go_to("掌\n".size + fight_model.written(presses[..slot + 1]).size)
     editor.press("\t")
     if labels.size > 1 {
       expect editor.choices() == labels

@@ -4,7 +4,7 @@ import /test/keys { ctrl, end, escape, text_end }
 import ../checker
 import ../moves
 import ../sample
-import ../small_moves { SmallMove, roster_of }
+import ../fight_model { SmallMove, roster_of }
 import ./harness { Editor, Filling, after_keys, after_typing, opened, slower_cross, two_combos }
 import ./strokes { Stroke }
 

@@ -3,7 +3,7 @@ import system { FakeDisk }
 import /test/keys { backspace, ctrl, down, end, escape, f3, left, right }
 import ../moves
 import ../sample
-import ../small_moves { Pick, SmallMove, play, roster_of }
+import ../fight_model { Pick, SmallMove, play, roster_of }
 import ./harness { Editor, Filling, at_caret, opened }
 
 with Fs, Disk, FileInfo, FileControl = FakeDisk.new()

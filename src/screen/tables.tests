@@ -3,7 +3,7 @@ import system { FakeDisk }
 import /test/keys { down, escape, f2 }
 import ../moves
 import ../sample
-import ../small_moves { letters }
+import ../fight_model { letters }
 import ./harness { Editor, two_moves }
 
 with Fs, Disk, FileInfo, FileControl = FakeDisk.new()

@@ -1,4 +1,5 @@
-// Moves for generated tests, and a slow model of a fight that shares no code with the checker.
+// A slow model of a fight, which shares no code with the checker, and the small moves that
+// generated tests play with it.
 import ./moves { Cancel, Move, Roster }
 
 type Few = Int where 0 <= it <= 3
