@@ -1,5 +1,5 @@
 import ./sample
-import ./fight_model { SmallMove, play, roster_of }
+import ./fight_model { Pick, SmallMove, letters, picked, play, roster_of }
 
 fn labels(choices: [Choice]) -> List<Text> { choices.map(choice => choice.label()) }
 
@@ -63,23 +63,21 @@ test "nothing is offered that would use up a once cancel that's written later" {
   expect offered("\{| >> pull > {between} >> palm >> pull}", roster) == []
 }
 
-type Name = a | b | c
-
 test "a slot's offers are the moves that make a true combo, if any does" (
   small: [SmallMove; 3],
-  before: List<Name>,
-  after: List<Name>,
+  before: List<Pick>,
+  after: List<Pick>,
 ) {
   roster = roster_of(small)
   (head, tail) = (before.first_items(2), after.first_items(2))
-  opening = "so \{" + head.map(name => "{name.name} > ").join("")
-  line = opening + tail.map(name => " > {name.name}").join("") + "} works"
+  opening = "so \{" + head.map(pick => "{letters[pick]} > ").join("")
+  line = opening + tail.map(pick => " > {letters[pick]}").join("") + "} works"
   found = offer(line, opening.size, roster) else panic("the caret is in a combo")
 
   var winners = List<Text>()
-  for name in Name.all {
-    chain = [copy head, [name], copy tail].join([]).map(each => small[Int(each)].move())
-    if play(chain).all(miss => miss == (0, 0)) { winners.push(name.name) }
+  for pick in 0..3 {
+    chain = picked(small, head + [Pick(pick)] + tail)
+    if play(chain).all(miss => miss == (0, 0)) { winners.push(letters[pick]) }
   }
 
   if not winners.is_empty() { expect labels(found.choices) == winners }

@@ -43,6 +43,11 @@ pub fn play(chain: [Move], delays: Map<Int, Int> = Map()) -> List<(Int, Int)> {
   misses
 }
 
+// Whether every hit lands when the moves at these positions are played round ten times.
+pub fn lasts_ten_laps(small: [SmallMove], lap: [Size]) -> Bool {
+  play(List.filled(10, lap.map(at => small[at].move())).join([])).all(miss => miss == (0, 0))
+}
+
 // One of `play`'s misses as the designer should read it. It's empty for a hit.
 pub fn in_words(miss: (Int, Int)) -> Text {
   var parts = List<Text>()
@@ -64,7 +69,13 @@ pub fn roster_of(small: [SmallMove; 3]) -> Roster {
   }
 }
 
+// One of three moves, by its position. `letters` has their names.
 pub type Pick = Int where 0 <= it <= 2
+
+pub const letters: List<Text> = ["a", "b", "c"]
+
+pub fn picked(small: [SmallMove], picks: [Pick]) -> List<Move> { picks.map(at => small[at].move()) }
+
 pub data SmallCancel { delay: Few, is_once: Bool }
 
 // Three moves, and the cancel from each into each, if there is one.
@@ -72,8 +83,6 @@ pub data Game { moves: [SmallMove; 3], cancels: [[SmallCancel?; 3]; 3] }
 
 // One move of a combo in a Game. The first one's `is_cancel` means nothing.
 pub data Press { pick: Pick, is_cancel: Bool }
-
-pub const letters: List<Text> = ["a", "b", "c"]
 
 // Such as "a > b >> c".
 pub fn written(combo: [Press]) -> Text {

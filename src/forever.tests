@@ -1,4 +1,4 @@
-import ./fight_model { SmallMove, play }
+import ./fight_model { SmallMove, lasts_ten_laps }
 
 const poke = Move { windup: 2, recovery: 2, stun: 9, push: 0, reach: 3 }
 
@@ -25,6 +25,7 @@ test "a loop can get through its first lap and fail on its second" {
 }
 
 test "it agrees with playing ten laps" (first: SmallMove, others: List<SmallMove>) {
-  cycle = ([first] + others.first_items(3)).map(each => each.move())
-  expect repeats_forever(cycle) == play(List.filled(10, cycle).join([])).all(miss => miss == (0, 0))
+  small = [first] + others.first_items(3)
+  in_order = List.filled_by(small.size, at => Size(at))
+  expect repeats_forever(small.map(each => each.move())) == lasts_ten_laps(small, in_order)
 }

@@ -1,5 +1,5 @@
 import ./sample
-import ./fight_model { SmallMove, play }
+import ./fight_model { Pick, SmallMove, lasts_ten_laps }
 
 test "the sample has no loop, until the elbow stuns for longer" {
   var roster = sample.roster()
@@ -31,39 +31,33 @@ test "each loop is listed once, the shortest first" {
   ]
 }
 
-fn survives(moves: [Move], positions: [Size]) -> Bool {
-  play(List.filled(10, positions.map(at => moves[at])).join([])).all(miss => miss == (0, 0))
-}
-
 test "a loop is listed if it survives ten laps, wherever it's entered" (small: [SmallMove; 4]) {
   moves = small.map(each => each.move())
   listed = find(plain(moves)).map(each => each.positions())
   for a in 0..4 {
-    expect listed.has([a]) == survives(moves, [a])
+    expect listed.has([a]) == lasts_ten_laps(small, [a])
     for b in 0..4 {
       if b != a {
-        expect (listed.has([a, b]) or listed.has([b, a])) == survives(moves, [a, b])
+        expect (listed.has([a, b]) or listed.has([b, a])) == lasts_ten_laps(small, [a, b])
       }
 
       for c in 0..4 {
         if a == b == c { continue }
         times = listed.count(lap => lap == [a, b, c] or lap == [b, c, a] or lap == [c, a, b])
-        expect times == if survives(moves, [a, b, c]) { 1 } else { 0 }
+        expect times == if lasts_ten_laps(small, [a, b, c]) { 1 } else { 0 }
       }
     }
   }
 }
 
-type Position = Int where 0 <= it <= 2
-
 test "an endless loop of up to five hits a lap always holds one that's listed" (
   small: [SmallMove; 3],
-  lap: [Position; 5],
+  lap: [Pick; 5],
 ) {
   moves = small.map(each => each.move())
   for size in 2..=5 {
     used = lap[..size].map(at => Size(at))
-    if survives(moves, used) {
+    if lasts_ten_laps(small, used) {
       expect find(plain(moves)).any(each => each.positions().all(at => used.has(at)))
     }
   }

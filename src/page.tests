@@ -1,6 +1,6 @@
 import ./moves
 import ./sample
-import ./fight_model { SmallMove, in_words, play, roster_of }
+import ./fight_model { Pick, SmallMove, in_words, letters, picked, play, roster_of }
 
 fn drawn(
   text: Str,
@@ -74,23 +74,19 @@ test "a shortfall is drawn whole, wherever its link is and however narrow the pa
   }
 }
 
-// The letters a, b and c name the moves.
-type Letter = Int where 0 <= it <= 2
 type AnyColumns = Int where 7 <= it <= 90
 
 // What `escapes_on` gives for each link of a combo, by playing it frame by frame.
-fn played_escapes(small: [SmallMove], combo: [Letter]) -> List<Text> {
-  misses = play(combo.map(letter => small[letter].move()))
+fn played_escapes(small: [SmallMove], combo: [Pick]) -> List<Text> {
+  misses = play(picked(small, combo))
   misses.map(miss => if miss == (0, 0) { "" } else { "escape:{in_words(miss).replace(" ", "")}" })
 }
 
-fn written(combo: [Letter]) -> Text {
-  "\{{combo.map(letter => ["a", "b", "c"][letter]).join(" > ")}}"
-}
+fn written(combo: [Pick]) -> Text { "\{{combo.map(pick => letters[pick]).join(" > ")}}" }
 
 test "the page shows the shortfalls of a fight that's played out, and no others" (
   small: [SmallMove; 3],
-  combos: [[Letter; 4]; 2],
+  combos: [[Pick; 4]; 2],
   columns: AnyColumns,
 ) {
   frame = drawn(
@@ -118,7 +114,7 @@ type UsableHeight = Int where 4 <= it <= 8
 
 test "a shortfall is in view when the caret is at its arrow" (
   small: [SmallMove; 3],
-  combo: [Letter; 12],
+  combo: [Pick; 12],
   size: (UsableColumns, UsableHeight),
 ) {
   for link, expected in played_escapes(small, combo) {

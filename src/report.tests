@@ -1,5 +1,7 @@
 import ./sample
-import ./fight_model { Game, Pick, Press, SmallMove, in_words, play, roster_of }
+import ./fight_model {
+  Game, Pick, Press, SmallMove, in_words, lasts_ten_laps, letters, picked, play, roster_of,
+}
 
 fn after_change(notes: Str, from: Str, to: Str) -> Report {
   compare(notes, sample.roster(), moves.parse(sample.move_file.replace(from, to)))
@@ -48,18 +50,16 @@ test "a new loop is listed even if it uses a move twice a lap" {
   expect report.new_loops.map(each => report.describe(each)) == ["jab > jab > hook > jab …"]
 }
 
-type Name = a | b | c
-
 test "a combo is listed just when a link that played well no longer does" (
   before: [SmallMove; 3],
   after: [SmallMove; 3],
-  combos: List<[Name; 3]>,
+  combos: List<[Pick; 3]>,
 ) {
-  notes = combos.map(combo => "see \{{combo.map(name => name.name).join(" > ")}}\n").join("")
+  notes = combos.map(combo => "see \{{combo.map(pick => letters[pick]).join(" > ")}}\n").join("")
   var expected = List<Int>()
   for index, combo in combos {
-    was = play(combo.map(name => before[Int(name)].move()))
-    now = play(combo.map(name => after[Int(name)].move()))
+    was = play(picked(before, combo))
+    now = play(picked(after, combo))
     if [0, 1].any(at => was[at] == (0, 0) and now[at] != (0, 0)) { expected.push(index + 1) }
   }
 
@@ -83,17 +83,17 @@ table Gap | written: Str {
 test "however the notes are laid out, each entry points at its move and has its shortfalls" (
   before: [SmallMove; 3],
   after: [SmallMove; 3],
-  combos: List<(Gap, [Name; 3])>,
+  combos: List<(Gap, [Pick; 3])>,
 ) {
   var notes = "", expected = List<Breakage>()
   for (gap, combo) in combos {
-    names = combo.map(name => "{name.name}")
+    names = combo.map(pick => letters[pick])
     notes.add(gap.written)
     start = notes.size
     notes.add("\{{names.join(">")}}")
 
-    was = play(combo.map(name => before[Int(name)].move()))
-    now = play(combo.map(name => after[Int(name)].move()))
+    was = play(picked(before, combo))
+    now = play(picked(after, combo))
     link = [0, 1].first_where(at => was[at] == (0, 0) and now[at] != (0, 0)) else continue
     expected.push(Breakage {
       line_number: notes.count("\n") + 1,
@@ -106,10 +106,6 @@ test "however the notes are laid out, each entry points at its move and has its 
   }
 
   expect compare(notes, roster_of(before), roster_of(after)).broken == expected
-}
-
-fn lasts_ten_laps(small: [SmallMove], cycle: [Size]) -> Bool {
-  play(List.filled(10, cycle.map(at => small[at].move())).join([])).all(miss => miss == (0, 0))
 }
 
 test "loops are named and told apart as playing them does, though the file is reordered" (

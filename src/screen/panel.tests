@@ -3,7 +3,7 @@ import system { FakeDisk }
 import /test/keys { backspace, ctrl, down, end, escape, f3, left, right }
 import ../moves
 import ../sample
-import ../fight_model { Pick, SmallMove, play, roster_of }
+import ../fight_model { Pick, SmallMove, letters, picked, play, roster_of }
 import ./harness { Editor, Filling, at_caret, opened }
 
 with Fs, Disk, FileInfo, FileControl = FakeDisk.new()
@@ -46,18 +46,17 @@ test "the panel's next moves are those that hit when the combo is played up to t
   combo: [Pick; 3],
   slot: Pick,
 ) {
-  names = ["a", "b", "c"]
-  var editor = Editor.new("\{{combo.map(at => names[at]).join(" > ")}}", roster_of(small))
+  var editor = Editor.new("\{{combo.map(at => letters[at]).join(" > ")}}", roster_of(small))
   editor.press(right.repeat(2 + 4 * slot))
-  played = combo[..slot + 1].map(at => small[at].move())
+  played = picked(small, combo[..slot + 1])
   hitting = [0, 1, 2].filter(next => play(played + [small[next].move()])[slot] == (0, 0))
   listed = if hitting.is_empty() {
     "no move connects"
   } else {
-    hitting.map(at => names[at]).join("  ")
+    hitting.map(at => letters[at]).join("  ")
   }
 
-  expect editor.screen.lines().any(row => row.trim() == "After {names[combo[slot]]}: {listed}")
+  expect editor.screen.lines().any(row => row.trim() == "After {letters[combo[slot]]}: {listed}")
 }
 
 test "the panel's lists leave out a once cancel that's written later" {
