@@ -4,6 +4,7 @@ import server/scenarios {
   CommandResult, HostProcess, becomes_true, main_host, power_loss, read_file, remove_file,
   run_command, start_command, write_file,
 }
+import /test/keys { ctrl, text_end }
 import ./sample
 
 fn screen(app: HostProcess) -> Text {
@@ -24,7 +25,7 @@ test "it shows the notes until it's told to quit" with scenarios {
     write_file("notes.txt", `{jab > jab > jab > jab}`)
     app = start_command("notes.txt moves.txt", has_terminal: true)
     press(app, "", "1 step short")
-    app.type_text("\x11")
+    app.type_text(ctrl('q'))
     expect app.wait_for_exit(5s) == 0
   })
 }
@@ -64,8 +65,8 @@ test "after typing on at the quit prompt, Ctrl-S saves and Ctrl-D discards" with
     write_file("moves.txt", "")
     write_file("notes.txt", "intro")
     app = start_editor()
-    press(app, "my work\x03and so on", "aren't saved")
-    (answer, left) = each(("\x13", "my workintro"), ("\x04", "intro"))
+    press(app, "my work{ctrl('c')}and so on", "aren't saved")
+    (answer, left) = each((ctrl('s'), "my workintro"), (ctrl('d'), "intro"))
     app.type_text(answer)
     expect app.wait_for_exit(5s) == 0
     expect read_file("notes.txt") == left and read_file("rescued-notes-1.txt") is none
@@ -149,9 +150,9 @@ test "whatever fails in a save, the file is whole, and it's new if the editor qu
     write_file("moves.txt", "")
     write_file("notes.txt", "old")
     app = start_editor()
-    press(app, "new \x11", "aren't saved")
+    press(app, "new {ctrl('q')}", "aren't saved")
     code = simulate(() => {
-      app.type_text("\x13")
+      app.type_text(ctrl('s'))
       app.wait_for_exit(10m)
     })
 
@@ -165,7 +166,7 @@ test "from the file to the save, bytes that weren't edited stay as they were" wi
     notes = "\u{feff}a \r\n\tb\rc\0\x1b[0m\n\n掌 "
     write_file("moves.txt", "")
     write_file("notes.txt", notes)
-    press(start_editor(), "\x1b[1;5F!\x13", "Saved")
+    press(start_editor(), "{text_end}!{ctrl('s')}", "Saved")
     expect read_file("notes.txt") == "{notes}!"
   })
 }
@@ -174,8 +175,8 @@ test "of two editors that save at once, one is told about the other" with scenar
   scenarios.run(main, autostart: false, () => {
     write_file("moves.txt", "")
     (first, second) = (start_editor(), start_editor())
-    first.type_text("one\x13")
-    second.type_text("two\x13")
+    first.type_text("one{ctrl('s')}")
+    second.type_text("two{ctrl('s')}")
     expect becomes_true(
       5s,
       () => [first, second].any(app => screen(app).contains("Another program")),
@@ -189,7 +190,7 @@ test "notes that were called saved survive a power loss" with scenarios {
   scenarios.run(main, autostart: false, () => {
     write_file("moves.txt", "")
     write_file("notes.txt", "old")
-    press(start_editor(), "new \x13", "Saved")
+    press(start_editor(), "new {ctrl('s')}", "Saved")
     power_loss()
     expect read_file("notes.txt") == "new old"
   })
@@ -200,7 +201,7 @@ test "notes in a missing folder open, and saving them fails with a message" with
     write_file("moves.txt", "")
     app = start_command("gone/notes.txt moves.txt", has_terminal: true)
     press(app, "", "gone/notes.txt")
-    press(app, "new\x13", "Not saved: gone/notes.txt")
+    press(app, "new{ctrl('s')}", "Not saved: gone/notes.txt")
   })
 }
 

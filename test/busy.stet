@@ -5,11 +5,12 @@ import io
 import tasks
 import unix
 import ./editor { Editor }
+import ./keys { ctrl, f3 }
 
 // Each key that searches, with the signals of a kill and of a closed terminal.
-table Stop | key: Str | signal: unix.SignalKind {
-  reload   | "\x12"   | :term
-  report   | "\x1bOR" | :hup
+table Stop | key: Str  | signal: unix.SignalKind {
+  reload   | ctrl('r') | :term
+  report   | f3        | :hup
 }
 
 fn rescues(stop: Stop) {

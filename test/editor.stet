@@ -45,3 +45,9 @@ pub fn Editor.wait_for_end(edit self) -> exec.StopResult {
   while tasks.limit_waits(5m, () => terminal.next()) is not none {}
   exec.wait_for_end(@child)
 }
+
+// Types the keys, which have to end the program with 0.
+pub fn Editor.quit_by(edit self, keys: Str) {
+  @press(keys)
+  if not @wait_for_end() is :exited(0) { panic("it didn't end cleanly") }
+}

@@ -4,6 +4,7 @@ import exec
 import file_details
 import io
 import ./editor { Editor }
+import ./keys { ctrl }
 
 // How a file is named from the working folder, desk/. Beside that is game/.
 table Place     | prefix: Str | folder: Str {
@@ -26,15 +27,15 @@ fn reloads_saves_and_rescues(notes: Place, moves: Place) {
   io.save(moves_file, "jab 4 7 14 1")
 
   var app = Editor.new("{notes.prefix}notes.txt", "{moves.prefix}moves.txt", folder: "{top}/desk")
-  app.press("a\x13", "Saved")
+  app.press("a{ctrl('s')}", "Saved")
   if io.read_text(notes_file) != `a{jab > jab}` { panic("the save is wrong") }
 
   io.save(notes_file, `b{jab > jab}`)
-  app.press("\x12", "Reloaded the notes. No move has changed")
+  app.press(ctrl('r'), "Reloaded the notes. No move has changed")
 
-  app.press("\x03c", "(modified)")
+  app.press("{ctrl('c')}c", "(modified)")
   io.save(moves_file, "jab 4 7 9 1")
-  app.press("\x12", "1 combo broke")
+  app.press(ctrl('r'), "1 combo broke")
 
   _ = Exec.signal(app.child, :term, false)
   _ = app.wait_for_end()
@@ -48,14 +49,12 @@ fn keeps_deleted_notes(notes: Place) {
   io.save(notes_file, "last copy")
   var app = Editor.new("{notes.prefix}notes.txt", "moves.txt", folder: "{top}/desk")
   io.remove(notes_file)
-  app.press("\x11", "The notes' file is gone.")
-  app.press("\x13")
-  if not app.wait_for_end() is :exited(0) { panic("it didn't end cleanly") }
+  app.press(ctrl('q'), "The notes' file is gone.")
+  app.quit_by(ctrl('s'))
   if io.read_text(notes_file) != "last copy" { panic("the save is wrong") }
 
   app = Editor.new("{notes.prefix}notes.txt", "moves.txt", folder: "{top}/desk")
-  app.press("\x11")
-  if not app.wait_for_end() is :exited(0) { panic("it didn't end cleanly") }
+  app.quit_by(ctrl('q'))
 
   app = Editor.new("{notes.prefix}notes.txt", "moves.txt", folder: "{top}/desk")
   io.remove(notes_file)

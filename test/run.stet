@@ -1,6 +1,7 @@
 // Types into the built program with very long notes and very many moves.
 import io
 import ./editor { Editor }
+import ./keys { ctrl, down, f2, left, text_end }
 
 // A thousand moves and the jab. The first hundred link in time, but push too far to loop.
 fn move_file(jab: Str) -> Text {
@@ -11,14 +12,13 @@ fn move_file(jab: Str) -> Text {
 fn mistypes_and_discards() {
   saved = io.read_text("notes.txt")
   var app = Editor.new("notes.txt", "moves.txt")
-  app.press("\x1b[1;5F \{m1\t", "m12")
-  app.press("\x1b[B\r > m2x > m3\t", "Nothing was checked, as no move is named m2x")
+  app.press("{text_end} \{m1\t", "m12")
+  app.press("{down}\r > m2x > m3\t", "Nothing was checked, as no move is named m2x")
 
   // The caret goes back to just before the typo, which is the last fault.
-  app.press("\x1b[D".repeat(10) + "\x0e", "Fault 100004 of 100004: no move is named m2x")
-  app.press("\x03and so on", "discard and quit")
-  app.press("\x04")
-  if not app.wait_for_end() is :exited(0) { panic("it didn't end cleanly") }
+  app.press(left.repeat(10) + ctrl('n'), "Fault 100004 of 100004: no move is named m2x")
+  app.press("{ctrl('c')}and so on", "discard and quit")
+  app.quit_by(ctrl('d'))
   if io.read_text("notes.txt") != saved { panic("the discarded changes were saved") }
 }
 
@@ -29,15 +29,14 @@ fn cancels_and_reloads() {
   io.save("moves.txt", cancels + move_file("4 7 14 1 2"))
   io.save("notes.txt", "Notes about \{m900 >> m900 >> m900}.\n".repeat(100_000))
   var app = Editor.new("notes.txt", "moves.txt")
-  app.press("\x0e", "Every combo connects")
-  app.press("\x1b[1;5F\{m999\t", "▸>> m0")
-  app.press("\x1b[B\r", `{m999 >> m1}`)
-  app.press("\x1bOQ", "m900 >> m0")
+  app.press(ctrl('n'), "Every combo connects")
+  app.press("{text_end}\{m999\t", "▸>> m0")
+  app.press("{down}\r", `{m999 >> m1}`)
+  app.press(f2, "m900 >> m0")
 
   io.save("moves.txt", cancels.replace("\n", " once\n") + move_file("4 7 14 1 2"))
-  app.press("\x03\x12", "100,000 combos broke. 0 short loops repeat forever")
-  app.press("\r\x11\x04")
-  if not app.wait_for_end() is :exited(0) { panic("it didn't end cleanly") }
+  app.press("{ctrl('c')}{ctrl('r')}", "100,000 combos broke. 0 short loops repeat forever")
+  app.quit_by("\r{ctrl('q')}{ctrl('d')}")
 }
 
 // An update rewrites every line of the notes, and shortens the jab's stun.
@@ -45,17 +44,16 @@ fn reloads_the_notes() {
   io.save("moves.txt", move_file("4 7 14 1 2"))
   io.save("notes.txt", "Notes about \{m1 > jab}.\n".repeat(100_000) + "The end")
   var app = Editor.new("notes.txt", "moves.txt")
-  app.press("\x1b[1;5F", "The end")
+  app.press(text_end, "The end")
 
   notes = "Other notes about \{jab > jab}.\n".repeat(100_000)
   io.save("notes.txt", "{notes}Last\nMore")
   io.save("moves.txt", move_file("4 7 11 1 2"))
-  app.press("\x12", "100,000 combos broke. 0 short loops repeat forever")
-  app.press("\x03!\x13", "Saved")
+  app.press(ctrl('r'), "100,000 combos broke. 0 short loops repeat forever")
+  app.press("{ctrl('c')}!{ctrl('s')}", "Saved")
   if io.read_text("notes.txt") != "{notes}!Last\nMore" { panic("the reloaded notes are wrong") }
 
-  app.press("\x11")
-  if not app.wait_for_end() is :exited(0) { panic("it didn't end cleanly") }
+  app.quit_by(ctrl('q'))
 }
 
 // Every combo is split over two lines, and the notes' file is deleted after an update.
@@ -64,17 +62,16 @@ fn keeps_the_report_and_the_notes() {
   io.save("notes.txt", notes)
   io.save("moves.txt", move_file("4 7 14 1 2"))
   var app = Editor.new("notes.txt", "moves.txt")
-  app.press("\x0e", "Fault 1 of 50000: not closed on this line")
+  app.press(ctrl('n'), "Fault 1 of 50000: not closed on this line")
 
   io.save("moves.txt", move_file("4 7 11 1 2"))
-  app.press("\x12", "50,000 combos broke")
-  app.press("\x03\x12", "The report is about the last change")
+  app.press(ctrl('r'), "50,000 combos broke")
+  app.press("{ctrl('c')}{ctrl('r')}", "The report is about the last change")
   app.press("", "50,000 combos broke")
 
   io.remove("notes.txt")
-  app.press("\x03\x11", "The notes' file is gone.")
-  app.press("\x13")
-  if not app.wait_for_end() is :exited(0) { panic("it didn't end cleanly") }
+  app.press("{ctrl('c')}{ctrl('q')}", "The notes' file is gone.")
+  app.quit_by(ctrl('s'))
   if io.read_text("notes.txt") != notes { panic("the deleted notes weren't put back") }
 }
 
@@ -84,16 +81,15 @@ fn main() {
   io.save("moves.txt", move_file("4 7 14 1 2"))
   var app = Editor.new("notes.txt", "moves.txt")
   app.press("", "notes.txt")
-  app.press("\x0e", "Every combo connects")
-  app.press("\x1b[1;5F\{jab > j\t > jab > jab", "escape: 1 step short")
+  app.press(ctrl('n'), "Every combo connects")
+  app.press("{text_end}\{jab > j\t > jab > jab", "escape: 1 step short")
 
-  app.press("\x13", "Saved")
+  app.press(ctrl('s'), "Saved")
   if io.read_text("notes.txt") != notes + `{jab > jab > jab > jab}` { panic("the save is wrong") }
 
   io.save("moves.txt", move_file("4 7 11 1 2"))
-  app.press("\x12", "100,001 combos broke. 0 short loops repeat forever")
-  app.press("\r\x11")
-  if not app.wait_for_end() is :exited(0) { panic("it didn't end cleanly") }
+  app.press(ctrl('r'), "100,001 combos broke. 0 short loops repeat forever")
+  app.quit_by("\r{ctrl('q')}")
 
   mistypes_and_discards()
   cancels_and_reloads()
