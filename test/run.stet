@@ -8,9 +8,33 @@ fn move_file(jab: Str) -> Text {
   List.filled_by(1000, n => "m{n} 2 2 {if n < 100 { 9 } else { 4 }} 1\n").join("") + "jab {jab}\n"
 }
 
-// Opens the notes that main has saved, and leaves them as they are.
+fn long_notes() -> Text {
+  "Notes about \{jab > jab} and \{m1 > m2 > m3}, among other things.\n".repeat(100_000)
+}
+
+// A combo is added at the end, and then an update shortens the jab's stun.
+fn completes_saves_and_reloads() {
+  notes = long_notes()
+  io.save("notes.txt", notes)
+  io.save("moves.txt", move_file("4 7 14 1 2"))
+  var app = Editor.new("notes.txt", "moves.txt")
+  app.press("", "notes.txt")
+  app.press(ctrl('n'), "Every combo connects")
+  app.press("{text_end}\{jab > j\t > jab > jab", "escape: 1 step short")
+
+  app.press(ctrl('s'), "Saved")
+  if io.read_text("notes.txt") != notes + `{jab > jab > jab > jab}` { panic("the save is wrong") }
+
+  io.save("moves.txt", move_file("4 7 11 1 2"))
+  app.press(ctrl('r'), "100,001 combos broke. 0 short loops repeat forever")
+  app.quit_by("\r{ctrl('q')}")
+}
+
+// Every line of the notes already has a fault.
 fn mistypes_and_discards() {
-  saved = io.read_text("notes.txt")
+  saved = long_notes() + `{jab > jab > jab > jab}`
+  io.save("notes.txt", saved)
+  io.save("moves.txt", move_file("4 7 11 1 2"))
   var app = Editor.new("notes.txt", "moves.txt")
   app.press("{text_end} \{m1\t", "m12")
   app.press("{down}\r > m2x > m3\t", "Nothing was checked, as no move is named m2x")
@@ -75,22 +99,9 @@ fn keeps_the_report_and_the_notes() {
   if io.read_text("notes.txt") != notes { panic("the deleted notes weren't put back") }
 }
 
+// Each of these writes its own files.
 fn main() {
-  notes = "Notes about \{jab > jab} and \{m1 > m2 > m3}, among other things.\n".repeat(100_000)
-  io.save("notes.txt", notes)
-  io.save("moves.txt", move_file("4 7 14 1 2"))
-  var app = Editor.new("notes.txt", "moves.txt")
-  app.press("", "notes.txt")
-  app.press(ctrl('n'), "Every combo connects")
-  app.press("{text_end}\{jab > j\t > jab > jab", "escape: 1 step short")
-
-  app.press(ctrl('s'), "Saved")
-  if io.read_text("notes.txt") != notes + `{jab > jab > jab > jab}` { panic("the save is wrong") }
-
-  io.save("moves.txt", move_file("4 7 11 1 2"))
-  app.press(ctrl('r'), "100,001 combos broke. 0 short loops repeat forever")
-  app.quit_by("\r{ctrl('q')}")
-
+  completes_saves_and_reloads()
   mistypes_and_discards()
   cancels_and_reloads()
   reloads_the_notes()
