@@ -70,6 +70,6 @@ fn App.reload_moves(edit self, roster: Roster) -> Bool {
 }
 
 fn App.no_change_news(self) -> Text {
-  has_changed = @earlier_roster.value != @roster.value
-  "No move has changed{if has_changed { ". The report is about the last change" } else { "" }}"
+  if @earlier_roster.value == @roster.value { return "No move has changed" }
+  "No move has changed. The report is about the last change"
 }
