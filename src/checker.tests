@@ -1,5 +1,5 @@
-import ./sample { linked }
 import ./fight_model { Game, Press, written }
+import ./sample { linked }
 
 // What's wrong with each move of a combo, which is written without its braces.
 fn complaints(combo: Str, roster: Roster = sample.with_cancels()) -> List<Text> {

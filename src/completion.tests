@@ -1,5 +1,5 @@
-import ./sample
 import ./fight_model { Pick, SmallMove, letters, picked, play, roster_of }
+import ./sample
 
 fn labels(choices: [Choice]) -> List<Text> { choices.map(choice => choice.label()) }
 

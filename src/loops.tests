@@ -1,5 +1,5 @@
-import ./sample
 import ./fight_model { Pick, SmallMove, lasts_ten_laps }
+import ./sample
 
 test "the sample has no loop, until the elbow stuns for longer" {
   var roster = sample.roster()

@@ -1,6 +1,6 @@
+import ./fight_model { Pick, SmallMove, in_words, letters, picked, play, roster_of }
 import ./moves
 import ./sample
-import ./fight_model { Pick, SmallMove, in_words, letters, picked, play, roster_of }
 
 fn drawn(
   text: Str,

@@ -1,7 +1,7 @@
-import ./sample
 import ./fight_model {
   Game, Pick, Press, SmallMove, in_words, lasts_ten_laps, letters, picked, play, roster_of,
 }
+import ./sample
 
 fn after_change(notes: Str, from: Str, to: Str) -> Report {
   compare(notes, sample.roster(), moves.parse(sample.move_file.replace(from, to)))

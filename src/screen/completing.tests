@@ -2,10 +2,10 @@
 import system { FakeDisk }
 import /test/keys { ctrl, down, escape, left, right, shift_tab, up }
 import ../checker
+import ../fight_model { Game, Pick, Press, SmallMove, letters, play }
 import ../moves { Roster }
 import ../notation
 import ../sample
-import ../fight_model { Game, Pick, Press, SmallMove, letters, play }
 import ./harness { Editor, after_keys, after_typing, at_caret, two_moves }
 
 with Fs, Disk, FileInfo, FileControl = FakeDisk.new()

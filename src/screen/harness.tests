@@ -101,6 +101,7 @@ pub fn opened(notes: Str = two_combos) -> Editor {
   Editor.new(notes, moves.parse(two_moves))
 }
 
+// A line of notes that another program might write.
 pub table Line | written: Str {
   prose        | "掌 and prose"
   blank        | ""

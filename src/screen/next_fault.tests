@@ -2,9 +2,9 @@
 import system { FakeDisk }
 import /test/keys { ctrl, end, escape, text_end }
 import ../checker
+import ../fight_model { SmallMove, roster_of }
 import ../moves
 import ../sample
-import ../fight_model { SmallMove, roster_of }
 import ./harness { Editor, Filling, after_keys, after_typing, opened, slower_cross, two_combos }
 import ./strokes { Stroke }
 

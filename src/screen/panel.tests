@@ -1,9 +1,9 @@
 // The panel below the notes, and what it and Tab say when there's no move to offer.
 import system { FakeDisk }
 import /test/keys { backspace, ctrl, down, end, escape, f3, left, right }
+import ../fight_model { Pick, SmallMove, letters, picked, play, roster_of }
 import ../moves
 import ../sample
-import ../fight_model { Pick, SmallMove, letters, picked, play, roster_of }
 import ./harness { Editor, Filling, at_caret, opened }
 
 with Fs, Disk, FileInfo, FileControl = FakeDisk.new()

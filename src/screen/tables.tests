@@ -1,9 +1,9 @@
 // F2's tables of moves and cancels.
 import system { FakeDisk }
 import /test/keys { down, escape, f2 }
+import ../fight_model { letters }
 import ../moves
 import ../sample
-import ../fight_model { letters }
 import ./harness { Editor, two_moves }
 
 with Fs, Disk, FileInfo, FileControl = FakeDisk.new()
